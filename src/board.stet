@@ -1,0 +1,162 @@
+// What's known about each step, and the rules for what may happen to it next. Every journal entry
+// about a step goes through `Board.apply`, both when it's written and when it's read back.
+import ./plan { Plan }
+
+// Which of a step's three commands is meant.
+pub type Work = do | undo | probe
+
+pub type State =
+  | not_done    // It's known to have no effect.
+  | done        // It's known to be in effect.
+  | busy(Work)  // A command was begun, and its processes may still be running.
+  | unprobed    // Its processes are gone, and nobody knows what they left.
+  | undecided   // Its probe couldn't tell, so it waits for a ruling.
+
+// How a command ended, once all of its processes are gone. A probe that `failed` gave no answer.
+// `unseen` is the end of a command whose runner stopped first.
+pub type Outcome = succeeded | failed | unseen | found_done | found_not_done
+
+pub type Ruling = done | not_done
+
+pub type Move = begin(Work) | end(Outcome) | rule(Ruling)
+
+// The moves that a step's own state allows, and where they lead.
+fn state_after(state: State, move: Move) -> State? {
+  match (state, move) {
+    (:not_done, :begin(:do)) => :busy(:do)
+    (:done, :begin(:undo)) => :busy(:undo)
+    (:unprobed, :begin(:probe)) => :busy(:probe)
+    (:busy(:do), :end(:succeeded)) => :done
+    (:busy(:undo), :end(:succeeded)) => :not_done
+    (:busy(:do | :undo), :end(:failed)) => :unprobed
+    (:busy(_), :end(:unseen)) => :unprobed
+    (:busy(:probe), :end(:found_done)) => :done
+    (:busy(:probe), :end(:found_not_done)) => :not_done
+    (:busy(:probe), :end(:failed)) => :undecided
+    (:undecided, :rule(:done)) => :done
+    (:undecided, :rule(:not_done)) => :not_done
+    else => none
+  }
+}
+
+pub type Board { pub readonly plan: Plan, pub readonly states: List<State> }
+  claim @states.size == @plan.steps.size
+  // Whatever may be in effect stands on steps that are all done.
+  claim every at, step in @plan.steps {
+    if @states[at] is not :not_done {
+      every need in step.needs { @states[need] is :done }
+    }
+  }
+
+pub fn Board.new(take plan: Plan) -> Board {
+  claim every state in result.states { state is :not_done }
+
+  Board { states: List.filled(plan.steps.size, State.not_done), plan }
+}
+
+// The first step that `at` depends on and that isn't done.
+pub fn Board.unmet_need(self, at: Size) -> Size? {
+  require at < @states.size
+
+  for need in @plan.steps[at].needs {
+    if @states[need] is not :done { return need }
+  }
+
+  none
+}
+
+// The first step that depends on `at` and may be in effect.
+pub fn Board.holder(self, at: Size) -> Size? {
+  for later in at + 1..@states.size {
+    if @states[later] is not :not_done and @plan.steps[later].needs.has(at) { return later }
+  }
+
+  none
+}
+
+spec fn Board.is_ready(self, at: Size) -> Bool {
+  at < @states.size
+    and @states[at] is :not_done
+    and every need in @plan.steps[at].needs { @states[need] is :done }
+}
+
+spec fn Board.is_free_to_undo(self, at: Size) -> Bool {
+  at < @states.size
+    and @states[at] is :done
+    and @plan.steps[at].undo_command is not none
+    and every other, step in @plan.steps {
+      if step.needs.has(at) { @states[other] is :not_done }
+    }
+}
+
+pub fn Board.allows(self, at: Size, move: Move) -> Bool {
+  require at < @states.size
+
+  if state_after(@states[at], move) is none { return false }
+  match move {
+    :begin(:do) => @unmet_need(at) is none
+    :begin(:undo) => not @plan.steps[at].is_irreversible() and @holder(at) is none
+    :begin(:probe) | :end(_) | :rule(_) => true
+  }
+}
+
+// Returns false, and changes nothing, if the rules don't allow the move.
+pub fn Board.apply(edit self, at: Size, move: Move) -> Bool {
+  require at < @states.size
+  spec was = old @states[at]
+
+  // Work begins exactly when the step's state is known and its neighbors allow it.
+  claim if move is :begin(:do) { result == (old self).is_ready(at) }
+  claim if move is :begin(:undo) { result == (old self).is_free_to_undo(at) }
+  claim if move is :begin(:probe) { result == (was is :unprobed) }
+  claim if move is :begin(work) and result { @states[at] == :busy(work) }
+
+  // Nothing becomes known without evidence.
+  claim if @states[at] is :done and was is not :done {
+    (was, move) is (:busy(:do), :end(:succeeded))
+      | (:busy(:probe), :end(:found_done))
+      | (:undecided, :rule(:done))
+  }
+
+  claim if @states[at] is :not_done and was is not :not_done {
+    (was, move) is (:busy(:undo), :end(:succeeded))
+      | (:busy(:probe), :end(:found_not_done))
+      | (:undecided, :rule(:not_done))
+  }
+
+  // When a probe can't tell, a ruling is the one way on, and it's never taken at any other time.
+  claim if was is :busy(:probe) and move is :end(:failed) { @states[at] is :undecided }
+  claim if was is :undecided or move is :rule(_) {
+    result == (was is :undecided and move is :rule(_))
+  }
+
+  // A crash can always be recovered from, whichever command it caught.
+  claim if was is :busy(_) and move is :end(:unseen) { result and @states[at] is :unprobed }
+
+  claim @plan == old @plan
+  claim every other in 0..@states.size {
+    if other != at or not result { @states[other] == old @states[other] }
+  }
+
+  if not @allows(at, move) { return false }
+  @states[at] = state_after(@states[at], move) else panic("an allowed move leads somewhere")
+  true
+}
+
+// Each step in `chain` depends directly on the next.
+spec fn Board.is_chain(self, chain: [Size]) -> Bool {
+  (every at in chain { at < @states.size })
+    and every link in 1..chain.size { @plan.steps[chain[link - 1]].needs.has(chain[link]) }
+}
+
+// Once an irreversible step may be in effect, neither it nor anything that it rests on, however
+// indirectly, is free to be undone.
+pub proof fn plates_are_never_passed(board: Board, chain: [Size], link: Size) {
+  require board.is_chain(chain), link < chain.size
+  require board.plan.steps[chain[0]].undo_command is none
+  require board.states[chain[0]] is not :not_done
+  claim board.states[chain[link]] is not :not_done
+  claim not board.is_free_to_undo(chain[link])
+
+  if link > 0 { plates_are_never_passed(board, chain, link - 1) }
+}
