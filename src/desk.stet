@@ -1,5 +1,16 @@
 // The folder that holds one edition, and where each file is in it.
+import ./edition { Attempt }
 
 pub data Desk { folder: Path }
 
 pub fn Desk.plan_file(self) -> Path { "{@folder}/plan" }
+pub fn Desk.lock_file(self) -> Path { "{@folder}/.edition/lock" }
+pub fn Desk.journal_file(self) -> Path { "{@folder}/.edition/journal" }
+pub fn Desk.output_folder(self) -> Path { "{@folder}/.edition/output" }
+
+pub fn Desk.output_file(self, attempt: Attempt) -> Path {
+  "{@output_folder()}/{attempt.entry.zero_pad(4)}.{attempt.step}.{attempt.work.name}.log"
+}
+
+// The number of the journal entry that an output file's name begins with.
+pub fn entry_of_output(file_name: Str) -> Int? { file_name.cut('.').0.to_int() }

@@ -1,0 +1,90 @@
+// An edition's state, as its journal's entries add up to it.
+import ./board { Board, Move, Work }
+import ./entries { Damage, Entry, Mark }
+import ./plan { Plan, Step }
+
+// One run of one command. `entry` is the number of the journal entry that announced it.
+pub data Attempt {
+  entry: Size,
+  step: Text,
+  work: Work,
+  command: Text,
+  mark: Mark,
+  began: Moment,
+  limit: Duration,
+}
+
+fn command_for(step: Step, work: Work) -> Text {
+  match work {
+    :do => step.do_command
+    :undo => step.undo_command else panic("the board lets no irreversible step be undone")
+    :probe => step.probe_command
+  }
+}
+
+// A step's latest attempt, and its entries since it was last begun or undone.
+pub data Trail { attempt: Attempt? = none, entries: List<Entry> = [] }
+
+pub type Edition {
+  pub readonly board: Board,
+  pub readonly opened: Moment,
+  pub readonly entry_count: Size = 1,
+  pub readonly trails: List<Trail>,
+}
+
+fn plan_in(entry: Entry, text: Str) -> Plan {
+  plan.parse(text) catch e {
+    fail Damage { entry: entry.number, problem: "in its plan, {e}" }
+  }
+}
+
+pub fn Edition.open(first: Entry) -> Edition {
+  :opened(opened) = first.event else fail Damage { entry: first.number, problem: "it has no plan" }
+  board = Board.new(plan_in(first, opened.plan))
+  Edition { opened: first.at, trails: List.filled(board.states.size, Trail {}), board }
+}
+
+// Returns none if there are no entries.
+pub fn replay(journal: [Entry]) -> Edition? {
+  var edition = Edition.open(try journal.first())
+  for entry in journal[1..] { edition.apply(entry) }
+  edition
+}
+
+pub fn Edition.step(self, at: Size) -> read Step { @board.plan.steps[at] }
+
+// Returns the step's position.
+fn Edition.move_step(edit self, entry: Entry, name: Str, move: Move) -> Size {
+  at = @board.plan.position_of(name)
+    else fail Damage { entry: entry.number, problem: "the plan has no step named {name}" }
+
+  if not @board.apply(at, move) {
+    fail Damage { entry: entry.number, problem: "it doesn't follow from the entries before it" }
+  }
+
+  if move is :begin(:do | :undo) { @trails[at].entries.clear() }
+  @trails[at].entries.push(entry)
+  at
+}
+
+pub fn Edition.apply(edit self, entry: Entry) {
+  match entry.event {
+    :opened(_) => fail Damage { entry: entry.number, problem: "the edition is already open" }
+    :began(began) => {
+      at = @move_step(entry, began.step, :begin(began.work))
+      @trails[at].attempt = Attempt {
+        entry: entry.number,
+        step: began.step,
+        work: began.work,
+        command: command_for(@step(at), began.work),
+        mark: began.mark,
+        began: entry.at,
+        limit: @step(at).limit,
+      }
+    }
+    :ended(ended) => _ = @move_step(entry, ended.step, :end(ended.outcome))
+    :ruled(ruled) => _ = @move_step(entry, ruled.step, :rule(ruled.ruling))
+  }
+
+  @entry_count += 1
+}

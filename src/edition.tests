@@ -1,0 +1,36 @@
+import ./entries { Began, Ended, Event, PlanText }
+import ./helpers
+
+fn replayed(events: [Event]) -> Edition {
+  var journal: List<Entry> = []
+  for event in [Event.opened(PlanText { plan: helpers.courier_plan() })] + events {
+    journal.push(Entry { number: journal.size + 1, at: Moment.epoch(), event })
+  }
+
+  replay(journal) else panic("there's a first entry")
+}
+
+fn began(step: Str, work: Work) -> Event { :began(Began { step, work, mark: 7 }) }
+fn succeeded(step: Str) -> Event { :ended(Ended { step, outcome: :succeeded, note: "" }) }
+
+test "a command with no recorded end is still busy, and its attempt is known" {
+  edition = replayed([began("ads", :do), succeeded("ads"), began("ads", :undo)])
+  expect edition.board.states[1] == :busy(:undo)
+  expect edition.trails[1].attempt == Attempt {
+    entry: 4,
+    step: "ads",
+    work: :undo,
+    command: "undo ads",
+    mark: 7,
+    began: Moment.epoch(),
+    limit: 1m,
+  }
+}
+
+test "a journal that breaks the rules is damaged" {
+  expect replayed([began("layout", :do)]) fails Damage { entry: 2, .. }
+  expect replayed([began("ads", :do), began("ads", :do)]) fails Damage { entry: 3, .. }
+  expect replayed([succeeded("ads")]) fails Damage { entry: 2, .. }
+  expect replayed([began("sports", :do)]) fails Damage { entry: 2, .. }
+  expect replayed([:opened(PlanText { plan: "" })]) fails Damage { entry: 2, .. }
+}

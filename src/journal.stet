@@ -1,0 +1,120 @@
+// The journal on disk, and the lock that keeps it to one runner.
+import io
+import ./board { Work }
+import ./desk { Desk, entry_of_output }
+import ./edition { Attempt, Edition, replay }
+import ./entries { Began, Damage, Ended, Entry, Event, PlanText, Ruled }
+
+// `is_attended` holds the lock for an instant, and that mustn't turn a runner away.
+const lock_patience = 500ms
+
+pub type Unavailable = locked | not_begun | already_begun
+
+// Leave to run one command. Only this module can make one.
+pub type Ticket { pub readonly attempt: Attempt }
+
+// The open file. `size` is where its last whole entry ends.
+type Pen { lock: io.Lock, file: io.Appender, size: Size }
+
+// After a failure, `edition` may be ahead of the disk, so the Journal has to be dropped.
+pub type Journal { pub readonly desk: Desk, pub readonly edition: Edition, pen: Pen }
+
+// An output file is only made once its entry is on disk. So if there's one past the journal's end,
+// the journal has lost entries, and trusting it could repeat a step.
+fn latest_output(desk: Desk) -> Int {
+  names = io.list_names(desk.output_folder()) catch io.Error { reason: :missing, .. } { [] }
+  names.filter_map(name => entry_of_output(name)).max() else 0
+}
+
+fn read_contents(desk: Desk) -> entries.Contents {
+  latest = latest_output(desk)  // This comes first, since a runner may be adding to both.
+  bytes = io.read(desk.journal_file()) catch io.Error { reason: :missing, .. } { [] }
+  contents = entries.read(bytes)
+  if latest > contents.entries.size {
+    fail Damage { entry: latest, problem: "it's missing, though its command has an output file" }
+  }
+
+  contents
+}
+
+// Reads the journal without the lock, so it works while a runner does.
+pub fn peek(desk: Desk) -> Edition {
+  replay(read_contents(desk).entries) else fail Unavailable.not_begun
+}
+
+// Whether a runner holds the lock now.
+pub fn is_attended(desk: Desk) -> Bool {
+  _lock = io.lock(desk.lock_file(), 0s, shared: true) catch io.Error { reason: :busy, .. } {
+    return true
+  }
+
+  false
+}
+
+// Returns the entries so far too. The system releases the lock however this process ends, and
+// children don't inherit it.
+fn take_pen(desk: Desk) -> (Pen, List<Entry>) {
+  (lock, file) = {
+    lock = io.lock(desk.lock_file(), lock_patience)
+    (lock, io.open_appender(desk.journal_file(), wait: 0s))
+  } catch io.Error { reason: :busy, .. } {
+    fail Unavailable.locked
+  }
+
+  contents = read_contents(desk)
+  (Pen { lock, file, size: contents.size }, contents.entries)
+}
+
+fn Pen.write(edit self, entry: Entry) {
+  claim if succeeds { io.Appender.add returned _ and io.Appender.sync returned _ }
+  claim before io.Appender.sync(_) { io.Appender.add returned _ }
+
+  if @file.size > @size { @file.cut_to(@size) }
+  @file.add(entry.line())
+  @file.sync()
+  @size = @file.size
+}
+
+// Begins the journal of an edition that has none. `plan` has to be a valid plan's text.
+pub fn create(desk: Desk, plan: Str) -> Journal {
+  io.make_folders(desk.output_folder())
+  var (pen, earlier) = take_pen(desk)
+  if not earlier.is_empty() { fail Unavailable.already_begun }
+
+  first = Entry { number: 1, at: Clock.now(), event: :opened(PlanText { plan }) }
+  edition = Edition.open(first)
+  pen.write(first)
+  Journal { desk, edition, pen }
+}
+
+// Leaves the journal's bytes alone until something is recorded.
+pub fn open(desk: Desk) -> Journal {
+  if not io.exists(desk.journal_file()) {
+    _ = read_contents(desk)  // This fails if there has been one.
+    fail Unavailable.not_begun
+  }
+
+  (pen, earlier) = take_pen(desk)
+  edition = replay(earlier) else fail Unavailable.not_begun
+  io.make_folders(desk.output_folder())
+  Journal { desk, edition, pen }
+}
+
+pub fn Journal.record(edit self, event: Event) {
+  claim before Pen.write(_, written) { Edition.apply(entry: written) returned _ }
+
+  entry = Entry { number: @edition.entry_count + 1, at: Clock.now(), event }
+  @edition.apply(entry)
+  @pen.write(entry)
+}
+
+// Announces a command, and gives leave to run it.
+pub fn Journal.begin(edit self, at: Size, work: Work) -> Ticket {
+  // There's no ticket unless the board allowed the move, and its entry was flushed.
+  claim if succeeds { board.Board.apply(move: :begin(work)) returned true }
+  claim if succeeds { io.Appender.sync returned _ }
+
+  mark = Random.below(entries.mark_count)
+  @record(:began(Began { step: @edition.step(at).name, work, mark }))
+  Ticket { attempt: @edition.trails[at].attempt else panic("it was just recorded") }
+}

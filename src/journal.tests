@@ -1,0 +1,66 @@
+import system { FakeDisk }
+import ./helpers
+
+with Fs, Disk, FileInfo, FileControl = FakeDisk.new()
+
+const path = "night/.edition/journal"
+
+fn night() -> Desk { Desk { folder: "night" } }
+
+fn journal_with_pages_begun() -> Journal {
+  var journal = create(night(), helpers.courier_plan())
+  _ = journal.begin(0, :do)
+  journal
+}
+
+test "a command's entry outlasts a power cut as soon as there's a ticket for it" {
+  _ = journal_with_pages_begun()
+  Disk.restart(each(0..10))
+  expect peek(night()).board.states[0] == :busy(:do)
+}
+
+test "a second runner is kept out until the first has gone" {
+  first = journal_with_pages_begun()
+  expect is_attended(night())
+  expect open(night()) fails Unavailable.locked
+  expect create(night(), helpers.courier_plan()) fails Unavailable.locked
+  _ = take first
+
+  expect not is_attended(night())
+  expect open(night()).edition.entry_count == 2
+  expect create(night(), helpers.courier_plan()) fails Unavailable.already_begun
+}
+
+test "a torn entry stays until the next one takes its place" {
+  _ = journal_with_pages_begun()
+  Fs.files[path].extend("1234abcd \{\"number\":3,")
+  torn = copy Fs.files[path]
+  var journal = open(night())
+  expect Fs.files[path] == torn
+  _ = journal.begin(1, :do)
+  expect peek(night()).entry_count == 3
+}
+
+test "an edition whose first entry was torn hasn't begun" {
+  _ = create(night(), helpers.courier_plan())
+  size = each(0, 1, 50)
+  Fs.files[path].truncate(size)
+  expect open(night()) fails Unavailable.not_begun
+  expect create(night(), helpers.courier_plan()).edition.entry_count == 1
+}
+
+test "a journal that has lost a command's entry is refused" {
+  _ = journal_with_pages_begun()
+  io.save("night/.edition/output/0002.pages.do.log", "")
+  if each(true, false) { io.remove(path) } else { _ = Fs.files[path].pop() }
+  expect open(night()) fails Damage { entry: 2, .. }
+  expect create(night(), helpers.courier_plan()) fails Damage { entry: 2, .. }
+}
+
+test "there's no ticket on a full disk, or for a move that the rules forbid" {
+  var journal = journal_with_pages_begun()
+  expect journal.begin(0, :do) fails Damage { .. }
+  Fs.free_bytes = 0
+  expect journal.begin(1, :do) fails io.Error { reason: :full, .. }
+  expect peek(night()).entry_count == 2
+}
