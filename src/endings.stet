@@ -1,0 +1,54 @@
+// What the way that a command ended says about its step.
+import exec
+import time
+import ./edition { Attempt }
+import ./shell { Ending }
+
+// A command that exits with 0 but leaves processes to be killed may not have finished its work.
+pub fn is_clean(run: exec.RunResult) -> Bool { run.status is :exited(0) and run.complete }
+
+fn trouble(attempt: Attempt, status: exec.ExitStatus) -> Text {
+  match status {
+    :exited(0) => "left processes behind, which were stopped"
+    :exited(code) => "exited with code {code}"
+    :killed(signal) => "was killed by signal {signal}"
+    :timed_out => "ran past its limit of {time.format_duration(attempt.limit)}"
+    :needs_terminal => "tried to use the terminal"
+    :too_large | :canceled => "was stopped"
+    :not_runnable => "couldn't be started"
+    :failed(reason) => "couldn't be started ({reason})"
+  }
+}
+
+// A probe answers in words, because any exit code could also come from a probe that broke.
+// `last_line` is the last of its output.
+pub fn ending_of(attempt: Attempt, run: exec.RunResult, last_line: [u8]) -> Ending {
+  // A command that broke, timed out or was killed says nothing about its step, whatever it printed.
+  spec went_well = run.status is :exited(0) and run.complete
+  claim (result.outcome is :succeeded) == (went_well and attempt.work is :do | :undo)
+  claim (result.outcome is :found_done)
+    == (went_well and attempt.work is :probe and last_line == "done")
+  claim (result.outcome is :found_not_done)
+    == (went_well and attempt.work is :probe and last_line == "not-done")
+
+  name = attempt.work.name
+  if not is_clean(run) {
+    return Ending { outcome: :failed, note: "{name} {trouble(attempt, run.status)}" }
+  }
+
+  if attempt.work is not :probe {
+    return Ending { outcome: :succeeded, note: "{name} succeeded" }
+  }
+
+  if last_line == "done" {
+    return Ending { outcome: :found_done, note: "probe found it done" }
+  }
+
+  if last_line == "not-done" {
+    return Ending { outcome: :found_not_done, note: "probe found it not done" }
+  }
+
+  said = last_line.utf8_lossy().first_bytes(200)
+  note = if said.is_empty() { "probe gave no answer" } else { "probe can't tell: {said}" }
+  Ending { outcome: :failed, note }
+}

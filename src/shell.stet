@@ -1,0 +1,24 @@
+// The way to a step's processes. linux.stet is the real one, and the tests have a make-believe one.
+import ./board { Outcome }
+import ./desk { Desk }
+import ./journal { Ticket }
+import ./linux
+
+// `note` says the same as `outcome`, for the editor.
+pub data Ending { outcome: Outcome, note: Text }
+
+// An attempt has only `ended` once all of its processes are known to be gone.
+pub type Report = ended(Ending) | unsettled(why: Text)
+
+pub port Shell {
+  // Runs a command to its end or its time limit.
+  run(desk: Desk, ticket: Ticket) within forever -> ok(Report)
+}
+
+default Shell = linux.Linux {}
+
+const no_report: Report = :unsettled("the runner was interrupted")
+
+pub fn run(desk: Desk, ticket: Ticket) -> Report {
+  if Shell.run(desk, ticket) is :ok(report) { report } else { no_report }
+}
