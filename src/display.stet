@@ -1,7 +1,9 @@
 // The text that the editor sees.
 import printf
+import system
 import time
 import unicode
+import zone { Zone }
 import ./plan { Plan }
 
 fn names(plan: Plan, steps: [Size]) -> Text { steps.map(at => plan.steps[at].name).join(", ") }
@@ -14,4 +16,14 @@ pub fn outline(plan: Plan) -> Text {
   }
 
   "{printf.replace_control_chars(plan.title)}\n\n{unicode.format_table(rows, [])}"
+}
+
+// A zone that can't be found is no reason to hold up an edition, and the status names the one used.
+pub fn local_zone() -> Zone {
+  zone.local(system.time_zone()) catch _ { Zone.new_utc() }
+}
+
+// One line of a run's progress.
+pub fn news(local: Zone, at: Moment, step: Str, text: Str) -> Text {
+  "{local.format("%T", at)}  {step}: {printf.replace_control_chars(text)}\n"
 }

@@ -3,32 +3,72 @@
 // Reads the command line, and turns each failure into a message and an exit code.
 import cli
 import io
+import sockets
+import tasks
 import ./commands
 import ./desk { Desk }
+import ./entries
+import ./journal
+import ./linux
 import ./plan
+import ./runner
 
 // Runs a newspaper edition's production steps, and recovers them after a crash.
 data Options { command: Command }
 
 type Command =
-  | check(folder: cli.File)  // read FOLDER/plan, and list its steps
+  | check(folder: cli.File)     // read FOLDER/plan, and list its steps
+  | run(folder: cli.File, Run)  // begin the edition in FOLDER
+
+type Positive = Size where it >= 1
+
+data Run {
+  jobs: Positive?,  // run at most N commands at once
+}
 
 Options is cli.Cli { command as "COMMAND" }
+Run is cli.Cli { jobs as "-j --jobs N" }
 
 fn desk_at(folder: cli.File) -> Desk { Desk { folder: folder.path() } }
+
+fn Run.options(self) -> runner.Options {
+  runner.Options { max_running: @jobs else tasks.unlimited }
+}
 
 fn carry_out(command: Command) -> u8 {
   match command {
     :check(folder) => commands.check(desk_at(folder))
+    :run(folder, run) => commands.run(desk_at(folder), run.options())
+  }
+}
+
+fn report_unavailable(why: journal.Unavailable) -> u8 {
+  match why {
+    :locked => io.report(3, "edition: another runner is working on this edition")
+    :not_begun => io.report(2, "edition: this edition hasn't begun, so start it with `run`")
+    :already_begun => io.report(2, "edition: this edition has already begun")
+  }
+}
+
+fn carry_out_and_report(command: Command) -> u8 {
+  carry_out(command) catch e {
+    // An interruption makes file calls fail, which isn't worth reporting.
+    if tasks.is_canceled() { return 1 }
+    match e {
+      plan.Mistake(mistake) => io.report(2, "edition: plan, {mistake}")
+      journal.Unavailable(why) => report_unavailable(why)
+      entries.Damage(damage) => io.report(4, "edition: {damage}")
+      io.Error(error) => io.report(4, "edition: {error}")
+    }
   }
 }
 
 fn main() -> u8 {
   options = cli.read<Options>("edition") catch e { return cli.report(e) }
-  carry_out(options.command) catch e {
-    match e {
-      plan.Mistake(mistake) => io.report(2, "edition: plan, {mistake}")
-      io.Error(error) => io.report(4, "edition: {error}")
-    }
-  }
+  (exit_code, received) = sockets.until_signal([:int, :term], linux.grace * 3, () => {
+    carry_out_and_report(options.command)
+  })
+
+  if received is some(signal) { Signals.exit_with_signal(signal) }
+  exit_code
 }

@@ -1,23 +1,20 @@
 // These tests run the real main on a simulated machine.
-import server/scenarios { CommandResult, run_command, write_file }
+import server/scenarios { CommandResult, run_command, read_file, start_command, wait, write_file }
+import ./helpers
+import ./pressroom { FakeShell, Pressroom, Room }
+import ./shell { Shell }
 
-const courier = """
-  edition: Courier
-  step: pages
-    do: do pages
-    undo: undo pages
-    probe: probe pages
-  step: plates
-    after: pages
-    do: do plates
-    irreversible: yes
-    probe: probe plates
-    limit: 30s
-  """
+with Pressroom = Room {}, Shell = FakeShell {}
 
 fn at_desk(scene: fn()) {
-  scenarios.run(main, autostart: false, files: [("night/plan", courier)], scene)
+  scenarios.run(main, autostart: false, files: [("night/plan", helpers.courier_plan())], scene)
 }
+
+fn code_of(arguments: Str) -> Int { run_command(arguments).exit_code }
+fn in_effect() -> Text { Pressroom.in_effect.keys().sorted().join(" ") }
+fn starts_of(command: Str) -> Int { Pressroom.started.count(started => started == command) }
+
+const everything = "ads layout pages plates trucks web"
 
 test "check lists the steps, or says what's wrong" with scenarios {
   at_desk(() => {
@@ -25,13 +22,74 @@ test "check lists the steps, or says what's wrong" with scenarios {
       Courier
 
       STEP    LIMIT  UNDO          AFTER
-      pages   10m0s  yes
-      plates  30s    irreversible  pages
+      pages   1m0s   yes
+      ads     1m0s   yes
+      layout  1m0s   yes           pages, ads
+      web     1m0s   yes           ads
+      plates  1m0s   irreversible  layout
+      trucks  1m0s   yes           plates
 
       """
     write_file("night/plan", "edition: Courier\nstep: pages")
     expect run_command("check night")
       == CommandResult { exit_code: 2, stderr: "edition: plan, line 2: `do:` is missing\n" }
     expect run_command("check day").exit_code == 4
+  })
+}
+
+test "independent steps run side by side, and each runs once" with scenarios {
+  at_desk(() => {
+    began = Clock.now()
+    expect code_of("run night") == 0
+    expect (Clock.now() - began).seconds() == 40
+    expect in_effect() == everything and Pressroom.started.size == 6
+    expect code_of("run night") == 2 and Pressroom.started.size == 6
+  })
+}
+
+test "--jobs limits how many run at once" with scenarios {
+  at_desk(() => {
+    expect code_of("run night --jobs 1") == 0
+    expect in_effect() == everything and Pressroom.most_at_once == 1
+  })
+}
+
+test "a step that fails is probed, and holds only its own branch" with scenarios {
+  at_desk(() => {
+    Pressroom.quirks["do pages"] = :fails_early
+    expect code_of("run night") == 1
+    expect in_effect() == "ads web" and starts_of("do pages") == 1 and starts_of("probe pages") == 1
+  })
+}
+
+test "a step that fails after taking effect isn't repeated" with scenarios {
+  at_desk(() => {
+    Pressroom.quirks["do plates"] = :fails_late
+    expect code_of("run night") == 0
+    expect in_effect() == everything and starts_of("do plates") == 1
+  })
+}
+
+test "of three runners that start together, one does the work" with scenarios {
+  at_desk(() => {
+    codes = simulate(only: [], () => tasks.map_index(3, _ => code_of("run night")))
+    expect codes.count(code => code == 0) == 1 and codes.all(code => code is 0 | 2 | 3)
+    expect in_effect() == everything and Pressroom.started.size == 6
+  })
+}
+
+test "a plan with a mistake begins nothing" with scenarios {
+  at_desk(() => {
+    write_file("night/plan", "edition: Courier")
+    expect code_of("run night") == 2 and read_file("night/.edition/journal") is none
+  })
+}
+
+test "the edition goes on when nobody reads the runner's output" with scenarios {
+  at_desk(() => {
+    process = start_command("run night")
+    process.close_output()
+    _ = process.wait_for_exit(5m)
+    expect in_effect() == everything
   })
 }

@@ -1,0 +1,86 @@
+// A make-believe pressroom in place of real processes. It knows what has really happened, outlasts
+// the runner, and fails the test as soon as a command would do harm. It's written from the spec,
+// and knows nothing of the board.
+import tasks
+import ./board { Outcome }
+import ./desk { Desk }
+import ./edition { Attempt }
+import ./journal { Ticket }
+import ./shell { Ending, Shell }
+
+// What goes wrong with a command, such as "do ads".
+pub type Quirk = fails_early | fails_late
+
+pub shared type Room {
+  pub quirks: Map<Text, Quirk> = Map(),
+  pub in_effect: Set<Text> = Set(),
+  // Every command that has been started.
+  pub started: List<Text> = [],
+  // The commands that are running, by their steps.
+  pub live: Map<Text, Attempt> = Map(),
+  pub most_at_once: Int = 0,
+}
+
+pub port Pressroom {
+  start(attempt: Attempt)
+  finish(step: Str) -> Outcome
+}
+
+// The same dependencies as in helpers.courier_plan, including the indirect ones.
+fn rests_on(step: Str) -> List<Text> {
+  match step {
+    "layout" => ["pages", "ads"]
+    "web" => ["ads"]
+    "plates" => ["pages", "ads", "layout"]
+    "trucks" => ["pages", "ads", "layout", "plates"]
+    else => []
+  }
+}
+
+pub Room is Pressroom {
+  fn start(edit self, attempt: Attempt) {
+    step = attempt.step
+    expect not @live.has(step)
+    match attempt.work {
+      :do => {
+        expect not @in_effect.has(step)
+        expect rests_on(step).all(need => @in_effect.has(need) and not @live.has(need))
+      }
+      :undo => {
+        expect @in_effect.has(step) and step != "plates"
+        for other in @in_effect.keys() + @live.keys() { expect not rests_on(other).has(step) }
+      }
+      :probe => {}
+    }
+
+    @started.push(attempt.command)
+    @live[step] = attempt
+    @most_at_once = max(@most_at_once, @live.size)
+  }
+
+  fn finish(edit self, step: Str) -> Outcome {
+    attempt = @live.swap_remove(step) else panic("it's running")
+    quirk = @quirks.get(attempt.command)
+    if quirk is some(:fails_early) { return :failed }
+    match attempt.work {
+      :do => _ = @in_effect.add(step)
+      :undo => _ = @in_effect.swap_remove(step)
+      :probe => return if @in_effect.has(step) { :found_done } else { :found_not_done }
+    }
+
+    if quirk is none { :succeeded } else { :failed }
+  }
+}
+
+// Each command takes ten seconds.
+pub data FakeShell {}
+
+pub FakeShell is Shell {
+  fn run(self, _desk: Desk, ticket: Ticket) -> Shell.run {
+    attempt = ticket.attempt
+    Pressroom.start(attempt)
+    if tasks.sleep(10s) is not :woke { return :ok(:unsettled("interrupted")) }
+    outcome = Pressroom.finish(attempt.step)
+    :ok(:ended(Ending { outcome, note: "{attempt.work.name} {outcome.name}" }))
+  }
+}

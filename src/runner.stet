@@ -1,0 +1,111 @@
+// Carries an edition as far as it can go. One task owns the journal and hands out jobs, and others
+// wait on the commands, so a slow disk or a stuck terminal never holds up a time limit.
+import io
+import queue { Queue }
+import tasks
+import zone { Zone }
+import ./desk { Desk }
+import ./display
+import ./entries { Ended }
+import ./journal { Journal, Ticket }
+import ./schedule
+import ./shell { Report }
+
+pub data Options { max_running: Size }
+
+type Job = run(Size, Ticket)
+
+data Finished { at: Size, report: Report }
+
+type Runner {
+  options: Options,
+  zone: Zone,
+  running: Size = 0,
+  // A step is done or undone once in a run at most, so one that keeps failing can't loop.
+  tried: Set<Size> = Set(),
+}
+
+// The edition goes on even if nobody is reading, since the journal is the record.
+fn Runner.say(self, step: Str, news: Str) {
+  io.write_stdout(display.news(@zone, Clock.now(), step, news)) catch _ {}
+}
+
+fn Runner.begin_due(edit self, edit journal: Journal, hand_out: fn(take Job)) {
+  for due in schedule.due(journal.edition.board) {
+    if @running >= @options.max_running or tasks.is_canceled() { return }
+    if due.work is not :probe and not @tried.add(due.at) { continue }
+    hand_out(:run(due.at, journal.begin(due.at, due.work)))
+    @running += 1
+    @say(journal.edition.step(due.at).name, "{due.work.name} began")
+  }
+}
+
+fn Runner.take_report(edit self, edit journal: Journal, finished: Finished) {
+  @running -= 1
+  step = copy journal.edition.step(finished.at).name
+  match finished.report {
+    :ended(ending) => {
+      journal.record(:ended(Ended { step, outcome: ending.outcome, note: ending.note }))
+      @say(step, ending.note)
+    }
+    // The step stays busy, which holds its branch until a later run has settled it.
+    :unsettled(why) => @say(step, "left in doubt: {why}")
+  }
+}
+
+fn Runner.direct(
+  edit self,
+  edit journal: Journal,
+  hand_out: fn(take Job),
+  next_report: fn() -> tasks.Next<Finished>,
+) {
+  loop {
+    @begin_due(edit journal, hand_out)
+    if @running == 0 { return }
+    :ok(finished) = next_report() else return
+    if tasks.is_canceled() { return }
+    @take_report(edit journal, finished)
+  }
+}
+
+fn carry_out(desk: Desk, job: Job) -> Finished {
+  match job {
+    :run(at, ticket) => Finished { at, report: shell.run(desk, ticket) }
+  }
+}
+
+// A step has one job at a time, so a queue with a place for each step is never full.
+fn send<T: Owned>(to: fn(take queue.Request<T>) -> queue.Response<T>, take item: T) {
+  if not queue.try_put(to, item) { panic("the queue has a place for each step") }
+}
+
+// Returns when nothing more can be done. If it's canceled, it stops the commands and records
+// nothing more, so they're recovered in the same way as after a crash.
+pub fn drive(edit journal: Journal, options: Options) {
+  desk = copy journal.desk
+  step_count = journal.edition.board.states.size
+  var runner = Runner { options, zone: display.local_zone() }, disk_error: io.Error? = none
+  Queue<Job>.new(step_count).with_handle(jobs => {
+    Queue<Finished>.new(step_count).with_handle(reports => {
+      _ = tasks.all(
+        () => {
+          // Failing here would cancel the commands halfway, so a disk error waits for them.
+          runner.direct(
+            edit journal,
+            job => send(jobs, job),
+            () => queue.pop(reports),
+          ) catch io.Error(e) {
+            disk_error = e
+          }
+
+          queue.close(jobs)
+        },
+        () => tasks.each_index(step_count, _ => {
+          while queue.pop(jobs) is :ok(job) { send(reports, carry_out(desk, job)) }
+        }),
+      )
+    })
+  })
+
+  if disk_error is some(error) { fail error }
+}

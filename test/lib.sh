@@ -1,0 +1,49 @@
+# Helpers for the scripts here. Each runs in an empty folder, with the built program in $PROGRAM.
+
+fail() {
+  echo "$*"
+  exit 1
+}
+
+# Runs the program, saves what it prints in the file out, and checks its exit code.
+expect_exit() {
+  expected=$1
+  shift
+  code=0
+  "$PROGRAM" "$@" > out 2>&1 || code=$?
+  [ "$code" = "$expected" ] || fail "$*: expected exit code $expected, but got $code: $(cat out)"
+}
+
+expect_text() {
+  grep -qF -- "$2" "$1" || fail "expected '$2' in $1, but got: $(cat "$1")"
+}
+
+# Waits up to 30 seconds for a command to succeed.
+eventually() {
+  tries=0
+  until "$@"; do
+    tries=$((tries + 1))
+    [ "$tries" -lt 600 ] || fail "never happened: $*"
+    sleep 0.05
+  done
+}
+
+# Whether the process whose ID is in a file has ended. It may not have been reaped yet.
+has_ended() {
+  [ -s "$1" ] || fail "$1 has no process ID"
+  ! grep -qs '^State:[[:space:]]*[^Z[:space:]]' "/proc/$(cat "$1")/status"
+}
+
+# new_edition FOLDER LIMIT
+new_edition() {
+  mkdir "$1"
+  plan=$1/plan
+  printf 'edition: Test\nlimit: %s\n' "$2" > "$plan"
+}
+
+# add_step NAME COMMAND [AFTER]. The step is in effect while there's a file with its name.
+add_step() {
+  printf 'step: %s\ndo: %s\nundo: rm %s\n' "$1" "$2" "$1" >> "$plan"
+  printf 'probe: test -e %s && echo done || echo not-done\n' "$1" >> "$plan"
+  [ -z "${3:-}" ] || printf 'after: %s\n' "$3" >> "$plan"
+}

@@ -1,0 +1,42 @@
+#!/bin/sh
+# Runs real commands: side by side, under time limits, with their output kept.
+set -e
+. "$(dirname "$0")/lib.sh"
+
+# Each of these two waits for the other, so they only finish if they run together.
+new_edition pair 20s
+add_step a 'touch a; until [ -e b ]; do sleep 0.05; done; echo "from $EDITION_STEP"; echo oops >&2'
+add_step b 'touch b; until [ -e a ]; do sleep 0.05; done'
+add_step c 'tail -n 1 .edition/journal > c' 'a b'
+expect_exit 0 run pair
+[ "$(cat pair/.edition/output/0002.a.do.log)" = "$(printf 'from a\noops')" ]
+expect_text pair/c '"type":"began","step":"c","work":"do"'
+
+# The time limit also ends a process that ignores SIGTERM and has a session of its own.
+new_edition slow 2s
+add_step stuck 'trap "" TERM; setsid sleep 60 & echo $! > pid; sleep 60'
+add_step next 'touch next' stuck
+expect_exit 1 run slow
+expect_text out 'stuck: do ran past its limit of 2s'
+expect_text out 'stuck: probe found it not done'
+has_ended slow/pid
+[ ! -e slow/next ]
+
+# An exit code of 0 isn't believed if the work was left running in the background.
+new_edition hasty 20s
+add_step early '(sleep 60; touch early) &'
+expect_exit 1 run hasty
+expect_text out 'early: do left processes behind'
+
+# A second runner is kept out, and SIGTERM stops the first one's commands.
+new_edition busy 60s
+add_step long 'echo $$ > pid; sleep 60'
+"$PROGRAM" run busy > first &
+runner=$!
+eventually test -s busy/pid
+expect_exit 3 run busy
+kill -TERM $runner
+code=0
+wait $runner || code=$?
+[ $code = 143 ]
+has_ended busy/pid
