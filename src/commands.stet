@@ -2,7 +2,7 @@
 import io
 import ./desk { Desk }
 import ./display
-import ./journal
+import ./journal { Journal }
 import ./plan
 import ./runner
 
@@ -11,10 +11,21 @@ pub fn check(desk: Desk) -> u8 {
   0
 }
 
+pub fn status(desk: Desk) -> u8 {
+  edition = journal.peek(desk)
+  io.write_stdout(display.status(edition, journal.is_attended(desk), display.local_zone()))
+  0
+}
+
+fn drive_and_report(edit log: Journal, options: runner.Options) -> u8 {
+  runner.drive(edit log, options)
+  io.write_stdout("\n" + display.status(log.edition, false, display.local_zone()))
+  if log.edition.board.states.all(state => state is :done) { 0 } else { 1 }
+}
+
 pub fn run(desk: Desk, options: runner.Options) -> u8 {
   plan_text = io.read_text(desk.plan_file())
   _ = plan.parse(plan_text)  // A plan with a mistake mustn't begin a journal.
   var log = journal.create(desk, plan_text)
-  runner.drive(edit log, options)
-  if log.edition.board.states.all(state => state is :done) { 0 } else { 1 }
+  drive_and_report(edit log, options)
 }

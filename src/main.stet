@@ -19,6 +19,7 @@ data Options { command: Command }
 type Command =
   | check(folder: cli.File)     // read FOLDER/plan, and list its steps
   | run(folder: cli.File, Run)  // begin the edition in FOLDER
+  | status(folder: cli.File)    // show each step's state, even while a runner is at work
 
 type Positive = Size where it >= 1
 
@@ -39,6 +40,7 @@ fn carry_out(command: Command) -> u8 {
   match command {
     :check(folder) => commands.check(desk_at(folder))
     :run(folder, run) => commands.run(desk_at(folder), run.options())
+    :status(folder) => commands.status(desk_at(folder))
   }
 }
 

@@ -93,3 +93,31 @@ test "the edition goes on when nobody reads the runner's output" with scenarios 
     expect in_effect() == everything
   })
 }
+
+test "status shows a run in progress, and then what a crash left in doubt" with scenarios {
+  at_desk(() => {
+    expect code_of("status night") == 2
+    Pressroom.quirks["do pages"] = :fails_early
+    process = start_command("run night")
+    wait(15s)
+    expect run_command("status night").stdout == """
+      Courier, begun 2027-03-01 09:00:00 UTC
+
+      STEP                   STATE     SINCE     DETAIL
+      pages                  probing   09:00:10  do failed; probe began
+      ads                    done      09:00:10  do succeeded
+      layout                 not done            waits for pages
+      web                    running   09:00:10  do began
+      plates (irreversible)  not done            waits for layout
+      trucks                 not done            waits for plates
+
+      1 of 6 done. A runner is at work.
+
+      """
+
+    process.signal(:kill)
+    expect process.wait_for_exit(1s) == 137
+    after = run_command("status night").stdout
+    expect after.count("IN DOUBT") == 2 and after.contains("No runner is at work.")
+  })
+}
