@@ -2,7 +2,8 @@ stet 55 sha384:26ddffcae810c9e652173bd82c143449b901fbec22662ef3d37be99e9c436ea6b
 
 // All that this program may access. If its code needs more, stet check says what to add.
 limits src/main.stet
-  may read /etc/localtime, /usr/share/zoneinfo
+  may read /proc, /etc/localtime, /usr/share/zoneinfo
   may edit args
   may run /bin/sh -c *
   only src/linux may use exec.any_program
+  only src/processes may use ProcessControl.signal_exact

@@ -6,6 +6,7 @@ import ./desk { Desk }
 import ./edition { Attempt }
 import ./endings
 import ./journal { Ticket }
+import ./processes
 import ./shell { Ending, Report, Shell }
 
 // How long a command has to clean up, between SIGTERM and SIGKILL.
@@ -13,6 +14,11 @@ pub const grace = 3s
 
 // Enough of a probe's output to hold its answer, or its reason for having none.
 const tail_bytes = 4096
+
+const poll_interval = 100ms
+
+// Where a command finds the lock on its output file. It's above those that shell scripts use.
+const lock_fd = 100
 
 pub data Linux {}
 
@@ -29,6 +35,7 @@ fn start_options(desk: Desk, attempt: Attempt) -> exec.Start {
     error: :same_as_output,
     folder: desk.folder,
     env: [exec.Variable { name: "EDITION_STEP", value: attempt.step }],
+    limits: processes.limits_that_mark(attempt.mark),
     // A tree ends only when all that the command started has, even what left its process group.
     group: :tree(0s),
     ends_group: :after(grace),
@@ -46,18 +53,74 @@ fn last_line(file: io.File) -> List<u8> {
   }
 }
 
-fn run_attempt(desk: Desk, attempt: Attempt) -> Report {
+// The output file is locked, and the command's tree is handed that lock. So the file stays locked
+// for as long as the tree lasts, even if this program doesn't.
+fn run_in_tree(desk: Desk, attempt: Attempt) -> exec.RunResult {
   output = io.open_to_write(desk.output_file(attempt))
-  result = exec.run(
+  output.lock(0s)
+  lock = match Exec.from_file(output.handle, 0) {
+    :ok(conn) => conn
+    :failed(reason) => fail output.error(reason)
+  }
+
+  exec.run(
     exec.any_program("/bin/sh", ["-c", "--", attempt.command]),
-    start_options(desk, attempt),
+    exec.Start { ..start_options(desk, attempt), extra_fds: [lock.id()], first_extra_fd: lock_fd },
     timeout: attempt.limit,
     stop: exec.StopOptions { grace },
   ) catch e {
     e.result
   }
+}
 
-  if tasks.is_canceled() { return :unsettled("the runner was interrupted") }
-  answer = if attempt.work is :probe { last_line(output) } else { [] }
-  :ended(endings.ending_of(attempt, result, answer))
+fn is_output_locked(desk: Desk, attempt: Attempt) -> Bool {
+  output = io.open(desk.output_file(attempt)) catch io.Error { reason: :missing, .. } {
+    return false
+  }
+
+  output.lock(0s, shared: true) catch io.Error { reason: :busy, .. } { return true }
+  false
+}
+
+// The lock covers a process that can't be seen, and the mark one that has closed its files.
+fn is_running(desk: Desk, attempt: Attempt) -> Bool {
+  is_output_locked(desk, attempt) or not processes.marked(attempt.mark).is_empty()
+}
+
+fn ends_within(desk: Desk, attempt: Attempt, time: Duration) -> Bool {
+  deadline = Clock.monotonic() + time
+  while is_running(desk, attempt) {
+    if Clock.monotonic() >= deadline or tasks.sleep(poll_interval) is not :woke { return false }
+  }
+
+  true
+}
+
+// Returns whether all of the attempt's processes are gone.
+fn stop(desk: Desk, attempt: Attempt) -> Bool {
+  processes.signal_marked(attempt.mark, :term)
+  if ends_within(desk, attempt, grace) { return true }
+
+  // A process may start another just before it's killed, so this takes several rounds.
+  deadline = Clock.monotonic() + grace
+  while Clock.monotonic() < deadline and not tasks.is_canceled() {
+    processes.signal_marked(attempt.mark, :kill)
+    if ends_within(desk, attempt, poll_interval) { return true }
+  }
+
+  false
+}
+
+fn unstoppable(desk: Desk, attempt: Attempt) -> Report {
+  :unsettled("a process won't stop, and may have {desk.output_file(attempt).display()} open")
+}
+
+fn run_attempt(desk: Desk, attempt: Attempt) -> Report {
+  run = run_in_tree(desk, attempt)
+  if tasks.is_canceled() { return shell.interrupted }
+
+  // A tree leaves processes behind if the one that tracks it is killed.
+  if not endings.is_clean(run) and not stop(desk, attempt) { return unstoppable(desk, attempt) }
+  answer = if attempt.work is :probe { last_line(io.open(desk.output_file(attempt))) } else { [] }
+  :ended(endings.ending_of(attempt, run, answer))
 }

@@ -17,8 +17,8 @@ pub port Shell {
 
 default Shell = linux.Linux {}
 
-const no_report: Report = :unsettled("the runner was interrupted")
+pub const interrupted: Report = :unsettled("the runner was interrupted")
 
 pub fn run(desk: Desk, ticket: Ticket) -> Report {
-  if Shell.run(desk, ticket) is :ok(report) { report } else { no_report }
+  if Shell.run(desk, ticket) is :ok(report) { report } else { interrupted }
 }

@@ -28,6 +28,15 @@ add_step early '(sleep 60; touch early) &'
 expect_exit 1 run hasty
 expect_text out 'early: do left processes behind'
 
+# If the process that tracks a command is killed, what the command started is still found. This one
+# has left the session, cleared its environment and closed its files.
+new_edition untracked 20s
+add_step stray "env -i setsid bash -c 'echo \$\$ > pid; exec 100>&- >&- 2>&-; exec sleep 60' & \
+  until [ -s pid ]; do sleep 0.05; done; kill -KILL \$PPID; wait"
+expect_exit 1 run untracked
+expect_text out 'stray: probe found it not done'
+has_ended untracked/pid
+
 # A second runner is kept out, and SIGTERM stops the first one's commands.
 new_edition busy 60s
 add_step long 'echo $$ > pid; sleep 60'
