@@ -29,3 +29,8 @@ pub fn run(desk: Desk, options: runner.Options) -> u8 {
   var log = journal.create(desk, plan_text)
   drive_and_report(edit log, options)
 }
+
+pub fn resume(desk: Desk, options: runner.Options) -> u8 {
+  var log = journal.open(desk)
+  drive_and_report(edit log, options)
+}

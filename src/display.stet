@@ -4,7 +4,7 @@ import system
 import time
 import unicode
 import zone { Zone }
-import ./board { State }
+import ./board { State, Work }
 import ./edition { Edition }
 import ./entries { Event }
 import ./plan { Plan, Step }
@@ -31,6 +31,12 @@ pub fn news(local: Zone, at: Moment, step: Str, text: Str) -> Text {
   "{local.format("%T", at)}  {step}: {printf.replace_control_chars(text)}\n"
 }
 
+pub fn settling(work: Work, patience: Duration) -> Text {
+  if patience < 1s { return "stopping whatever is left of its {work.name}" }
+  whole_seconds = time.format_duration(Duration.from_seconds(patience.seconds()))
+  "giving whatever is left of its {work.name} up to {whole_seconds} to end"
+}
+
 // A busy step is only being worked on if a runner is there to see it end.
 fn state_name(state: State, is_attended: Bool) -> Str {
   match state {
@@ -48,6 +54,7 @@ fn describe(event: Event) -> Text {
   match event {
     :opened(_) => "the edition was begun"
     :began(began) => "{began.work.name} began"
+    :settling(_) => "settling began"
     :ended(ended) => ended.note
     :ruled(ruled) => "{ruled.editor} ruled it {ruled.ruling.name.replace("_", " ")}: {ruled.reason}"
   }

@@ -14,6 +14,10 @@ pub data Attempt {
   limit: Duration,
 }
 
+// How much of the time limit is left. A clock that was set back can't make that more than all of
+// it.
+pub fn Attempt.time_left(self, now: Moment) -> Duration { max(@limit - max(now - @began, 0s), 0s) }
+
 fn command_for(step: Step, work: Work) -> Text {
   match work {
     :do => step.do_command
@@ -53,15 +57,24 @@ pub fn replay(journal: [Entry]) -> Edition? {
 
 pub fn Edition.step(self, at: Size) -> read Step { @board.plan.steps[at] }
 
+// The attempt that a step is busy with, if it is.
+pub fn Edition.open_attempt(self, at: Size) -> Attempt? {
+  if @board.states[at] is :busy(_) { @trails[at].attempt } else { none }
+}
+
+fn Edition.position_of(self, entry: Entry, name: Str) -> Size {
+  @board.plan.position_of(name)
+    else fail Damage { entry: entry.number, problem: "the plan has no step named {name}" }
+}
+
+fn out_of_turn(entry: Entry) -> Damage {
+  Damage { entry: entry.number, problem: "it doesn't follow from the entries before it" }
+}
+
 // Returns the step's position.
 fn Edition.move_step(edit self, entry: Entry, name: Str, move: Move) -> Size {
-  at = @board.plan.position_of(name)
-    else fail Damage { entry: entry.number, problem: "the plan has no step named {name}" }
-
-  if not @board.apply(at, move) {
-    fail Damage { entry: entry.number, problem: "it doesn't follow from the entries before it" }
-  }
-
+  at = @position_of(entry, name)
+  if not @board.apply(at, move) { fail out_of_turn(entry) }
   if move is :begin(:do | :undo) { @trails[at].entries.clear() }
   @trails[at].entries.push(entry)
   at
@@ -81,6 +94,9 @@ pub fn Edition.apply(edit self, entry: Entry) {
         began: entry.at,
         limit: @step(at).limit,
       }
+    }
+    :settling(settling) => {
+      if @open_attempt(@position_of(entry, settling.step)) is none { fail out_of_turn(entry) }
     }
     :ended(ended) => _ = @move_step(entry, ended.step, :end(ended.outcome))
     :ruled(ruled) => _ = @move_step(entry, ruled.step, :rule(ruled.ruling))

@@ -34,3 +34,10 @@ test "a journal that breaks the rules is damaged" {
   expect replayed([began("sports", :do)]) fails Damage { entry: 2, .. }
   expect replayed([:opened(PlanText { plan: "" })]) fails Damage { entry: 2, .. }
 }
+
+test "a survivor gets the rest of its time limit, however the clock has been set" {
+  attempt = replayed([began("ads", :do)]).open_attempt(1) else panic("it's busy")
+  expect attempt.time_left(attempt.began + 20s) == 40s
+  expect attempt.time_left(attempt.began + 2h) == 0s
+  expect attempt.time_left(attempt.began - 2h) == 1m
+}

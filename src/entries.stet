@@ -9,7 +9,7 @@ pub data Entry { number: Size, at: Moment, event: Event }
 
 pub Entry is Json { is_saved = true }
 
-pub type Event = opened(PlanText) | began(Began) | ended(Ended) | ruled(Ruled)
+pub type Event = opened(PlanText) | began(Began) | settling(Settling) | ended(Ended) | ruled(Ruled)
 
 pub Event is Json { tag = :member("type") }
 
@@ -21,6 +21,7 @@ pub type Mark = Int where 0 <= it < mark_count
 pub const mark_count = 1 << 53
 
 pub data Began { step: Text, work: Work, mark: Mark }
+pub data Settling { step: Text }
 pub data Ended { step: Text, outcome: Outcome, note: Text }
 pub data Ruled { step: Text, ruling: Ruling, editor: Text, reason: Text }
 

@@ -27,9 +27,17 @@ pub Linux is Shell {
     report = run_attempt(desk, ticket.attempt) catch e { :unsettled("{e}") }
     :ok(report)
   }
+
+  fn settle(self, desk: Desk, attempt: Attempt, patience: Duration) -> Shell.settle {
+    report = settle_attempt(desk, attempt, patience) catch e { :unsettled("{e}") }
+    :ok(report)
+  }
 }
 
 fn start_options(desk: Desk, attempt: Attempt) -> exec.Start {
+  // If the runner dies, work that changes things gets a harmless signal in place of SIGKILL, so
+  // that it can finish. The tree still kills it one time limit later, if nobody has settled it.
+  outlives_runner = attempt.work is not :probe
   exec.Start {
     output: :file(desk.output_file(attempt), :append),
     error: :same_as_output,
@@ -38,7 +46,8 @@ fn start_options(desk: Desk, attempt: Attempt) -> exec.Start {
     limits: processes.limits_that_mark(attempt.mark),
     // A tree ends only when all that the command started has, even what left its process group.
     group: :tree(0s),
-    ends_group: :after(grace),
+    ends_group: :after(if outlives_runner { attempt.limit } else { grace }),
+    parent_death_signal: if outlives_runner { :cont } else { none },
   }
 }
 
@@ -123,4 +132,20 @@ fn run_attempt(desk: Desk, attempt: Attempt) -> Report {
   if not endings.is_clean(run) and not stop(desk, attempt) { return unstoppable(desk, attempt) }
   answer = if attempt.work is :probe { last_line(io.open(desk.output_file(attempt))) } else { [] }
   :ended(endings.ending_of(attempt, run, answer))
+}
+
+fn settle_attempt(desk: Desk, attempt: Attempt, patience: Duration) -> Report {
+  how = if not is_running(desk, attempt) {
+    "wasn't seen to end"
+  } else if ends_within(desk, attempt, patience) {
+    "outlived its runner, and ended"
+  } else if tasks.is_canceled() {
+    return shell.interrupted
+  } else if stop(desk, attempt) {
+    "outlived its runner, and was stopped"
+  } else {
+    return unstoppable(desk, attempt)
+  }
+
+  :ended(Ending { outcome: :unseen, note: "{attempt.work.name} {how}" })
 }

@@ -17,9 +17,10 @@ import ./runner
 data Options { command: Command }
 
 type Command =
-  | check(folder: cli.File)     // read FOLDER/plan, and list its steps
-  | run(folder: cli.File, Run)  // begin the edition in FOLDER
-  | status(folder: cli.File)    // show each step's state, even while a runner is at work
+  | check(folder: cli.File)            // read FOLDER/plan, and list its steps
+  | run(folder: cli.File, Run)         // begin the edition in FOLDER
+  | status(folder: cli.File)           // show each step's state, even while a runner is at work
+  | resume(folder: cli.File, Recover)  // recover, and finish the edition
 
 type Positive = Size where it >= 1
 
@@ -27,7 +28,14 @@ data Run {
   jobs: Positive?,  // run at most N commands at once
 }
 
+data Recover {
+  jobs: Positive?,  // run at most N commands at once
+  stop: Bool,  // stop commands that outlived their runner, without waiting for their time limits
+}
+
 Options is cli.Cli { command as "COMMAND" }
+Command is cli.Cli { resume as "continue" }
+Recover is cli.Cli { jobs as "-j --jobs N" }
 Run is cli.Cli { jobs as "-j --jobs N" }
 
 fn desk_at(folder: cli.File) -> Desk { Desk { folder: folder.path() } }
@@ -36,11 +44,16 @@ fn Run.options(self) -> runner.Options {
   runner.Options { max_running: @jobs else tasks.unlimited }
 }
 
+fn Recover.options(self) -> runner.Options {
+  runner.Options { max_running: @jobs else tasks.unlimited, stops_survivors: @stop }
+}
+
 fn carry_out(command: Command) -> u8 {
   match command {
     :check(folder) => commands.check(desk_at(folder))
     :run(folder, run) => commands.run(desk_at(folder), run.options())
     :status(folder) => commands.status(desk_at(folder))
+    :resume(folder, recover) => commands.resume(desk_at(folder), recover.options())
   }
 }
 

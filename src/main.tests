@@ -14,6 +14,13 @@ fn code_of(arguments: Str) -> Int { run_command(arguments).exit_code }
 fn in_effect() -> Text { Pressroom.in_effect.keys().sorted().join(" ") }
 fn starts_of(command: Str) -> Int { Pressroom.started.count(started => started == command) }
 
+fn crash_after(time: Duration, arguments: Str) {
+  process = start_command(arguments)
+  wait(time)
+  process.signal(:kill)
+  expect process.wait_for_exit(1s) == 137
+}
+
 const everything = "ads layout pages plates trucks web"
 
 test "check lists the steps, or says what's wrong" with scenarios {
@@ -119,5 +126,56 @@ test "status shows a run in progress, and then what a crash left in doubt" with 
     expect process.wait_for_exit(1s) == 137
     after = run_command("status night").stdout
     expect after.count("IN DOUBT") == 2 and after.contains("No runner is at work.")
+  })
+}
+
+test "a command that outlived its runner may finish, and isn't repeated" with scenarios {
+  at_desk(() => {
+    expect code_of("continue night") == 2
+    crash_after(25s, "run night")
+    expect code_of("continue night") == 0
+    expect in_effect() == everything and starts_of("do plates") == 1
+    expect starts_of("probe plates") == 1 and Pressroom.started.size == 7
+  })
+}
+
+test "one that's stopped, by --stop or its time limit, is probed and run again" with scenarios {
+  at_desk(() => {
+    crash_after(25s, "run night")
+    is_late = each(true, false)
+    if is_late { wait(1m) }
+    expect code_of(if is_late { "continue night" } else { "continue night --stop" }) == 0
+    expect in_effect() == everything and starts_of("do plates") == 2
+  })
+}
+
+test "a process that won't stop holds its branch, and its step isn't probed" with scenarios {
+  at_desk(() => {
+    Pressroom.quirks["do pages"] = :wont_stop
+    crash_after(5s, "run night")
+    expect code_of("continue night") == 1
+    expect in_effect() == "ads web" and starts_of("probe pages") == 0
+
+    Pressroom.quirks.clear()
+    expect code_of("continue night") == 0 and in_effect() == everything
+  })
+}
+
+test "continue tries a failed step again" with scenarios {
+  at_desk(() => {
+    Pressroom.quirks["do layout"] = :fails_early
+    expect code_of("run night") == 1
+    Pressroom.quirks.clear()
+    expect code_of("continue night") == 0 and in_effect() == everything
+  })
+}
+
+test "Ctrl-C at any time is recovered like a crash" with scenarios {
+  at_desk(() => {
+    process = start_command("run night")
+    wait(each(5s, 10s, 15s, 25s, 35s))
+    process.signal(:int)
+    expect process.wait_for_exit(5s) == 130
+    expect code_of("continue night") == 0 and in_effect() == everything
   })
 }

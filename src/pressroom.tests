@@ -9,7 +9,7 @@ import ./journal { Ticket }
 import ./shell { Ending, Shell }
 
 // What goes wrong with a command, such as "do ads".
-pub type Quirk = fails_early | fails_late
+pub type Quirk = fails_early | fails_late | wont_stop
 
 pub shared type Room {
   pub quirks: Map<Text, Quirk> = Map(),
@@ -24,6 +24,7 @@ pub shared type Room {
 pub port Pressroom {
   start(attempt: Attempt)
   finish(step: Str) -> Outcome
+  settle(step: Str, may_finish: Bool) -> Bool
 }
 
 // The same dependencies as in helpers.courier_plan, including the indirect ones.
@@ -70,9 +71,16 @@ pub Room is Pressroom {
 
     if quirk is none { :succeeded } else { :failed }
   }
+
+  fn settle(edit self, step: Str, may_finish: Bool) -> Bool {
+    attempt = @live.get(step) else return true
+    if @quirks.get(attempt.command) is some(:wont_stop) { return false }
+    if may_finish { _ = @finish(step) } else { _ = @live.swap_remove(step) }
+    true
+  }
 }
 
-// Each command takes ten seconds.
+// Each command takes ten seconds, and one that has outlived its runner needs five more.
 pub data FakeShell {}
 
 pub FakeShell is Shell {
@@ -82,5 +90,14 @@ pub FakeShell is Shell {
     if tasks.sleep(10s) is not :woke { return :ok(:unsettled("interrupted")) }
     outcome = Pressroom.finish(attempt.step)
     :ok(:ended(Ending { outcome, note: "{attempt.work.name} {outcome.name}" }))
+  }
+
+  fn settle(self, _desk: Desk, attempt: Attempt, patience: Duration) -> Shell.settle {
+    if tasks.sleep(min(patience, 5s)) is not :woke { return :ok(:unsettled("interrupted")) }
+    if not Pressroom.settle(attempt.step, patience >= 5s) {
+      return :ok(:unsettled("it won't stop"))
+    }
+
+    :ok(:ended(Ending { outcome: :unseen, note: "{attempt.work.name} unseen" }))
   }
 }

@@ -6,14 +6,16 @@ import tasks
 import zone { Zone }
 import ./desk { Desk }
 import ./display
-import ./entries { Ended }
+import ./edition { Attempt }
+import ./entries { Ended, Settling }
 import ./journal { Journal, Ticket }
 import ./schedule
 import ./shell { Report }
 
-pub data Options { max_running: Size }
+// With `stops_survivors`, what outlived an earlier runner doesn't get the rest of its time limit.
+pub data Options { max_running: Size, stops_survivors: Bool = false }
 
-type Job = run(Size, Ticket)
+type Job = run(Size, Ticket) | settle(Size, Attempt, patience: Duration)
 
 data Finished { at: Size, report: Report }
 
@@ -28,6 +30,19 @@ type Runner {
 // The edition goes on even if nobody is reading, since the journal is the record.
 fn Runner.say(self, step: Str, news: Str) {
   io.write_stdout(display.news(@zone, Clock.now(), step, news)) catch _ {}
+}
+
+// Any step that's busy when a runner starts was left so by an earlier one.
+fn Runner.settle_survivors(edit self, edit journal: Journal, hand_out: fn(take Job)) {
+  for at in 0..journal.edition.board.states.size {
+    attempt = journal.edition.open_attempt(at) else continue
+    is_worth_waiting = attempt.work is not :probe and not @options.stops_survivors
+    patience = if is_worth_waiting { attempt.time_left(Clock.now()) } else { 0s }
+    journal.record(:settling(Settling { step: attempt.step }))
+    hand_out(:settle(at, attempt, patience))
+    @running += 1
+    @say(attempt.step, display.settling(attempt.work, patience))
+  }
 }
 
 fn Runner.begin_due(edit self, edit journal: Journal, hand_out: fn(take Job)) {
@@ -59,6 +74,7 @@ fn Runner.direct(
   hand_out: fn(take Job),
   next_report: fn() -> tasks.Next<Finished>,
 ) {
+  @settle_survivors(edit journal, hand_out)
   loop {
     @begin_due(edit journal, hand_out)
     if @running == 0 { return }
@@ -71,6 +87,7 @@ fn Runner.direct(
 fn carry_out(desk: Desk, job: Job) -> Finished {
   match job {
     :run(at, ticket) => Finished { at, report: shell.run(desk, ticket) }
+    :settle(at, attempt, patience) => Finished { at, report: shell.settle(desk, attempt, patience) }
   }
 }
 

@@ -1,6 +1,7 @@
 // The way to a step's processes. linux.stet is the real one, and the tests have a make-believe one.
 import ./board { Outcome }
 import ./desk { Desk }
+import ./edition { Attempt }
 import ./journal { Ticket }
 import ./linux
 
@@ -13,6 +14,9 @@ pub type Report = ended(Ending) | unsettled(why: Text)
 pub port Shell {
   // Runs a command to its end or its time limit.
   run(desk: Desk, ticket: Ticket) within forever -> ok(Report)
+
+  // Gives what's left of an earlier runner's command that long to end, and then stops it.
+  settle(desk: Desk, attempt: Attempt, patience: Duration) within forever -> ok(Report)
 }
 
 default Shell = linux.Linux {}
@@ -21,4 +25,8 @@ pub const interrupted: Report = :unsettled("the runner was interrupted")
 
 pub fn run(desk: Desk, ticket: Ticket) -> Report {
   if Shell.run(desk, ticket) is :ok(report) { report } else { interrupted }
+}
+
+pub fn settle(desk: Desk, attempt: Attempt, patience: Duration) -> Report {
+  if Shell.settle(desk, attempt, patience) is :ok(report) { report } else { interrupted }
 }

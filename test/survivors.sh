@@ -1,0 +1,65 @@
+#!/bin/sh
+# Kills a real runner, and checks what becomes of the commands that it had started.
+set -e
+. "$(dirname "$0")/lib.sh"
+
+# crash_during FOLDER: kills the runner once its command has written the file pid.
+crash_during() {
+  "$PROGRAM" run "$1" > /dev/null &
+  runner=$!
+  eventually test -s "$1/pid"
+  kill -KILL $runner
+  wait $runner 2> /dev/null || true
+}
+
+# Hangs the first time, with a child that's hard to find and to stop, and succeeds the second time.
+cat > stubborn <<'END'
+if [ -e pid ]; then
+  ! grep -qs '^State:[[:space:]]*[^Z[:space:]]' "/proc/$(cat pid)/status" && touch work
+  exit
+fi
+env -i setsid bash -c 'trap "" TERM; exec 100>&- >&- 2>&-; echo $$ > pid; exec sleep 60' &
+wait
+END
+
+# A survivor doesn't hold the runner's lock. It's waited for, and its work isn't repeated.
+new_edition patient 60s
+add_step work 'echo $$ > pid; until [ -e go ]; do sleep 0.05; done; echo once >> work; echo late'
+crash_during patient
+expect_exit 0 status patient
+expect_text out 'IN DOUBT'
+"$PROGRAM" continue patient > recovery &
+recovery=$!
+eventually grep -q 'giving whatever is left' recovery
+sleep 1
+touch patient/go
+wait $recovery
+expect_text recovery 'work: do outlived its runner, and ended'
+[ "$(cat patient/work)" = once ]
+expect_text patient/.edition/output/0002.work.do.log late
+
+# With --stop it's ended first, and then run again. Another edition's survivor is left alone.
+for folder in hurried bystander; do
+  new_edition $folder 60s
+  add_step work 'exec sh ../stubborn'
+  crash_during $folder
+done
+expect_exit 0 continue hurried --stop
+expect_text out 'work: do outlived its runner, and was stopped'
+if has_ended bystander/pid; then fail "another edition's process was stopped"; fi
+expect_exit 0 continue bystander --stop
+
+# If the tracker dies too, nothing holds the output's lock, and only the mark finds the process. It
+# gets the rest of its time limit.
+new_edition untracked 4s
+add_step work 'echo $PPID > tracker; exec sh ../stubborn'
+crash_during untracked
+kill -KILL "$(cat untracked/tracker)"
+expect_exit 0 continue untracked
+expect_text out 'work: do outlived its runner, and was stopped'
+
+# If nobody recovers the edition, a survivor still doesn't run forever.
+new_edition forgotten 3s
+add_step work 'exec sh ../stubborn'
+crash_during forgotten
+eventually has_ended forgotten/pid
