@@ -2,9 +2,14 @@
 import io
 import ./desk { Desk }
 import ./display
+import ./entries { Chose }
 import ./journal { Journal }
 import ./plan
 import ./runner
+import ./schedule
+
+// The command doesn't suit the edition as it stands.
+pub data Refusal { reason: Text }
 
 pub fn check(desk: Desk) -> u8 {
   io.write_stdout(display.outline(plan.parse(io.read_text(desk.plan_file()))))
@@ -20,7 +25,7 @@ pub fn status(desk: Desk) -> u8 {
 fn drive_and_report(edit log: Journal, options: runner.Options) -> u8 {
   runner.drive(edit log, options)
   io.write_stdout("\n" + display.status(log.edition, false, display.local_zone()))
-  if log.edition.board.states.all(state => state is :done) { 0 } else { 1 }
+  if schedule.has_arrived(log.edition.board, log.edition.direction) { 0 } else { 1 }
 }
 
 pub fn run(desk: Desk, options: runner.Options) -> u8 {
@@ -30,7 +35,22 @@ pub fn run(desk: Desk, options: runner.Options) -> u8 {
   drive_and_report(edit log, options)
 }
 
-pub fn resume(desk: Desk, options: runner.Options) -> u8 {
+pub fn resume(desk: Desk, options: runner.Options, is_redo: Bool) -> u8 {
   var log = journal.open(desk)
+
+  // After a crash during an unwind, "continue" could be meant as "go on unwinding".
+  if log.edition.direction is :unwind and not is_redo {
+    fail Refusal {
+      reason: "this edition was being unwound, so `unwind` again, or `continue --redo` to make it",
+    }
+  }
+
+  log.record(:chose(Chose { direction: :finish }))
+  drive_and_report(edit log, options)
+}
+
+pub fn unwind(desk: Desk, options: runner.Options) -> u8 {
+  var log = journal.open(desk)
+  log.record(:chose(Chose { direction: :unwind }))
   drive_and_report(edit log, options)
 }

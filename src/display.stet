@@ -4,10 +4,11 @@ import system
 import time
 import unicode
 import zone { Zone }
-import ./board { State, Work }
+import ./board { Board, State, Work }
 import ./edition { Edition }
-import ./entries { Event }
+import ./entries { Direction, Event }
 import ./plan { Plan, Step }
+import ./schedule
 
 fn names(plan: Plan, steps: [Size]) -> Text { steps.map(at => plan.steps[at].name).join(", ") }
 
@@ -53,10 +54,22 @@ fn state_name(state: State, is_attended: Bool) -> Str {
 fn describe(event: Event) -> Text {
   match event {
     :opened(_) => "the edition was begun"
+    :chose(chose) => "the editor chose to {chose.direction.name}"
     :began(began) => "{began.work.name} began"
     :settling(_) => "settling began"
     :ended(ended) => ended.note
     :ruled(ruled) => "{ruled.editor} ruled it {ruled.ruling.name.replace("_", " ")}: {ruled.reason}"
+  }
+}
+
+// What keeps a step whose state is known from going in that direction.
+fn obstacle(board: Board, at: Size, direction: Direction) -> Text? {
+  steps = board.plan.steps
+  match (direction, board.states[at]) {
+    (:finish, :not_done) => "waits for {steps[try board.unmet_need(at)].name}"
+    (:unwind, :done) if steps[at].is_irreversible() => "can't be undone"
+    (:unwind, :done) => "kept for {steps[try board.holder(at)].name}"
+    else => none
   }
 }
 
@@ -69,10 +82,7 @@ fn detail(edition: Edition, at: Size) -> Text {
     if not is_superseded { parts.push(describe(entry.event)) }
   }
 
-  if edition.board.unmet_need(at) is some(need) {
-    parts.push("waits for {edition.step(need).name}")
-  }
-
+  if obstacle(edition.board, at, edition.direction) is some(text) { parts.push(text) }
   parts.join("; ")
 }
 
@@ -82,8 +92,19 @@ fn label(step: Step) -> Text {
 
 fn advice(edition: Edition, is_attended: Bool) -> Text {
   if is_attended { return "A runner is at work." }
-  if edition.board.states.all(state => state is :done) { return "The edition is finished." }
-  "No runner is at work."
+  board = edition.board
+  is_unwinding = edition.direction is :unwind
+  if schedule.has_arrived(board, edition.direction) {
+    return if is_unwinding { "The edition is unwound." } else { "The edition is finished." }
+  }
+
+  is_all_known = board.states.all(state => state is :done | :not_done)
+  if is_unwinding and is_all_known and schedule.due(board, :unwind).is_empty() {
+    return "The edition is unwound as far as its irreversible steps allow."
+  }
+
+  next = if is_unwinding { "`unwind` again" } else { "`continue` or `unwind`" }
+  "No runner is at work. You can {next}."
 }
 
 pub fn status(edition: Edition, is_attended: Bool, local: Zone) -> Text {

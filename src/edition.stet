@@ -1,6 +1,6 @@
 // An edition's state, as its journal's entries add up to it.
 import ./board { Board, Move, Work }
-import ./entries { Damage, Entry, Mark }
+import ./entries { Damage, Direction, Entry, Mark }
 import ./plan { Plan, Step }
 
 // One run of one command. `entry` is the number of the journal entry that announced it.
@@ -33,6 +33,7 @@ pub type Edition {
   pub readonly board: Board,
   pub readonly opened: Moment,
   pub readonly entry_count: Size = 1,
+  pub readonly direction: Direction = :finish,
   pub readonly trails: List<Trail>,
 }
 
@@ -83,6 +84,7 @@ fn Edition.move_step(edit self, entry: Entry, name: Str, move: Move) -> Size {
 pub fn Edition.apply(edit self, entry: Entry) {
   match entry.event {
     :opened(_) => fail Damage { entry: entry.number, problem: "the edition is already open" }
+    :chose(chose) => @direction = chose.direction
     :began(began) => {
       at = @move_step(entry, began.step, :begin(began.work))
       @trails[at].attempt = Attempt {

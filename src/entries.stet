@@ -9,12 +9,22 @@ pub data Entry { number: Size, at: Moment, event: Event }
 
 pub Entry is Json { is_saved = true }
 
-pub type Event = opened(PlanText) | began(Began) | settling(Settling) | ended(Ended) | ruled(Ruled)
+pub type Event =
+  | opened(PlanText)
+  | chose(Chose)
+  | began(Began)
+  | settling(Settling)
+  | ended(Ended)
+  | ruled(Ruled)
 
 pub Event is Json { tag = :member("type") }
 
 // The whole plan file, so that recovery never depends on a file that someone may have edited.
 pub data PlanText { plan: Text }
+
+pub type Direction = finish | unwind
+
+pub data Chose { direction: Direction }
 
 // Tells one command's processes from all others. It's small enough for any reader of JSON.
 pub type Mark = Int where 0 <= it < mark_count

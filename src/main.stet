@@ -4,6 +4,7 @@
 import cli
 import io
 import sockets
+import system
 import tasks
 import ./commands
 import ./desk { Desk }
@@ -17,10 +18,11 @@ import ./runner
 data Options { command: Command }
 
 type Command =
-  | check(folder: cli.File)            // read FOLDER/plan, and list its steps
-  | run(folder: cli.File, Run)         // begin the edition in FOLDER
-  | status(folder: cli.File)           // show each step's state, even while a runner is at work
-  | resume(folder: cli.File, Recover)  // recover, and finish the edition
+  | check(folder: cli.File)           // read FOLDER/plan, and list its steps
+  | run(folder: cli.File, Run)        // begin the edition in FOLDER
+  | status(folder: cli.File)          // show each step's state, even while a runner is at work
+  | resume(folder: cli.File, Resume)  // recover, and finish the edition
+  | unwind(folder: cli.File, Unwind)  // recover, and undo all that can be undone
 
 type Positive = Size where it >= 1
 
@@ -28,32 +30,36 @@ data Run {
   jobs: Positive?,  // run at most N commands at once
 }
 
-data Recover {
+data Resume {
   jobs: Positive?,  // run at most N commands at once
-  stop: Bool,  // stop commands that outlived their runner, without waiting for their time limits
+  stop: Bool,       // stop commands that outlived their runner, and don't wait for them
+  redo: Bool,       // finish an edition that was being unwound
+}
+
+data Unwind {
+  jobs: Positive?,  // run at most N commands at once
+  stop: Bool,       // stop commands that outlived their runner, and don't wait for them
 }
 
 Options is cli.Cli { command as "COMMAND" }
 Command is cli.Cli { resume as "continue" }
-Recover is cli.Cli { jobs as "-j --jobs N" }
 Run is cli.Cli { jobs as "-j --jobs N" }
+Resume is cli.Cli { jobs as "-j --jobs N" }
+Unwind is cli.Cli { jobs as "-j --jobs N" }
 
 fn desk_at(folder: cli.File) -> Desk { Desk { folder: folder.path() } }
 
-fn Run.options(self) -> runner.Options {
-  runner.Options { max_running: @jobs else tasks.unlimited }
-}
-
-fn Recover.options(self) -> runner.Options {
-  runner.Options { max_running: @jobs else tasks.unlimited, stops_survivors: @stop }
+fn pace(jobs: Positive?, stop: Bool) -> runner.Options {
+  runner.Options { max_running: jobs else tasks.unlimited, stops_survivors: stop }
 }
 
 fn carry_out(command: Command) -> u8 {
   match command {
     :check(folder) => commands.check(desk_at(folder))
-    :run(folder, run) => commands.run(desk_at(folder), run.options())
+    :run(folder, run) => commands.run(desk_at(folder), pace(run.jobs, false))
     :status(folder) => commands.status(desk_at(folder))
-    :resume(folder, recover) => commands.resume(desk_at(folder), recover.options())
+    :resume(folder, how) => commands.resume(desk_at(folder), pace(how.jobs, how.stop), how.redo)
+    :unwind(folder, how) => commands.unwind(desk_at(folder), pace(how.jobs, how.stop))
   }
 }
 
@@ -71,6 +77,7 @@ fn carry_out_and_report(command: Command) -> u8 {
     if tasks.is_canceled() { return 1 }
     match e {
       plan.Mistake(mistake) => io.report(2, "edition: plan, {mistake}")
+      commands.Refusal(refusal) => io.report(2, "edition: {system.unquoted_line(refusal.reason)}")
       journal.Unavailable(why) => report_unavailable(why)
       entries.Damage(damage) => io.report(4, "edition: {damage}")
       io.Error(error) => io.report(4, "edition: {error}")

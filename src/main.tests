@@ -179,3 +179,48 @@ test "Ctrl-C at any time is recovered like a crash" with scenarios {
     expect code_of("continue night") == 0 and in_effect() == everything
   })
 }
+
+test "unwind undoes what was done, including what only a probe can show" with scenarios {
+  at_desk(() => {
+    crash_after(15s, "run night")
+    result = run_command("unwind night")
+    expect result.exit_code == 0 and result.stdout.ends_with("The edition is unwound.\n")
+    expect in_effect() == "" and starts_of("undo layout") == 1 and starts_of("do plates") == 0
+  })
+}
+
+test "unwind never passes the plates, even if the journal didn't see them go" with scenarios {
+  at_desk(() => {
+    if each(true, false) { crash_after(25s, "run night") } else { expect code_of("run night") == 0 }
+    result = run_command("unwind night")
+    expect result.exit_code == 1 and in_effect() == "ads layout pages plates"
+    expect result.stdout.contains("kept for plates") and result.stdout.contains("can't be undone")
+    expect result.stdout.ends_with("unwound as far as its irreversible steps allow.\n")
+  })
+}
+
+test "unwind --stop can catch the plates before they go" with scenarios {
+  at_desk(() => {
+    crash_after(25s, "run night")
+    expect code_of("unwind night --stop") == 0 and in_effect() == ""
+  })
+}
+
+test "an undo that fails holds what its step depends on, until the next unwind" with scenarios {
+  at_desk(() => {
+    crash_after(15s, "run night")
+    Pressroom.quirks["undo web"] = :fails_early
+    expect code_of("unwind night") == 1 and in_effect() == "ads web" and starts_of("undo web") == 1
+    Pressroom.quirks["undo web"] = :fails_late
+    expect code_of("unwind night") == 0 and in_effect() == ""
+  })
+}
+
+test "continue doesn't turn an unwind around unless it's told to" with scenarios {
+  at_desk(() => {
+    crash_after(15s, "run night")
+    crash_after(20s, "unwind night")
+    expect code_of("continue night") == 2 and starts_of("do plates") == 0
+    expect code_of("continue night --redo") == 0 and in_effect() == everything
+  })
+}

@@ -13,7 +13,7 @@ import ./schedule
 import ./shell { Report }
 
 // With `stops_survivors`, what outlived an earlier runner doesn't get the rest of its time limit.
-pub data Options { max_running: Size, stops_survivors: Bool = false }
+pub data Options { max_running: Size, stops_survivors: Bool }
 
 type Job = run(Size, Ticket) | settle(Size, Attempt, patience: Duration)
 
@@ -46,7 +46,7 @@ fn Runner.settle_survivors(edit self, edit journal: Journal, hand_out: fn(take J
 }
 
 fn Runner.begin_due(edit self, edit journal: Journal, hand_out: fn(take Job)) {
-  for due in schedule.due(journal.edition.board) {
+  for due in schedule.due(journal.edition.board, journal.edition.direction) {
     if @running >= @options.max_running or tasks.is_canceled() { return }
     if due.work is not :probe and not @tried.add(due.at) { continue }
     hand_out(:run(due.at, journal.begin(due.at, due.work)))

@@ -1,15 +1,51 @@
 // Picks the work to begin next. This only proposes, and the board has the last word.
 import ./board { Board, Work }
+import ./entries { Direction }
 
 pub data Due { at: Size, work: Work }
 
-// Probes come first, since other work may be waiting for their answers.
-pub fn due(board: Board) -> List<Due> {
-  var probes = List<Due>(), others = List<Due>()
-  for at, state in board.states {
-    if state is :unprobed { probes.push(Due { at, work: :probe }) }
-    if board.allows(at, :begin(:do)) { others.push(Due { at, work: :do }) }
+// For each step, whether one that depends on it may be in effect. Asking the board about each step
+// in turn would take a pass for each.
+fn held_steps(board: Board) -> List<Bool> {
+  var is_held = List.filled(board.states.size, false)
+  for at, step in board.plan.steps {
+    if board.states[at] is :not_done { continue }
+    for need in step.needs { is_held[need] = true }
   }
 
-  probes + others
+  is_held
+}
+
+fn work_due(board: Board, direction: Direction) -> List<Due> {
+  var found = List<Due>()
+  match direction {
+    :finish => for at in 0..board.states.size {
+      if board.allows(at, :begin(:do)) { found.push(Due { at, work: :do }) }
+    }
+    :unwind => for at, is_held in reverse held_steps(board) {
+      is_reversible = not board.plan.steps[at].is_irreversible()
+      if board.states[at] is :done and is_reversible and not is_held {
+        found.push(Due { at, work: :undo })
+      }
+    }
+  }
+
+  found
+}
+
+// Probes come first, since other work may be waiting for their answers.
+pub fn due(board: Board, direction: Direction) -> List<Due> {
+  var probes = List<Due>()
+  for at, state in board.states {
+    if state is :unprobed { probes.push(Due { at, work: :probe }) }
+  }
+
+  probes + work_due(board, direction)
+}
+
+pub fn has_arrived(board: Board, direction: Direction) -> Bool {
+  match direction {
+    :finish => board.states.all(state => state is :done)
+    :unwind => board.states.all(state => state is :not_done)
+  }
 }
