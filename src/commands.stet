@@ -2,7 +2,7 @@
 import io
 import ./desk { Desk }
 import ./display
-import ./entries { Chose }
+import ./entries { Chose, Ruled }
 import ./journal { Journal }
 import ./plan
 import ./runner
@@ -23,7 +23,7 @@ pub fn status(desk: Desk) -> u8 {
 }
 
 fn drive_and_report(edit log: Journal, options: runner.Options) -> u8 {
-  runner.drive(edit log, options)
+  runner.drive(edit log, :whole_edition, options)
   io.write_stdout("\n" + display.status(log.edition, false, display.local_zone()))
   if schedule.has_arrived(log.edition.board, log.edition.direction) { 0 } else { 1 }
 }
@@ -53,4 +53,24 @@ pub fn unwind(desk: Desk, options: runner.Options) -> u8 {
   var log = journal.open(desk)
   log.record(:chose(Chose { direction: :unwind }))
   drive_and_report(edit log, options)
+}
+
+// A ruling is only taken once the step's processes are gone and its probe has had its say.
+pub fn rule(desk: Desk, ruled: Ruled) -> u8 {
+  var log = journal.open(desk)
+  at = log.edition.board.plan.position_of(ruled.step)
+    else fail Refusal { reason: "the plan has no step named {ruled.step}" }
+
+  runner.drive(edit log, :examine(at), runner.Options { max_running: 1, stops_survivors: false })
+  match log.edition.board.states[at] {
+    :undecided => log.record(:ruled(ruled))
+    :done => fail Refusal { reason: "{ruled.step} is known to be done, and takes no ruling" }
+    :not_done => fail Refusal {
+      reason: "{ruled.step} is known not to be done, and takes no ruling",
+    }
+    :busy(_) | :unprobed => fail Refusal { reason: "{ruled.step} may still be running" }
+  }
+
+  io.write_stdout(display.status(log.edition, false, display.local_zone()))
+  0
 }

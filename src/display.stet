@@ -98,6 +98,13 @@ fn advice(edition: Edition, is_attended: Bool) -> Text {
     return if is_unwinding { "The edition is unwound." } else { "The edition is finished." }
   }
 
+  if board.states.find(:undecided) is some(at) {
+    return """
+      Look at what {edition.step(at).name} left, and then record your ruling:
+        edition rule FOLDER {edition.step(at).name} done|not-done --by NAME --why REASON
+      """
+  }
+
   is_all_known = board.states.all(state => state is :done | :not_done)
   if is_unwinding and is_all_known and schedule.due(board, :unwind).is_empty() {
     return "The edition is unwound as far as its irreversible steps allow."

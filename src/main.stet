@@ -6,6 +6,7 @@ import io
 import sockets
 import system
 import tasks
+import ./board
 import ./commands
 import ./desk { Desk }
 import ./entries
@@ -23,6 +24,8 @@ type Command =
   | status(folder: cli.File)          // show each step's state, even while a runner is at work
   | resume(folder: cli.File, Resume)  // recover, and finish the edition
   | unwind(folder: cli.File, Unwind)  // recover, and undo all that can be undone
+  // say done or not-done, where a probe can't tell
+  | rule(folder: cli.File, step: Text, ruling: board.Ruling, Rule)
 
 type Positive = Size where it >= 1
 
@@ -41,11 +44,19 @@ data Unwind {
   stop: Bool,       // stop commands that outlived their runner, and don't wait for them
 }
 
+type Words = Text where not it.is_blank(), "can't be blank"
+
+data Rule {
+  by: Words,   // who is ruling
+  why: Words,  // what they saw
+}
+
 Options is cli.Cli { command as "COMMAND" }
 Command is cli.Cli { resume as "continue" }
 Run is cli.Cli { jobs as "-j --jobs N" }
 Resume is cli.Cli { jobs as "-j --jobs N" }
 Unwind is cli.Cli { jobs as "-j --jobs N" }
+Rule is cli.Cli { by as "--by NAME", why as "--why REASON" }
 
 fn desk_at(folder: cli.File) -> Desk { Desk { folder: folder.path() } }
 
@@ -60,6 +71,14 @@ fn carry_out(command: Command) -> u8 {
     :status(folder) => commands.status(desk_at(folder))
     :resume(folder, how) => commands.resume(desk_at(folder), pace(how.jobs, how.stop), how.redo)
     :unwind(folder, how) => commands.unwind(desk_at(folder), pace(how.jobs, how.stop))
+    :rule(folder, step, ruling, rule) => {
+      commands.rule(desk_at(folder), entries.Ruled {
+        step,
+        ruling,
+        editor: rule.by,
+        reason: rule.why,
+      })
+    }
   }
 }
 

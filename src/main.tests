@@ -224,3 +224,54 @@ test "continue doesn't turn an unwind around unless it's told to" with scenarios
     expect code_of("continue night --redo") == 0 and in_effect() == everything
   })
 }
+
+fn rule(step_and_ruling: Str) -> Int {
+  code_of("rule night {step_and_ruling} --by Ann --why looked")
+}
+
+test "a branch whose probe can't tell waits for a ruling, and the others go on" with scenarios {
+  at_desk(() => {
+    Pressroom.quirks["probe pages"] = :fails_early
+    crash_after(5s, "run night")
+    result = run_command("continue night")
+    expect result.exit_code == 1 and result.stdout.contains("edition rule FOLDER pages")
+    expect in_effect() == "ads pages web"
+
+    Pressroom.quirks.clear()
+    expect code_of("continue night") == 1 and starts_of("probe pages") == 1
+    expect rule("pages done") == 0 and in_effect() == "ads pages web"
+    expect run_command("status night").stdout.contains("Ann ruled it done: looked")
+    expect code_of("continue night") == 0 and starts_of("do pages") == 1
+  })
+}
+
+test "plates that may be out hold an unwind until the editor rules that they aren't"
+    with scenarios {
+  at_desk(() => {
+    Pressroom.quirks["probe plates"] = :fails_early
+    crash_after(25s, "run night")
+    expect code_of("unwind night --stop") == 1 and in_effect() == "ads layout pages"
+    expect rule("plates not-done") == 0
+    expect code_of("unwind night") == 0 and in_effect() == ""
+  })
+}
+
+test "a ruling is refused where there's better evidence, or none was asked for" with scenarios {
+  at_desk(() => {
+    Pressroom.quirks["do ads"] = :wont_stop
+    crash_after(5s, "run night")
+    expect rule("pages not-done") == 2
+    expect Pressroom.started == ["do pages", "do ads", "probe pages"]
+    for step in ["ads", "layout", "sports"] { expect rule("{step} done") == 2 }
+    expect not (read_file("night/.edition/journal") else "ruled").contains("ruled")
+  })
+}
+
+test "a ruling straight after a crash probes first, and needs a name and a reason" with scenarios {
+  at_desk(() => {
+    Pressroom.quirks["probe ads"] = :fails_early
+    crash_after(5s, "run night")
+    expect code_of("rule night ads done --by Ann") == 2
+    expect rule("ads done") == 0 and starts_of("probe ads") == 1
+  })
+}

@@ -4,6 +4,7 @@ import io
 import queue { Queue }
 import tasks
 import zone { Zone }
+import ./board { Work }
 import ./desk { Desk }
 import ./display
 import ./edition { Attempt }
@@ -15,11 +16,23 @@ import ./shell { Report }
 // With `stops_survivors`, what outlived an earlier runner doesn't get the rest of its time limit.
 pub data Options { max_running: Size, stops_survivors: Bool }
 
+// How much a runner takes on: all that the edition's direction calls for, or only finding out what
+// became of one step.
+pub type Errand = whole_edition | examine(Size)
+
+fn Errand.covers(self, at: Size, work: Work) -> Bool {
+  match self {
+    :whole_edition => true
+    :examine(step) => at == step and work is :probe
+  }
+}
+
 type Job = run(Size, Ticket) | settle(Size, Attempt, patience: Duration)
 
 data Finished { at: Size, report: Report }
 
 type Runner {
+  errand: Errand,
   options: Options,
   zone: Zone,
   running: Size = 0,
@@ -35,6 +48,7 @@ fn Runner.say(self, step: Str, news: Str) {
 // Any step that's busy when a runner starts was left so by an earlier one.
 fn Runner.settle_survivors(edit self, edit journal: Journal, hand_out: fn(take Job)) {
   for at in 0..journal.edition.board.states.size {
+    if not @errand.covers(at, :probe) { continue }
     attempt = journal.edition.open_attempt(at) else continue
     is_worth_waiting = attempt.work is not :probe and not @options.stops_survivors
     patience = if is_worth_waiting { attempt.time_left(Clock.now()) } else { 0s }
@@ -48,6 +62,7 @@ fn Runner.settle_survivors(edit self, edit journal: Journal, hand_out: fn(take J
 fn Runner.begin_due(edit self, edit journal: Journal, hand_out: fn(take Job)) {
   for due in schedule.due(journal.edition.board, journal.edition.direction) {
     if @running >= @options.max_running or tasks.is_canceled() { return }
+    if not @errand.covers(due.at, due.work) { continue }
     if due.work is not :probe and not @tried.add(due.at) { continue }
     hand_out(:run(due.at, journal.begin(due.at, due.work)))
     @running += 1
@@ -98,10 +113,10 @@ fn send<T: Owned>(to: fn(take queue.Request<T>) -> queue.Response<T>, take item:
 
 // Returns when nothing more can be done. If it's canceled, it stops the commands and records
 // nothing more, so they're recovered in the same way as after a crash.
-pub fn drive(edit journal: Journal, options: Options) {
+pub fn drive(edit journal: Journal, errand: Errand, options: Options) {
   desk = copy journal.desk
   step_count = journal.edition.board.states.size
-  var runner = Runner { options, zone: display.local_zone() }, disk_error: io.Error? = none
+  var runner = Runner { errand, options, zone: display.local_zone() }, disk_error: io.Error? = none
   Queue<Job>.new(step_count).with_handle(jobs => {
     Queue<Finished>.new(step_count).with_handle(reports => {
       _ = tasks.all(
