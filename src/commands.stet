@@ -5,6 +5,7 @@ import ./display
 import ./entries { Chose, Ruled }
 import ./journal { Journal }
 import ./plan
+import ./preview { look }
 import ./runner
 import ./schedule
 
@@ -33,6 +34,11 @@ pub fn run(desk: Desk, options: runner.Options) -> u8 {
   _ = plan.parse(plan_text)  // A plan with a mistake mustn't begin a journal.
   var log = journal.create(desk, plan_text)
   drive_and_report(edit log, options)
+}
+
+pub fn preview(desk: Desk) -> u8 {
+  io.write_stdout(display.preview(look(journal.open(desk))))
+  0
 }
 
 pub fn resume(desk: Desk, options: runner.Options, is_redo: Bool) -> u8 {

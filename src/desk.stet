@@ -9,7 +9,8 @@ pub fn Desk.journal_file(self) -> Path { "{@folder}/.edition/journal" }
 pub fn Desk.output_folder(self) -> Path { "{@folder}/.edition/output" }
 
 pub fn Desk.output_file(self, attempt: Attempt) -> Path {
-  "{@output_folder()}/{attempt.entry.zero_pad(4)}.{attempt.step}.{attempt.work.name}.log"
+  prefix = attempt.entry.map(number => number.zero_pad(4)) else "preview"
+  "{@output_folder()}/{prefix}.{attempt.step}.{attempt.work.name}.log"
 }
 
 // The number of the journal entry that an output file's name begins with.

@@ -8,6 +8,7 @@ import ./board { Board, State, Work }
 import ./edition { Edition }
 import ./entries { Direction, Event }
 import ./plan { Plan, Step }
+import ./preview { Preview }
 import ./schedule
 
 fn names(plan: Plan, steps: [Size]) -> Text { steps.map(at => plan.steps[at].name).join(", ") }
@@ -111,7 +112,7 @@ fn advice(edition: Edition, is_attended: Bool) -> Text {
   }
 
   next = if is_unwinding { "`unwind` again" } else { "`continue` or `unwind`" }
-  "No runner is at work. You can {next}."
+  "No runner is at work. You can `preview` the recovery, and then {next}."
 }
 
 pub fn status(edition: Edition, is_attended: Bool, local: Zone) -> Text {
@@ -131,4 +132,38 @@ pub fn status(edition: Edition, is_attended: Bool, local: Zone) -> Text {
     {done_count} of {states.size} done. {advice(edition, is_attended)}
 
     """
+}
+
+// What going in a direction would do with a step, given the board before and after.
+fn prospect(before: Board, after: Board, at: Size, direction: Direction) -> Text {
+  match (before.states[at], after.states[at]) {
+    (:busy(_) | :unprobed, _) => "settle and probe it first"
+    (:undecided, _) => "waits for a ruling"
+    (:not_done, :done) => "run it"
+    (:done, :not_done) => "undo it"
+    else => obstacle(after, at, direction) else "-"
+  }
+}
+
+pub fn preview(seen: Preview) -> Text {
+  board = seen.board
+  finished = schedule.forecast(board, :finish)
+  unwound = schedule.forecast(board, :unwind)
+  var rows: List<List<Text>> = [["STEP", "FOUND", "IF YOU CONTINUE", "IF YOU UNWIND"]]
+  for at, step in board.plan.steps {
+    rows.push([
+      label(step),
+      state_name(board.states[at], false),
+      prospect(board, finished, at, :finish),
+      prospect(board, unwound, at, :unwind),
+    ])
+  }
+
+  var text = ""
+  for finding in seen.findings {
+    text.add("{board.plan.steps[finding.at].name}: {printf.replace_control_chars(finding.note)}\n")
+  }
+
+  if seen.findings.is_empty() { text.add("No step needed a probe.\n") }
+  "{text}\n{unicode.format_table(rows, [])}\nThis is a preview. Nothing was stopped or recorded.\n"
 }

@@ -3,9 +3,10 @@ import ./board { Board, Move, Work }
 import ./entries { Damage, Direction, Entry, Mark }
 import ./plan { Plan, Step }
 
-// One run of one command. `entry` is the number of the journal entry that announced it.
+// One run of one command. `entry` is the number of the journal entry that announced it, or none
+// for a preview's probe.
 pub data Attempt {
-  entry: Size,
+  entry: Size?,
   step: Text,
   work: Work,
   command: Text,
@@ -24,6 +25,11 @@ fn command_for(step: Step, work: Work) -> Text {
     :undo => step.undo_command else panic("the board lets no irreversible step be undone")
     :probe => step.probe_command
   }
+}
+
+pub fn Attempt.of(step: Step, work: Work, entry: Size?, mark: Mark, began: Moment) -> Attempt {
+  command = command_for(step, work)
+  Attempt { entry, step: step.name, work, command, mark, began, limit: step.limit }
 }
 
 // A step's latest attempt, and its entries since it was last begun or undone.
@@ -87,15 +93,7 @@ pub fn Edition.apply(edit self, entry: Entry) {
     :chose(chose) => @direction = chose.direction
     :began(began) => {
       at = @move_step(entry, began.step, :begin(began.work))
-      @trails[at].attempt = Attempt {
-        entry: entry.number,
-        step: began.step,
-        work: began.work,
-        command: command_for(@step(at), began.work),
-        mark: began.mark,
-        began: entry.at,
-        limit: @step(at).limit,
-      }
+      @trails[at].attempt = Attempt.of(@step(at), began.work, entry.number, began.mark, entry.at)
     }
     :settling(settling) => {
       if @open_attempt(@position_of(entry, settling.step)) is none { fail out_of_turn(entry) }

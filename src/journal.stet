@@ -118,3 +118,12 @@ pub fn Journal.begin(edit self, at: Size, work: Work) -> Ticket {
   @record(:began(Began { step: @edition.step(at).name, work, mark }))
   Ticket { attempt: @edition.trails[at].attempt else panic("it was just recorded") }
 }
+
+// A probe only looks, so a preview may run one without an entry.
+pub fn Journal.unrecorded_probe(self, at: Size) -> Ticket {
+  claim result.attempt.work is :probe
+  claim result.attempt.command == @edition.board.plan.steps[at].probe_command
+
+  mark = Random.below(entries.mark_count)
+  Ticket { attempt: Attempt.of(@edition.step(at), :probe, none, mark, Clock.now()) }
+}

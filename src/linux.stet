@@ -28,6 +28,10 @@ pub Linux is Shell {
     :ok(report)
   }
 
+  fn survivors(self, desk: Desk, attempt: Attempt) -> Shell.survivors {
+    find_survivors(desk, attempt) catch e { :running("the search failed: {e}") }
+  }
+
   fn settle(self, desk: Desk, attempt: Attempt, patience: Duration) -> Shell.settle {
     report = settle_attempt(desk, attempt, patience) catch e { :unsettled("{e}") }
     :ok(report)
@@ -67,6 +71,7 @@ fn last_line(file: io.File) -> List<u8> {
 fn run_in_tree(desk: Desk, attempt: Attempt) -> exec.RunResult {
   output = io.open_to_write(desk.output_file(attempt))
   output.lock(0s)
+  output.resize(0)  // An earlier preview's answer mustn't be taken for this one's.
   lock = match Exec.from_file(output.handle, 0) {
     :ok(conn) => conn
     :failed(reason) => fail output.error(reason)
@@ -94,6 +99,12 @@ fn is_output_locked(desk: Desk, attempt: Attempt) -> Bool {
 // The lock covers a process that can't be seen, and the mark one that has closed its files.
 fn is_running(desk: Desk, attempt: Attempt) -> Bool {
   is_output_locked(desk, attempt) or not processes.marked(attempt.mark).is_empty()
+}
+
+fn find_survivors(desk: Desk, attempt: Attempt) -> Shell.survivors {
+  if not is_running(desk, attempt) { return :gone }
+  found = processes.marked(attempt.mark).map(process => "{process.name} (pid {process.pid})")
+  :running(if found.is_empty() { "its output file is in use" } else { found.join(", ") })
 }
 
 fn ends_within(desk: Desk, attempt: Attempt, time: Duration) -> Bool {

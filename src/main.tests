@@ -275,3 +275,39 @@ test "a ruling straight after a crash probes first, and needs a name and a reaso
     expect rule("ads done") == 0 and starts_of("probe ads") == 1
   })
 }
+
+test "a preview shows both ways on, and changes nothing" with scenarios {
+  at_desk(() => {
+    crash_after(15s, "run night")
+    _ = Pressroom.finish("layout")
+    journal = read_file("night/.edition/journal")
+    expect run_command("preview night").stdout == """
+      layout: probe found_done
+      web: its do may still be running: sh (pid 9)
+
+      STEP                   FOUND     IF YOU CONTINUE            IF YOU UNWIND
+      pages                  done      -                          undo it
+      ads                    done      -                          kept for web
+      layout                 done      -                          undo it
+      web                    IN DOUBT  settle and probe it first  settle and probe it first
+      plates (irreversible)  not done  run it                     -
+      trucks                 not done  run it                     -
+
+      This is a preview. Nothing was stopped or recorded.
+
+      """
+    expect read_file("night/.edition/journal") == journal and Pressroom.is_live("web")
+    expect Pressroom.started[4..] == ["probe layout"]
+  })
+}
+
+test "a preview shows what would wait for a ruling" with scenarios {
+  at_desk(() => {
+    crash_after(25s, "run night")
+    _ = Pressroom.finish("plates")
+    Pressroom.quirks["probe plates"] = :fails_early
+    shown = run_command("preview night").stdout
+    expect shown.contains("NEEDS RULING  waits for a ruling  waits for a ruling")
+    expect shown.contains("waits for plates") and shown.contains("kept for plates")
+  })
+}

@@ -24,6 +24,7 @@ pub shared type Room {
 pub port Pressroom {
   start(attempt: Attempt)
   finish(step: Str) -> Outcome
+  is_live(step: Str) -> Bool
   settle(step: Str, may_finish: Bool) -> Bool
 }
 
@@ -72,6 +73,8 @@ pub Room is Pressroom {
     if quirk is none { :succeeded } else { :failed }
   }
 
+  fn is_live(self, step: Str) -> Bool { @live.has(step) }
+
   fn settle(edit self, step: Str, may_finish: Bool) -> Bool {
     attempt = @live.get(step) else return true
     if @quirks.get(attempt.command) is some(:wont_stop) { return false }
@@ -90,6 +93,10 @@ pub FakeShell is Shell {
     if tasks.sleep(10s) is not :woke { return :ok(:unsettled("interrupted")) }
     outcome = Pressroom.finish(attempt.step)
     :ok(:ended(Ending { outcome, note: "{attempt.work.name} {outcome.name}" }))
+  }
+
+  fn survivors(self, _desk: Desk, attempt: Attempt) -> Shell.survivors {
+    if Pressroom.is_live(attempt.step) { :running("sh (pid 9)") } else { :gone }
   }
 
   fn settle(self, _desk: Desk, attempt: Attempt, patience: Duration) -> Shell.settle {

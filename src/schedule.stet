@@ -49,3 +49,15 @@ pub fn has_arrived(board: Board, direction: Direction) -> Bool {
     :unwind => board.states.all(state => state is :not_done)
   }
 }
+
+// How the board would end up in that direction, if every command succeeded and no step in doubt
+// were cleared up. A step only depends on earlier ones, so one pass is enough.
+pub fn forecast(take board: Board, direction: Direction) -> Board {
+  last = board.states.size - 1
+  for index in 0..=last {
+    (at, work) = if direction is :finish { (index, Work.do) } else { (last - index, Work.undo) }
+    if board.apply(at, :begin(work)) { _ = board.apply(at, :end(:succeeded)) }
+  }
+
+  board
+}

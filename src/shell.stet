@@ -15,6 +15,9 @@ pub port Shell {
   // Runs a command to its end or its time limit.
   run(desk: Desk, ticket: Ticket) within forever -> ok(Report)
 
+  // Says which of a command's processes may still be running, and leaves them alone.
+  survivors(desk: Desk, attempt: Attempt) within forever -> gone | running(Text)
+
   // Gives what's left of an earlier runner's command that long to end, and then stops it.
   settle(desk: Desk, attempt: Attempt, patience: Duration) within forever -> ok(Report)
 }
@@ -29,4 +32,13 @@ pub fn run(desk: Desk, ticket: Ticket) -> Report {
 
 pub fn settle(desk: Desk, attempt: Attempt, patience: Duration) -> Report {
   if Shell.settle(desk, attempt, patience) is :ok(report) { report } else { interrupted }
+}
+
+// Returns none only if they're known to be gone.
+pub fn survivors(desk: Desk, attempt: Attempt) -> Text? {
+  match Shell.survivors(desk, attempt) {
+    :gone => none
+    :running(which) => which
+    else => "the search was interrupted"
+  }
 }

@@ -28,6 +28,8 @@ add_step work 'echo $$ > pid; until [ -e go ]; do sleep 0.05; done; echo once >>
 crash_during patient
 expect_exit 0 status patient
 expect_text out 'IN DOUBT'
+expect_exit 0 preview patient
+expect_text out "(pid $(cat patient/pid))"
 "$PROGRAM" continue patient > recovery &
 recovery=$!
 eventually grep -q 'giving whatever is left' recovery
@@ -63,3 +65,16 @@ new_edition forgotten 3s
 add_step work 'exec sh ../stubborn'
 crash_during forgotten
 eventually has_ended forgotten/pid
+
+# A preview never takes an earlier preview's answer for its own.
+new_edition twice 60s
+printf 'step: work\ndo: %s\nundo: true\nprobe: cat answer\n' 'echo $$ > pid; exec sleep 60' >> $plan
+crash_during twice
+kill -KILL "$(cat twice/pid)"
+eventually flock -n twice/.edition/output/0002.work.do.log true
+echo done > twice/answer
+expect_exit 0 preview twice
+expect_text out 'work: probe found it done'
+: > twice/answer
+expect_exit 0 preview twice
+expect_text out 'work: probe gave no answer'

@@ -1,0 +1,46 @@
+// Works out what a recovery would find, without recording anything or stopping any process.
+import tasks
+import ./board { Board, Move }
+import ./journal { Journal }
+import ./shell
+
+// What was learned about a step whose state isn't known. `moves` are those that a recovery would
+// record for it.
+pub data Finding { at: Size, note: Text, moves: List<Move> = [] }
+
+// `board` is how things would stand after the findings.
+pub data Preview { board: Board, findings: List<Finding> }
+
+fn look_at(journal: Journal, at: Size) -> Finding {
+  var moves = List<Move>()
+  if journal.edition.open_attempt(at) is some(attempt) {
+    if shell.survivors(journal.desk, attempt) is some(which) {
+      return Finding { at, note: "its {attempt.work.name} may still be running: {which}" }
+    }
+
+    moves.push(:end(:unseen))
+  }
+
+  match shell.run(journal.desk, journal.unrecorded_probe(at)) {
+    :ended(ending) => {
+      Finding { at, note: ending.note, moves: moves + [:begin(:probe), :end(ending.outcome)] }
+    }
+    :unsettled(why) => Finding { at, note: "it couldn't be probed: {why}" }
+  }
+}
+
+pub fn look(journal: Journal) -> Preview {
+  var board = copy journal.edition.board, in_doubt = List<Size>()
+  for at, state in board.states {
+    if state is :busy(_) | :unprobed { in_doubt.push(at) }
+  }
+
+  findings = tasks.map(in_doubt, at => look_at(journal, at))
+  for finding in findings {
+    for move in finding.moves {
+      if not board.apply(finding.at, move) { panic("a step in doubt can always be probed") }
+    }
+  }
+
+  Preview { board, findings }
+}
