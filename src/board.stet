@@ -143,6 +143,19 @@ pub fn Board.apply(edit self, at: Size, move: Move) -> Bool {
   true
 }
 
+// Takes up new commands and time limits. Returns false if anything else differs.
+pub fn Board.amend(edit self, take plan: Plan) -> Bool {
+  claim @states == old @states
+  claim every at, step in @plan.steps {
+    step.needs == (old @plan).steps[at].needs
+      and (step.undo_command is none) == ((old @plan).steps[at].undo_command is none)
+  }
+
+  if not @plan.has_same_shape(plan) { return false }
+  @plan = plan
+  true
+}
+
 // Each step in `chain` depends directly on the next.
 spec fn Board.is_chain(self, chain: [Size]) -> Bool {
   (every at in chain { at < @states.size })

@@ -2,7 +2,7 @@
 import io
 import ./desk { Desk }
 import ./display
-import ./entries { Chose, Ruled }
+import ./entries { Chose, PlanText, Ruled }
 import ./journal { Journal }
 import ./plan
 import ./preview { look }
@@ -36,13 +36,40 @@ pub fn run(desk: Desk, options: runner.Options) -> u8 {
   drive_and_report(edit log, options)
 }
 
+// The journal's plan is the one that's carried out. Someone who has edited the file since expects
+// other commands to run, so nothing does until they've said which plan they mean.
+fn open_unchanged(desk: Desk) -> Journal {
+  log = journal.open(desk)
+  bytes = io.read(desk.plan_file()) catch io.Error { reason: :missing, .. } { return log }
+  is_unchanged = (plan.parse(bytes.utf8_lossy()) == log.edition.board.plan) catch _ { false }
+  if not is_unchanged {
+    fail Refusal {
+      reason: "the plan has changed, so `amend` to adopt it, or move it aside to keep the old one",
+    }
+  }
+
+  log
+}
+
+pub fn amend(desk: Desk) -> u8 {
+  var log = journal.open(desk)
+  plan_text = io.read_text(desk.plan_file())
+  if not log.edition.board.plan.has_same_shape(plan.parse(plan_text)) {
+    fail Refusal { reason: "once an edition has begun, only its commands and limits can change" }
+  }
+
+  log.record(:amended(PlanText { plan: plan_text }))
+  io.write_stdout(display.outline(log.edition.board.plan))
+  0
+}
+
 pub fn preview(desk: Desk) -> u8 {
-  io.write_stdout(display.preview(look(journal.open(desk))))
+  io.write_stdout(display.preview(look(open_unchanged(desk))))
   0
 }
 
 pub fn resume(desk: Desk, options: runner.Options, is_redo: Bool) -> u8 {
-  var log = journal.open(desk)
+  var log = open_unchanged(desk)
 
   // After a crash during an unwind, "continue" could be meant as "go on unwinding".
   if log.edition.direction is :unwind and not is_redo {
@@ -56,14 +83,14 @@ pub fn resume(desk: Desk, options: runner.Options, is_redo: Bool) -> u8 {
 }
 
 pub fn unwind(desk: Desk, options: runner.Options) -> u8 {
-  var log = journal.open(desk)
+  var log = open_unchanged(desk)
   log.record(:chose(Chose { direction: :unwind }))
   drive_and_report(edit log, options)
 }
 
 // A ruling is only taken once the step's processes are gone and its probe has had its say.
 pub fn rule(desk: Desk, ruled: Ruled) -> u8 {
-  var log = journal.open(desk)
+  var log = open_unchanged(desk)
   at = log.edition.board.plan.position_of(ruled.step)
     else fail Refusal { reason: "the plan has no step named {ruled.step}" }
 

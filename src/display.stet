@@ -55,6 +55,7 @@ fn state_name(state: State, is_attended: Bool) -> Str {
 fn describe(event: Event) -> Text {
   match event {
     :opened(_) => "the edition was begun"
+    :amended(_) => "the plan was amended"
     :chose(chose) => "the editor chose to {chose.direction.name}"
     :began(began) => "{began.work.name} began"
     :settling(_) => "settling began"

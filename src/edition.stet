@@ -90,6 +90,9 @@ fn Edition.move_step(edit self, entry: Entry, name: Str, move: Move) -> Size {
 pub fn Edition.apply(edit self, entry: Entry) {
   match entry.event {
     :opened(_) => fail Damage { entry: entry.number, problem: "the edition is already open" }
+    :amended(amended) => {
+      if not @board.amend(plan_in(entry, amended.plan)) { fail out_of_turn(entry) }
+    }
     :chose(chose) => @direction = chose.direction
     :began(began) => {
       at = @move_step(entry, began.step, :begin(began.work))

@@ -11,6 +11,7 @@ pub Entry is Json { is_saved = true }
 
 pub type Event =
   | opened(PlanText)
+  | amended(PlanText)
   | chose(Chose)
   | began(Began)
   | settling(Settling)

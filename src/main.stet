@@ -27,6 +27,7 @@ type Command =
   | unwind(folder: cli.File, Unwind)  // recover, and undo all that can be undone
   // say done or not-done, where a probe can't tell
   | rule(folder: cli.File, step: Text, ruling: board.Ruling, Rule)
+  | amend(folder: cli.File)  // adopt changes to the plan's commands and time limits
 
 type Positive = Size where it >= 1
 
@@ -73,6 +74,7 @@ fn carry_out(command: Command) -> u8 {
     :preview(folder) => commands.preview(desk_at(folder))
     :resume(folder, how) => commands.resume(desk_at(folder), pace(how.jobs, how.stop), how.redo)
     :unwind(folder, how) => commands.unwind(desk_at(folder), pace(how.jobs, how.stop))
+    :amend(folder) => commands.amend(desk_at(folder))
     :rule(folder, step, ruling, rule) => {
       commands.rule(desk_at(folder), entries.Ruled {
         step,

@@ -1,5 +1,7 @@
 // These tests run the real main on a simulated machine.
-import server/scenarios { CommandResult, run_command, read_file, start_command, wait, write_file }
+import server/scenarios {
+  CommandResult, run_command, read_file, remove_file, start_command, wait, write_file,
+}
 import ./helpers
 import ./pressroom { FakeShell, Pressroom, Room }
 import ./shell { Shell }
@@ -309,5 +311,38 @@ test "a preview shows what would wait for a ruling" with scenarios {
     shown = run_command("preview night").stdout
     expect shown.contains("NEEDS RULING  waits for a ruling  waits for a ruling")
     expect shown.contains("waits for plates") and shown.contains("kept for plates")
+  })
+}
+
+test "an edited plan holds the edition until it's adopted or moved aside" with scenarios {
+  at_desk(() => {
+    Pressroom.quirks["do web"] = :fails_early
+    expect code_of("run night") == 1
+    write_file("night/plan", "# Only a comment is new.\n" + helpers.courier_plan())
+    expect code_of("continue night") == 1
+
+    write_file("night/plan", helpers.courier_plan().replace("do web", "do web again"))
+    for command in ["continue", "unwind", "preview"] { expect code_of("{command} night") == 2 }
+    if each(true, false) {
+      expect code_of("amend night") == 0
+      expect code_of("continue night") == 0 and starts_of("do web again") == 1
+    } else {
+      remove_file("night/plan")
+      expect code_of("continue night") == 1 and starts_of("do web") == 3
+    }
+  })
+}
+
+test "an amendment can't change the steps, their order or what's irreversible" with scenarios {
+  at_desk(() => {
+    expect code_of("run night") == 0
+    (from, to) = each(
+      ("irreversible: yes", "undo: recall"),
+      ("after: layout", ""),
+      ("step: trucks", "step: vans"),
+      ("after: plates", "after: plates\nstep: extra\ndo: x\nundo: x\nprobe: x"),
+    )
+    write_file("night/plan", helpers.courier_plan().replace(from, to))
+    expect run_command("amend night").stderr.contains("only its commands and limits can change")
   })
 }

@@ -34,6 +34,15 @@ pub fn Plan.position_of(self, name: Str) -> Size? {
   @steps.find_where(step => step.name == name)
 }
 
+// Whether the two differ in nothing but their titles, commands and time limits.
+pub fn Plan.has_same_shape(self, other: Plan) -> Bool {
+  @steps.size == other.steps.size and every at, step in @steps {
+    step.name == other.steps[at].name
+      and step.needs == other.steps[at].needs
+      and step.is_irreversible() == other.steps[at].is_irreversible()
+  }
+}
+
 pub data Mistake { line: Int, problem: Text }
 
 pub Mistake is Shown {
