@@ -23,6 +23,11 @@ pub fn status(desk: Desk) -> u8 {
   0
 }
 
+pub fn history(desk: Desk) -> u8 {
+  io.write_stdout(display.history(journal.history(desk), display.local_zone()))
+  0
+}
+
 fn drive_and_report(edit log: Journal, options: runner.Options) -> u8 {
   runner.drive(edit log, :whole_edition, options)
   io.write_stdout("\n" + display.status(log.edition, false, display.local_zone()))

@@ -6,7 +6,7 @@ import unicode
 import zone { Zone }
 import ./board { Board, State, Work }
 import ./edition { Edition }
-import ./entries { Direction, Event }
+import ./entries { Direction, Entry, Event }
 import ./plan { Plan, Step }
 import ./preview { Preview }
 import ./schedule
@@ -167,4 +167,24 @@ pub fn preview(seen: Preview) -> Text {
 
   if seen.findings.is_empty() { text.add("No step needed a probe.\n") }
   "{text}\n{unicode.format_table(rows, [])}\nThis is a preview. Nothing was stopped or recorded.\n"
+}
+
+fn step_of(event: Event) -> Str {
+  match event {
+    :opened(_) | :amended(_) | :chose(_) => ""
+    :began(began) => began.step
+    :settling(settling) => settling.step
+    :ended(ended) => ended.step
+    :ruled(ruled) => ruled.step
+  }
+}
+
+pub fn history(journal: [Entry], local: Zone) -> Text {
+  var rows: List<List<Text>> = [["ENTRY", "TIME", "STEP", "EVENT"]]
+  for entry in journal {
+    when = local.format("%F %T", entry.at)
+    rows.push([entry.number.zero_pad(4), when, step_of(entry.event), describe(entry.event)])
+  }
+
+  unicode.format_table(rows, [])
 }

@@ -42,6 +42,13 @@ pub fn peek(desk: Desk) -> Edition {
   replay(read_contents(desk).entries) else fail Unavailable.not_begun
 }
 
+// Like `peek`, but returns the entries as they were written.
+pub fn history(desk: Desk) -> List<Entry> {
+  contents = read_contents(desk)
+  if contents.entries.is_empty() { fail Unavailable.not_begun }
+  contents.entries
+}
+
 // Whether a runner holds the lock now.
 pub fn is_attended(desk: Desk) -> Bool {
   _lock = io.lock(desk.lock_file(), 0s, shared: true) catch io.Error { reason: :busy, .. } {

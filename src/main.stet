@@ -22,6 +22,7 @@ type Command =
   | check(folder: cli.File)           // read FOLDER/plan, and list its steps
   | run(folder: cli.File, Run)        // begin the edition in FOLDER
   | status(folder: cli.File)          // show each step's state, even while a runner is at work
+  | history(folder: cli.File)         // list the journal's entries
   | preview(folder: cli.File)         // show what a recovery would find and do
   | resume(folder: cli.File, Resume)  // recover, and finish the edition
   | unwind(folder: cli.File, Unwind)  // recover, and undo all that can be undone
@@ -71,6 +72,7 @@ fn carry_out(command: Command) -> u8 {
     :check(folder) => commands.check(desk_at(folder))
     :run(folder, run) => commands.run(desk_at(folder), pace(run.jobs, false))
     :status(folder) => commands.status(desk_at(folder))
+    :history(folder) => commands.history(desk_at(folder))
     :preview(folder) => commands.preview(desk_at(folder))
     :resume(folder, how) => commands.resume(desk_at(folder), pace(how.jobs, how.stop), how.redo)
     :unwind(folder, how) => commands.unwind(desk_at(folder), pace(how.jobs, how.stop))

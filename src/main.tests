@@ -346,3 +346,23 @@ test "an amendment can't change the steps, their order or what's irreversible" w
     expect run_command("amend night").stderr.contains("only its commands and limits can change")
   })
 }
+
+test "history lists a crash, its recovery and a ruling" with scenarios {
+  at_desk(() => {
+    Pressroom.quirks["probe pages"] = :fails_early
+    crash_after(5s, "run night --jobs 1")
+    expect code_of("unwind night") == 1 and rule("pages done") == 0
+    expect run_command("history night").stdout == """
+      ENTRY  TIME                 STEP   EVENT
+      0001   2027-03-01 09:00:00         the edition was begun
+      0002   2027-03-01 09:00:00  pages  do began
+      0003   2027-03-01 09:00:05         the editor chose to unwind
+      0004   2027-03-01 09:00:05  pages  settling began
+      0005   2027-03-01 09:00:10  pages  do unseen
+      0006   2027-03-01 09:00:10  pages  probe began
+      0007   2027-03-01 09:00:20  pages  probe failed
+      0008   2027-03-01 09:00:20  pages  Ann ruled it done: looked
+
+      """
+  })
+}
