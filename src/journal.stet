@@ -13,8 +13,7 @@ pub type Unavailable = locked | not_begun | already_begun
 // Leave to run one command. Only this module can make one.
 pub type Ticket { pub readonly attempt: Attempt }
 
-// The open file. `size` is where its last whole entry ends.
-type Pen { lock: io.Lock, file: io.Appender, size: Size }
+type Pen { lock: io.Lock, appender: io.Appender }
 
 // After a failure, `edition` may be ahead of the disk, so the Journal has to be dropped.
 pub type Journal { pub readonly desk: Desk, pub readonly edition: Edition, pen: Pen }
@@ -58,28 +57,35 @@ pub fn is_attended(desk: Desk) -> Bool {
   false
 }
 
-// Returns the entries so far too. The system releases the lock however this process ends, and
-// children don't inherit it.
-fn take_pen(desk: Desk) -> (Pen, List<Entry>) {
-  (lock, file) = {
+// The system releases a lock however this process ends, and children don't inherit it. An Appender
+// locks the journal itself, which still keeps runners apart if someone deletes the lock file.
+fn open_pen(desk: Desk) -> Pen {
+  {
     lock = io.lock(desk.lock_file(), lock_patience)
-    (lock, io.open_appender(desk.journal_file(), wait: 0s))
+    Pen { lock, appender: io.open_appender(desk.journal_file(), wait: 0s) }
   } catch io.Error { reason: :busy, .. } {
     fail Unavailable.locked
   }
+}
 
+// Returns the entries so far too. The last runner may have left a torn entry, or one that can be
+// read but never reached the disk. No later flush is sure to mend that, so this one starts from a
+// new copy of the whole entries, which replaces the old file in one step.
+fn take_pen(desk: Desk) -> (Pen, List<Entry>) {
+  var pen = open_pen(desk)
   contents = read_contents(desk)
-  (Pen { lock, file, size: contents.size }, contents.entries)
+  whole = pen.appender.file.read_exact(0, contents.size) else fail pen.appender.file.error(:changed)
+  io.save(desk.journal_file(), whole)
+  pen.appender = io.open_appender(desk.journal_file(), wait: 0s)
+  (pen, contents.entries)
 }
 
 fn Pen.write(edit self, entry: Entry) {
   claim if succeeds { io.Appender.add returned _ and io.Appender.sync returned _ }
   claim before io.Appender.sync(_) { io.Appender.add returned _ }
 
-  if @file.size > @size { @file.cut_to(@size) }
-  @file.add(entry.line())
-  @file.sync()
-  @size = @file.size
+  @appender.add(entry.line())
+  @appender.sync()
 }
 
 // Begins the journal of an edition that has none. `plan` has to be a valid plan's text.
@@ -94,7 +100,6 @@ pub fn create(desk: Desk, plan: Str) -> Journal {
   Journal { desk, edition, pen }
 }
 
-// Leaves the journal's bytes alone until something is recorded.
 pub fn open(desk: Desk) -> Journal {
   if not io.exists(desk.journal_file()) {
     _ = read_contents(desk)  // This fails if there has been one.

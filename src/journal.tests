@@ -24,6 +24,8 @@ test "a second runner is kept out until the first has gone" {
   expect is_attended(night())
   expect open(night()) fails Unavailable.locked
   expect create(night(), helpers.courier_plan()) fails Unavailable.locked
+  io.remove("night/.edition/lock")
+  expect open(night()) fails Unavailable.locked
   _ = take first
 
   expect not is_attended(night())
@@ -31,12 +33,12 @@ test "a second runner is kept out until the first has gone" {
   expect create(night(), helpers.courier_plan()) fails Unavailable.already_begun
 }
 
-test "a torn entry stays until the next one takes its place" {
+test "a torn entry is dropped, and the next one takes its place" {
   _ = journal_with_pages_begun()
+  whole = copy Fs.files[path]
   Fs.files[path].extend("1234abcd \{\"number\":3,")
-  torn = copy Fs.files[path]
   var journal = open(night())
-  expect Fs.files[path] == torn
+  expect Fs.files[path] == whole
   _ = journal.begin(1, :do)
   expect peek(night()).entry_count == 3
 }
