@@ -6,4 +6,4 @@ limits src/main.stet
   may edit args
   may run /bin/sh -c *
   only src/linux may use exec.any_program
-  only src/processes may use ProcessControl.signal_exact
+  only src/processes, src/rehearsal may use ProcessControl.signal

@@ -112,3 +112,17 @@ pub fn rule(desk: Desk, ruled: Ruled) -> u8 {
   io.write_stdout(display.status(log.edition, false, display.local_zone()))
   0
 }
+
+const sample_plan: [u8] = embed "../sample/plan"
+const sample_script: [u8] = embed "../sample/desk.sh"
+
+pub fn sample(desk: Desk) -> u8 {
+  io.make_folders(desk.folder)
+  if not io.list_names(desk.folder).is_empty() {
+    fail Refusal { reason: "{desk.folder.display()} isn't empty" }
+  }
+
+  io.save_new("{desk.folder}/desk.sh", sample_script)
+  io.save_new(desk.plan_file(), sample_plan)
+  check(desk)
+}

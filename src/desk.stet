@@ -1,7 +1,8 @@
 // The folder that holds one edition, and where each file is in it.
 import ./edition { Attempt }
+import ./rehearsal { Crash }
 
-pub data Desk { folder: Path }
+pub data Desk { folder: Path, rehearsed_crash: Crash = Crash {} }
 
 pub fn Desk.plan_file(self) -> Path { "{@folder}/plan" }
 pub fn Desk.lock_file(self) -> Path { "{@folder}/.edition/lock" }

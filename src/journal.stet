@@ -4,6 +4,7 @@ import ./board { Work }
 import ./desk { Desk, entry_of_output }
 import ./edition { Attempt, Edition, replay }
 import ./entries { Began, Damage, Ended, Entry, Event, PlanText, Ruled }
+import ./rehearsal { Crash }
 
 // `is_attended` holds the lock for an instant, and that mustn't turn a runner away.
 const lock_patience = 500ms
@@ -13,7 +14,7 @@ pub type Unavailable = locked | not_begun | already_begun
 // Leave to run one command. Only this module can make one.
 pub type Ticket { pub readonly attempt: Attempt }
 
-type Pen { lock: io.Lock, appender: io.Appender }
+type Pen { lock: io.Lock, appender: io.Appender, written: Size = 0 }
 
 // After a failure, `edition` may be ahead of the disk, so the Journal has to be dropped.
 pub type Journal { pub readonly desk: Desk, pub readonly edition: Edition, pen: Pen }
@@ -80,12 +81,16 @@ fn take_pen(desk: Desk) -> (Pen, List<Entry>) {
   (pen, contents.entries)
 }
 
-fn Pen.write(edit self, entry: Entry) {
+fn Pen.write(edit self, entry: Entry, crash: Crash) {
   claim if succeeds { io.Appender.add returned _ and io.Appender.sync returned _ }
   claim before io.Appender.sync(_) { io.Appender.add returned _ }
 
-  @appender.add(entry.line())
+  @written += 1
+  line = entry.line()
+  is_torn = crash.inside == @written
+  @appender.add(if is_torn { line.bytes[..line.size / 2] } else { line.bytes })
   @appender.sync()
+  if is_torn or crash.after == @written { rehearsal.crash_now() }
 }
 
 // Begins the journal of an edition that has none. `plan` has to be a valid plan's text.
@@ -96,7 +101,7 @@ pub fn create(desk: Desk, plan: Str) -> Journal {
 
   first = Entry { number: 1, at: Clock.now(), event: :opened(PlanText { plan }) }
   edition = Edition.open(first)
-  pen.write(first)
+  pen.write(first, desk.rehearsed_crash)
   Journal { desk, edition, pen }
 }
 
@@ -113,11 +118,11 @@ pub fn open(desk: Desk) -> Journal {
 }
 
 pub fn Journal.record(edit self, event: Event) {
-  claim before Pen.write(_, written) { Edition.apply(entry: written) returned _ }
+  claim before Pen.write(_, written, _) { Edition.apply(entry: written) returned _ }
 
   entry = Entry { number: @edition.entry_count + 1, at: Clock.now(), event }
   @edition.apply(entry)
-  @pen.write(entry)
+  @pen.write(entry, @desk.rehearsed_crash)
 }
 
 // Announces a command, and gives leave to run it.

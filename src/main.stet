@@ -13,10 +13,15 @@ import ./entries
 import ./journal
 import ./linux
 import ./plan
+import ./rehearsal { Crash }
 import ./runner
 
 // Runs a newspaper edition's production steps, and recovers them after a crash.
-data Options { command: Command }
+data Options {
+  crash_after: Positive?,   // to rehearse, die after writing N journal entries
+  crash_inside: Positive?,  // to rehearse, die halfway through the Nth
+  command: Command,
+}
 
 type Command =
   | check(folder: cli.File)           // read FOLDER/plan, and list its steps
@@ -28,7 +33,8 @@ type Command =
   | unwind(folder: cli.File, Unwind)  // recover, and undo all that can be undone
   // say done or not-done, where a probe can't tell
   | rule(folder: cli.File, step: Text, ruling: board.Ruling, Rule)
-  | amend(folder: cli.File)  // adopt changes to the plan's commands and time limits
+  | amend(folder: cli.File)   // adopt changes to the plan's commands and time limits
+  | sample(folder: cli.File)  // make a new FOLDER with an edition to rehearse on
 
 type Positive = Size where it >= 1
 
@@ -54,31 +60,43 @@ data Rule {
   why: Words,  // what they saw
 }
 
-Options is cli.Cli { command as "COMMAND" }
+Options is cli.Cli {
+  crash_after as "--crash-after N"
+  crash_inside as "--crash-inside N"
+  command as "COMMAND"
+}
+
 Command is cli.Cli { resume as "continue" }
 Run is cli.Cli { jobs as "-j --jobs N" }
 Resume is cli.Cli { jobs as "-j --jobs N" }
 Unwind is cli.Cli { jobs as "-j --jobs N" }
 Rule is cli.Cli { by as "--by NAME", why as "--why REASON" }
 
-fn desk_at(folder: cli.File) -> Desk { Desk { folder: folder.path() } }
+fn Options.desk(self, folder: cli.File) -> Desk {
+  Desk {
+    folder: folder.path(),
+    rehearsed_crash: Crash { after: @crash_after, inside: @crash_inside },
+  }
+}
 
 fn pace(jobs: Positive?, stop: Bool) -> runner.Options {
   runner.Options { max_running: jobs else tasks.unlimited, stops_survivors: stop }
 }
 
-fn carry_out(command: Command) -> u8 {
-  match command {
-    :check(folder) => commands.check(desk_at(folder))
-    :run(folder, run) => commands.run(desk_at(folder), pace(run.jobs, false))
-    :status(folder) => commands.status(desk_at(folder))
-    :history(folder) => commands.history(desk_at(folder))
-    :preview(folder) => commands.preview(desk_at(folder))
-    :resume(folder, how) => commands.resume(desk_at(folder), pace(how.jobs, how.stop), how.redo)
-    :unwind(folder, how) => commands.unwind(desk_at(folder), pace(how.jobs, how.stop))
-    :amend(folder) => commands.amend(desk_at(folder))
+fn carry_out(options: Options) -> u8 {
+  match options.command {
+    :check(folder) => commands.check(options.desk(folder))
+    :run(folder, run) => commands.run(options.desk(folder), pace(run.jobs, false))
+    :status(folder) => commands.status(options.desk(folder))
+    :history(folder) => commands.history(options.desk(folder))
+    :preview(folder) => commands.preview(options.desk(folder))
+    :resume(folder, how) =>
+      commands.resume(options.desk(folder), pace(how.jobs, how.stop), how.redo)
+    :unwind(folder, how) => commands.unwind(options.desk(folder), pace(how.jobs, how.stop))
+    :amend(folder) => commands.amend(options.desk(folder))
+    :sample(folder) => commands.sample(options.desk(folder))
     :rule(folder, step, ruling, rule) => {
-      commands.rule(desk_at(folder), entries.Ruled {
+      commands.rule(options.desk(folder), entries.Ruled {
         step,
         ruling,
         editor: rule.by,
@@ -96,8 +114,8 @@ fn report_unavailable(why: journal.Unavailable) -> u8 {
   }
 }
 
-fn carry_out_and_report(command: Command) -> u8 {
-  carry_out(command) catch e {
+fn carry_out_and_report(options: Options) -> u8 {
+  carry_out(options) catch e {
     // An interruption makes file calls fail, which isn't worth reporting.
     if tasks.is_canceled() { return 1 }
     match e {
@@ -112,9 +130,8 @@ fn carry_out_and_report(command: Command) -> u8 {
 
 fn main() -> u8 {
   options = cli.read<Options>("edition") catch e { return cli.report(e) }
-  (exit_code, received) = sockets.until_signal([:int, :term], linux.grace * 3, () => {
-    carry_out_and_report(options.command)
-  })
+  (exit_code, received) =
+    sockets.until_signal([:int, :term], linux.grace * 3, () => { carry_out_and_report(options) })
 
   if received is some(signal) { Signals.exit_with_signal(signal) }
   exit_code

@@ -366,3 +366,10 @@ test "history lists a crash, its recovery and a ruling" with scenarios {
       """
   })
 }
+
+test "sample makes a valid edition, and never over another" with scenarios {
+  at_desk(() => {
+    expect run_command("sample practice").stdout.contains("irreversible")
+    expect code_of("sample night") == 2 and read_file("night/plan") == helpers.courier_plan()
+  })
+}
