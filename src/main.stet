@@ -36,7 +36,7 @@ type Command =
   | amend(folder: cli.File)   // adopt changes to the plan's commands and time limits
   | sample(folder: cli.File)  // make a new FOLDER with an edition to rehearse on
 
-type Positive = Size where it >= 1
+type Positive = Int where it >= 1
 
 data Run {
   jobs: Positive?,  // run at most N commands at once
@@ -110,7 +110,8 @@ fn report_unavailable(why: journal.Unavailable) -> u8 {
   match why {
     :locked => io.report(3, "edition: another runner is working on this edition")
     :not_begun => io.report(2, "edition: this edition hasn't begun, so start it with `run`")
-    :already_begun => io.report(2, "edition: this edition has already begun")
+    :already_begun =>
+      io.report(2, "edition: this edition has begun, so `preview`, `continue` or `unwind` it")
   }
 }
 
@@ -133,6 +134,10 @@ fn main() -> u8 {
   (exit_code, received) =
     sockets.until_signal([:int, :term], linux.grace * 3, () => { carry_out_and_report(options) })
 
-  if received is some(signal) { Signals.exit_with_signal(signal) }
+  if received is some(signal) {
+    Log.line("edition: interrupted, and `status` shows what's in doubt")
+    Signals.exit_with_signal(signal)
+  }
+
   exit_code
 }

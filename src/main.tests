@@ -1,6 +1,7 @@
 // These tests run the real main on a simulated machine.
 import server/scenarios {
-  CommandResult, run_command, read_file, remove_file, start_command, wait, write_file,
+  CommandResult, run_command, read_file, remove_file, set_disk_fault, start_command, wait,
+  write_file,
 }
 import ./helpers
 import ./pressroom { FakeShell, Pressroom, Room }
@@ -371,5 +372,26 @@ test "sample makes a valid edition, and never over another" with scenarios {
   at_desk(() => {
     expect run_command("sample practice").stdout.contains("irreversible")
     expect code_of("sample night") == 2 and read_file("night/plan") == helpers.courier_plan()
+  })
+}
+
+test "a failure points to the command's output" with scenarios {
+  at_desk(() => {
+    Pressroom.quirks["do ads"] = :fails_early
+    expect run_command("run night").stdout
+      .contains("ads: do failed (see night/.edition/output/0003.ads.do.log)")
+  })
+}
+
+test "on a full disk, running commands may finish and nothing more begins" with scenarios {
+  at_desk(() => {
+    process = start_command("run night")
+    wait(5s)
+    set_disk_fault(:full)
+    expect process.wait_for_exit(1m) == 4
+    expect in_effect() == "ads pages" and Pressroom.started.size == 2
+
+    set_disk_fault(:ok)
+    expect code_of("continue night") == 0 and in_effect() == everything
   })
 }

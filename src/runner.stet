@@ -14,7 +14,7 @@ import ./schedule
 import ./shell { Report }
 
 // With `stops_survivors`, what outlived an earlier runner doesn't get the rest of its time limit.
-pub data Options { max_running: Size, stops_survivors: Bool }
+pub data Options { max_running: Int, stops_survivors: Bool }
 
 // How much a runner takes on: all that the edition's direction calls for, or only finding out what
 // became of one step.
@@ -72,11 +72,16 @@ fn Runner.begin_due(edit self, edit journal: Journal, hand_out: fn(take Job)) {
 
 fn Runner.take_report(edit self, edit journal: Journal, finished: Finished) {
   @running -= 1
-  step = copy journal.edition.step(finished.at).name
+  attempt = journal.edition.open_attempt(finished.at) else panic("a step with a job is busy")
+  step = attempt.step
   match finished.report {
     :ended(ending) => {
       journal.record(:ended(Ended { step, outcome: ending.outcome, note: ending.note }))
-      @say(step, ending.note)
+      output = journal.desk.output_file(attempt).display()
+      @say(
+        step,
+        if ending.outcome is :failed { "{ending.note} (see {output})" } else { ending.note },
+      )
     }
     // The step stays busy, which holds its branch until a later run has settled it.
     :unsettled(why) => @say(step, "left in doubt: {why}")

@@ -40,7 +40,7 @@ has_ended untracked/pid
 # A second runner is kept out, and SIGTERM stops the first one's commands.
 new_edition busy 60s
 add_step long 'echo $$ > pid; sleep 60'
-"$PROGRAM" run busy > first &
+"$PROGRAM" run busy > first 2>&1 &
 runner=$!
 eventually test -s busy/pid
 expect_exit 3 run busy
@@ -48,4 +48,5 @@ kill -TERM $runner
 code=0
 wait $runner || code=$?
 [ $code = 143 ]
+expect_text first interrupted
 has_ended busy/pid
