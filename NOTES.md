@@ -17,3 +17,27 @@
    an earlier attempt at it is still running.
 6. A crash at any moment, even during recovery or halfway through a journal entry, leaves an edition
    that I can still finish or unwind.
+
+## Other rules
+- A step that fails or needs a ruling holds only its own branch. It's tried at most once by each
+  `run`, `continue` or `unwind`.
+- If a command fails and its probe then finds that it took effect, the probe is believed.
+- A probe that couldn't tell isn't asked again. `rule` first settles and probes a step that's in
+  doubt, and refuses if that answers the question. It needs the lock, so it can't be given mid-run.
+- `preview` runs probes, but records nothing and stops nothing. The recovery probes again.
+- `run` refuses an edition that has begun. After an `unwind`, `continue` needs `--redo`, so that it
+  can't be mistaken for "go on unwinding".
+- The journal keeps the plan as it was begun. If the file has changed, recovery refuses until `amend`
+  adopts it or it's moved aside. Only the title, commands and limits can be amended.
+- A command that's stopped gets SIGTERM, and SIGKILL 3 s later. Ctrl-C and SIGTERM stop all running
+  commands and leave them in doubt. Any other death of the runner leaves a `do` or an `undo` running,
+  for at most one more time limit.
+- A process that can't be stopped holds its branch, and no ruling is taken until it has gone.
+- Commands are marked by a huge limit on file size (src/processes.stet). Under an operator's own
+  `ulimit -f` they go unmarked. Recovery then only sees them by the lock on their output, and can
+  wait for them but not stop them.
+- If the journal can't be written, nothing more begins, and running commands may finish.
+- A torn last entry is dropped. Any other damage, or an output file whose entry is missing, makes
+  every command that reads the journal refuse, since no crash explains it.
+- Commands run with no limit on how many at once, unless `--jobs` gives one.
+- A step's name is up to 200 letters, digits, `-` and `_`. An irreversible step can't have an `undo`.

@@ -1,3 +1,86 @@
 # edition
 
-Runs a newspaper edition's production steps, and recovers them after a crash.
+Runs a newspaper edition's production steps on Linux. After a crash it settles what's still running,
+probes what's uncertain, and lets the editor finish the edition or undo it.
+
+Build it with `stet build`, which writes `tmp/main`, and put that on your PATH as `edition`.
+
+## Rehearse a crash
+
+    edition sample night                     # an edition that only touches its own folder
+    edition run night --crash-after 8        # dies after its eighth journal entry
+    edition status night                     # a step is IN DOUBT
+    edition preview night                    # probes it, and shows both ways on
+    edition continue night --crash-inside 3  # the recovery dies halfway through an entry
+    edition unwind night                     # or `continue` again
+    edition history night
+
+And one that needs a ruling:
+
+    edition sample late
+    touch late/hang-fill-plate-room
+    edition run late & sleep 6; kill -9 $!   # its command lives on, with 2 of 4 pages copied
+    edition continue late --stop             # stops it, and the probe can't tell
+    rm -r late/hang-fill-plate-room late/plate-room
+    edition rule late fill-plate-room not-done --by Ann --why "I emptied the folder"
+    edition continue late
+
+`edition --help` lists the commands, and the top of `desk.sh` has more ways to cause trouble.
+
+| Exit code | Meaning |
+|-|-|
+| 0 | Done: the edition is finished or wholly unwound, or the command did its job |
+| 1 | It stopped short, at a failed step, a ruling that's needed or an irreversible step |
+| 2 | A mistake in the command line or the plan, or the command doesn't suit the edition |
+| 3 | Another runner has the lock |
+| 4 | A file couldn't be read or written, or the journal is damaged |
+
+## The plan
+
+An edition is a folder with a file named `plan`, which `edition check FOLDER` reads.
+
+    # `limit` applies to each command. It's 10m if you leave it out, and a step can have its own.
+    edition: The Evening Courier
+    limit: 5m
+
+    step: pages
+      do: mkdir pages
+      undo: rmdir pages
+      probe: if test -d pages; then echo done; else echo not-done; fi
+
+    step: plates
+      after: pages
+      do: touch released
+      irreversible: yes
+      probe: if test -e released; then echo done; else echo not-done; fi
+      limit: 90s
+
+- `after` names steps above this one, with spaces between them.
+- A command is one line for `/bin/sh`. It runs in the folder, with its step's name in
+  `$EDITION_STEP` and no input. What it leaves in the background is stopped.
+- A `do` or an `undo` that exits with 0 is believed, so it should `sync` work that has to outlast a
+  power cut. After any other end, the step is probed.
+- A probe must change nothing. It answers by exiting with 0 after a last line of `done` or
+  `not-done`. Anything else means that it can't tell, which is the right answer for half-done work.
+
+The runner keeps its files in `FOLDER/.edition`. `output/` has each command's output, and `journal`
+has a line for each entry: a CRC-32, and then JSON. Use a new folder for each night.
+
+## What's proved, and what's tested
+
+Proved, for any plan, of the rules that the runner consults:
+- A step may begin exactly when it's known not to be done and all that it depends on is done. It may
+  be undone exactly when it's done, is reversible, and all that depends on it is known not to be.
+- Once an irreversible step may be in effect, neither it nor anything that it rests on, however
+  indirectly, can be undone. Amending the plan can't change dependencies or what's irreversible.
+- A step becomes known only by its command's success, a probe's answer or a ruling. After a probe
+  that can't tell, only a ruling moves it on.
+- A command that fails, times out or leaves processes behind never counts as a success or an answer.
+- The ticket for running a command is only given once the rules have allowed the move and the
+  journal has been written and flushed. The one exception is a preview's probe.
+
+Only tested: reading the plan; the journal's format and replay; that entries and tickets carry the
+right step, command and outcome; the lock; picking the next work; time limits; finding and stopping
+processes; reading a probe's last line; the preview and the displays. Recovery as a whole is tested
+by simulated kills, power cuts and disk errors at each file operation, and by killing the real
+program after and inside each journal entry. That a probe or a ruling tells the truth is up to you.
