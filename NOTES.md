@@ -5,6 +5,9 @@
   step that it depends on. Steps after it, and other branches, are still undone.
 - Does "settling" a child mean killing it? Here a command that outlived its runner may finish within
   its time limit, since work that's cut off halfway is what needs rulings. `--stop` ends it at once.
+- Is one bad line at the journal's end torn, even if it has its line break? Here it is, since a power
+  cut can keep a line's end and lose its middle. So other damage to that one line is dropped too,
+  unless it announced a command that has an output file.
 
 ## Rules that must always hold
 1. No step is run again, or undone, on a guess. Only a clean exit, a probe's answer or my recorded
@@ -37,7 +40,9 @@
   `ulimit -f` they go unmarked. Recovery then only sees them by the lock on their output, and can
   wait for them but not stop them.
 - If the journal can't be written, nothing more begins, and running commands may finish.
-- A torn last entry is dropped. Any other damage, or an output file whose entry is missing, makes
-  every command that reads the journal refuse, since no crash explains it.
+- A torn last entry is dropped. Any other damage makes every command that reads the journal refuse,
+  since no crash explains it. That includes a bad line with anything after it, two entries that have
+  run together, and an output file whose entry is missing. Whole entries that were cut off the end,
+  or zeroed right up to it, are only missed by their output files.
 - Commands run with no limit on how many at once, unless `--jobs` gives one.
 - A step's name is up to 200 letters, digits, `-` and `_`. An irreversible step can't have an `undo`.

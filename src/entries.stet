@@ -45,7 +45,9 @@ pub Damage is Shown {
   }
 }
 
-fn checksum(body: [u8]) -> Text { Int(crc.crc32(0, body)).hex(8) }
+const checksum_size = 8
+
+fn checksum(body: [u8]) -> Text { Int(crc.crc32(0, body)).hex(checksum_size) }
 
 pub fn Entry.line(self) -> Text {
   body = json.encode(self)
@@ -57,32 +59,37 @@ fn checked_body(line: [u8]) -> [u8]? {
   if sum == checksum(body).bytes { body } else { none }
 }
 
+// What follows an entry's checksum. JSON escapes the quotes in a text, so no line has it elsewhere.
+const entry_opening = ` {"number":`
+
+// Whether this could be what a crash left of one entry. It's more than one if it has a line break
+// before its end, or if it has lost one and another entry opens in it.
+fn is_one_entry(tail: [u8]) -> Bool {
+  tail.find_or_end('\n') >= tail.size - 1
+    and not tail[min(checksum_size + 1, tail.size)..].contains(entry_opening)
+}
+
 // `size` is where the last whole entry ends. Any bytes after that are a torn entry.
 pub data Contents { entries: List<Entry> = [], size: Size = 0 }
 
 // Each entry is flushed before the next is written, so a crash can only tear the last one. Nothing
 // was done on the strength of that one, and it's left out.
 pub fn read(journal: [u8]) -> Contents {
-  var contents = Contents {}, rest = journal, is_torn = false
-  while rest.cut('\n') is (line, some(after)) {
-    rest = after
+  var contents = Contents {}
+  while journal[contents.size..].cut('\n') is (line, some(_)) {
+    body = checked_body(line) else break
     number = contents.entries.size + 1
-    body = checked_body(line) else {
-      is_torn = true
-      continue
-    }
-
-    if is_torn {
-      fail Damage { entry: number, problem: "its checksum is wrong" }
-    }
-
     entry = json.decode_saved<Entry>(body) catch e { fail Damage { entry: number, problem: "{e}" } }
     if entry.number != number {
       fail Damage { entry: number, problem: "it's out of sequence" }
     }
 
     contents.entries.push(entry)
-    contents.size = journal.size - rest.size
+    contents.size += line.size + 1
+  }
+
+  if not is_one_entry(journal[contents.size..]) {
+    fail Damage { entry: contents.entries.size + 1, problem: "its checksum is wrong" }
   }
 
   contents

@@ -34,18 +34,50 @@ test "a journal that's cut anywhere reads as the entries that are whole" (
   expect read(kept) == Contents { entries: whole, size: written(whole).size }
 }
 
-test "whatever a power cut leaves in the last entry, the others are read" (junk: List<u8>) {
+test "whatever is left in the last entry, the others are read, unless it's more than one" (
+  junk: List<u8>,
+) {
   entries = three_entries()
   before = written(entries[..2])
   last = written(entries[2..])
-  torn = concat([before, last[..10], junk, last[10..last.size - 2], "\n"])
-  expect read(torn) == Contents { entries: entries[..2], size: before.size }
+  torn = concat([before, last[..20], junk, last[20..last.size - 2], "\n"])
+  if junk.has('\n') or junk.contains(` {"number":`) {
+    expect read(torn) fails Damage { entry: 3, .. }
+  } else {
+    expect read(torn) == Contents { entries: entries[..2], size: before.size }
+  }
+}
+
+test "a power cut may zero any part of the last entry, even one that quotes another" {
+  quoted = three_entries()[1].line()
+  entries = numbered([:opened(PlanText { plan: "" }), :amended(PlanText { plan: quoted })])
+  before = written(entries[..1])
+  var bytes = written(entries)
+  start = each(before.size..bytes.size)
+  for at in start..min(start + each(1, 30, 512), bytes.size) { bytes[at] = 0 }
+  expect read(bytes) == Contents { entries: entries[..1], size: before.size }
 }
 
 test "a changed byte in an earlier entry is damage, and not a torn end" {
   entries = three_entries()
   var bytes = written(entries)
-  bytes[each(0..written(entries[..2]).size - 1)] ^= 1
+  bytes[each(0..written(entries[..2]).size)] ^= 1
+  expect read(bytes) fails Damage { problem: "its checksum is wrong", .. }
+}
+
+test "a bad line is damage whatever follows it, even if that's bad or torn too" {
+  lines = three_entries().map(entry => entry.line())
+  first_bad = each(0, 1)
+  var bytes = lines[..first_bad].join("").into_bytes()
+  for line in lines[first_bad..] { bytes.extend("x" + line[1..]) }
+  bytes.truncate(bytes.size - each(0, 1, lines[2].size - 1))
+  expect read(bytes) fails Damage { entry: first_bad + 1, problem: "its checksum is wrong" }
+}
+
+test "entries that have lost the line breaks between them aren't one torn entry" {
+  entries = three_entries()
+  var bytes = written(entries)
+  for at in each(5, written(entries[..2]).size - 1)..written(entries[..2]).size { bytes[at] = 0 }
   expect read(bytes) fails Damage { problem: "its checksum is wrong", .. }
 }
 

@@ -395,3 +395,23 @@ test "on a full disk, running commands may finish and nothing more begins" with 
     expect code_of("continue night") == 0 and in_effect() == everything
   })
 }
+
+test "damage to the last few entries is refused, and can't hide a choice to unwind" with scenarios {
+  at_desk(() => {
+    crash_after(15s, "run night")
+    crash_after(1s, "unwind night")
+    var lines = (read_file("night/.edition/journal") else panic("it has begun")).lines()
+      .map(line => "{line}\n")
+    expect lines[lines.size - 3].contains("unwind")
+    for at in lines.size - each(2, 3)..lines.size { lines[at] = "x" + lines[at][1..] }
+    damaged = lines.join("")
+    write_file("night/.edition/journal", damaged)
+    for command in ["continue", "unwind", "preview", "status", "history", "amend", "run"] {
+      result = run_command("{command} night")
+      expect result.exit_code == 4 and result.stderr.contains("its checksum is wrong")
+    }
+
+    expect rule("layout done") == 4
+    expect read_file("night/.edition/journal") == damaged and Pressroom.started.size == 4
+  })
+}
