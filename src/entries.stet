@@ -1,4 +1,6 @@
 // The journal's format. Each entry is one line: a CRC-32 in hex, a space, and the JSON it covers.
+part proofs/entries
+
 import crc
 import json { Json }
 import system
@@ -49,7 +51,37 @@ const checksum_size = 8
 
 fn checksum(body: [u8]) -> Text { Int(crc.crc32(0, body)).hex(checksum_size) }
 
+// Whether `line`, which is without its line break, has the right checksum and stands for `entry`.
+spec fn is_line_of(line: [u8], entry: Entry) -> Bool {
+  not line.has('\n')
+    and line.cut(' ') is (sum, some(body))
+    and sum == Int(crc.crc32_of(0, body)).hex(8)
+    and is_utf8(json.unmarked(body))
+    and json.means_as_saved(json.unmarked(body), entry)
+}
+
+// Whether the lines of `bytes` that have a line break are just these entries, numbered from 1.
+spec fn has_entries(bytes: [u8], entries: [Entry]) -> Bool {
+  lines = bytes.parts('\n')
+  lines.size == entries.size + 1
+    and every at, entry in entries { entry.number == at + 1 and is_line_of(lines[at], entry) }
+}
+
+spec fn unfinished_line(bytes: [u8]) -> [u8] { bytes.parts('\n').last() else [] }
+
+// Whether `bytes` are these entries and nothing else.
+pub spec fn spells(bytes: [u8], entries: [Entry]) -> Bool {
+  has_entries(bytes, entries) and unfinished_line(bytes).is_empty()
+}
+
+// Whether `bytes` are this entry's line, with its line break.
+pub spec fn spells_one(bytes: [u8], entry: Entry) -> Bool {
+  bytes.last() == '\n' and is_line_of(bytes[..bytes.size - 1], entry)
+}
+
 pub fn Entry.line(self) -> Text {
+  claim spells_one(result, self)
+
   body = json.encode(self)
   "{checksum(body)} {body}\n"
 }
@@ -75,8 +107,35 @@ pub data Contents { entries: List<Entry> = [], size: Size = 0 }
 // Each entry is flushed before the next is written, so a crash can only tear the last one. Nothing
 // was done on the strength of that one, and it's left out.
 pub fn read(journal: [u8]) -> Contents {
+  // It returns only what the journal says, and leaves out one line at most.
+  claim if succeeds {
+    result.size <= journal.size
+      and spells(journal[..result.size], result.entries)
+      and every at in result.size..journal.size - 1 { journal[at] != '\n' }
+  }
+
+  // What was written is read back, and half a line after it can't change that into anything else.
+  claim every written: List<Entry> {
+    if spells(journal, written) { succeeds }
+  }
+
+  claim every written: List<Entry> {
+    if has_entries(journal, written) and succeeds { result.entries == written }
+  }
+
   var contents = Contents {}
   while journal[contents.size..].cut('\n') is (line, some(_)) {
+    invariant contents.size <= journal.size and spells(journal[..contents.size], contents.entries)
+    invariant journal.parts('\n')
+      == journal[..contents.size].parts('\n')[..contents.entries.size]
+        + journal[contents.size..].parts('\n')
+    invariant every written: List<Entry> {
+      if has_entries(journal, written) { contents.entries.is_prefix_of(written) }
+    }
+
+    proof cut_is(journal[contents.size..], '\n')
+    proof parts_join(line, '\n', journal[contents.size + line.size + 1..])
+    prove journal.parts('\n')[contents.entries.size] == line
     body = checked_body(line) else break
     number = contents.entries.size + 1
     entry = json.decode_saved<Entry>(body) catch e { fail Damage { entry: number, problem: "{e}" } }
@@ -84,6 +143,9 @@ pub fn read(journal: [u8]) -> Contents {
       fail Damage { entry: number, problem: "it's out of sequence" }
     }
 
+    proof one_more_line(journal[..contents.size], line)
+    proof one_more(journal[..contents.size], contents.entries, line + ['\n'], entry)
+    prove journal[..contents.size + line.size + 1] == journal[..contents.size] + (line + ['\n'])
     contents.entries.push(entry)
     contents.size += line.size + 1
   }
