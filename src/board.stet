@@ -143,11 +143,21 @@ pub fn Board.apply(edit self, at: Size, move: Move) -> Bool {
   true
 }
 
+// The board after a move, if it's allowed. This is for claims, which can't call `apply`.
+pub fn Board.after(take self, at: Size, move: Move) -> Board? {
+  require at < @states.size
+
+  if @apply(at, move) { self } else { none }
+}
+
 // Takes up new commands and time limits. Returns false if anything else differs.
 pub fn Board.amend(edit self, take plan: Plan) -> Bool {
   claim @states == old @states
+  claim @plan == if result { plan } else { old @plan }
+  claim if plan == old @plan { result }
   claim every at, step in @plan.steps {
-    step.needs == (old @plan).steps[at].needs
+    step.name == (old @plan).steps[at].name
+      and step.needs == (old @plan).steps[at].needs
       and (step.undo_command is none) == ((old @plan).steps[at].undo_command is none)
   }
 

@@ -1,6 +1,6 @@
 // An edition's state, as its journal's entries add up to it.
 import ./board { Board, Move, Work }
-import ./entries { Damage, Direction, Entry, Mark }
+import ./entries { Damage, Direction, Entry, Event, Mark }
 import ./plan { Plan, Step }
 
 // One run of one command. `entry` is the number of the journal entry that announced it, or none
@@ -18,6 +18,23 @@ pub data Attempt {
 // How much of the time limit is left. A clock that was set back can't make that more than all of
 // it.
 pub fn Attempt.time_left(self, now: Moment) -> Duration { max(@limit - max(now - @began, 0s), 0s) }
+
+// Whether this runs the command that the plan gives for that work on that step.
+pub spec fn Attempt.is_at(self, step: Step, work: Work) -> Bool {
+  @step == step.name and @work == work and @limit == step.limit and match work {
+    :do => @command == step.do_command
+    :undo => step.undo_command == @command
+    :probe => @command == step.probe_command
+  }
+}
+
+// Whether `entry` announces this attempt, so that a later runner can find its processes.
+pub spec fn Attempt.is_announced_by(self, entry: Entry) -> Bool {
+  entry.event is :began(began)
+    and (began.step, began.work, began.mark) == (@step, @work, @mark)
+    and @entry == entry.number
+    and @began == entry.at
+}
 
 fn command_for(step: Step, work: Work) -> Text {
   match work {
@@ -42,6 +59,15 @@ pub type Edition {
   pub readonly direction: Direction = :finish,
   pub readonly trails: List<Trail>,
 }
+  claim @trails.size == @board.states.size
+  // A step that's busy has the attempt that made it so.
+  claim every at, state in @board.states {
+    if state is :busy(work) {
+      @trails[at].attempt is some(attempt)
+        and attempt.step == @board.plan.steps[at].name
+        and attempt.work == work
+    }
+  }
 
 fn plan_in(entry: Entry, text: Str) -> Plan {
   plan.parse(text) catch e {
@@ -78,31 +104,72 @@ fn out_of_turn(entry: Entry) -> Damage {
   Damage { entry: entry.number, problem: "it doesn't follow from the entries before it" }
 }
 
-// Returns the step's position.
-fn Edition.move_step(edit self, entry: Entry, name: Str, move: Move) -> Size {
+fn Edition.move_step(edit self, entry: Entry, name: Text, move: Move) {
+  proved require move_in(entry.event, name) == move
+
   at = @position_of(entry, name)
   if not @board.apply(at, move) { fail out_of_turn(entry) }
   if move is :begin(:do | :undo) { @trails[at].entries.clear() }
   @trails[at].entries.push(entry)
-  at
+  if entry.event is :began(began) {
+    @trails[at].attempt =
+      Attempt.of(@board.plan.steps[at], began.work, entry.number, began.mark, entry.at)
+  }
+}
+
+// The move that an event makes on the step with that name.
+pub spec fn move_in(event: Event, name: Text) -> Move? {
+  match event {
+    :began(began) if began.step == name => :begin(began.work)
+    :ended(ended) if ended.step == name => :end(ended.outcome)
+    :ruled(ruled) if ruled.step == name => :rule(ruled.ruling)
+    else => none
+  }
 }
 
 pub fn Edition.apply(edit self, entry: Entry) {
+  // An entry makes its own move on its own step, by the board's rules, and moves no other step.
+  claim every at, step in (old self).board.plan.steps {
+    if succeeds and move_in(entry.event, step.name) is some(move) {
+      (old self).board.after(at, move) == @board
+    } else {
+      @board.states[at] == (old self).board.states[at] and @trails[at] == (old self).trails[at]
+    }
+  }
+
+  // No entry that the rules allow is refused.
+  claim every at, step in (old self).board.plan.steps {
+    if move_in(entry.event, step.name) is some(move) {
+      succeeds == (old self).board.allows(at, move)
+    }
+  }
+
+  claim every at, step in (old self).board.plan.steps {
+    if succeeds and move_in(entry.event, step.name) is some(:begin(work)) {
+      @trails[at].attempt is some(attempt)
+        and attempt.is_at(step, work)
+        and attempt.is_announced_by(entry)
+    }
+  }
+
+  claim if succeeds {
+    @direction == if entry.event is :chose(chose) { chose.direction } else { old @direction }
+  }
+
+  claim if succeeds { @entry_count == old @entry_count + 1 } else { self == old self }
+
   match entry.event {
     :opened(_) => fail Damage { entry: entry.number, problem: "the edition is already open" }
     :amended(amended) => {
       if not @board.amend(plan_in(entry, amended.plan)) { fail out_of_turn(entry) }
     }
     :chose(chose) => @direction = chose.direction
-    :began(began) => {
-      at = @move_step(entry, began.step, :begin(began.work))
-      @trails[at].attempt = Attempt.of(@step(at), began.work, entry.number, began.mark, entry.at)
-    }
+    :began(began) => @move_step(entry, began.step, :begin(began.work))
     :settling(settling) => {
       if @open_attempt(@position_of(entry, settling.step)) is none { fail out_of_turn(entry) }
     }
-    :ended(ended) => _ = @move_step(entry, ended.step, :end(ended.outcome))
-    :ruled(ruled) => _ = @move_step(entry, ruled.step, :rule(ruled.ruling))
+    :ended(ended) => @move_step(entry, ended.step, :end(ended.outcome))
+    :ruled(ruled) => @move_step(entry, ruled.step, :rule(ruled.ruling))
   }
 
   @entry_count += 1

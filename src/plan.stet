@@ -25,11 +25,16 @@ pub type Plan { pub readonly title: Text, pub readonly steps: List<Step> }
   claim every at, step in @steps {
     every need in step.needs { need < at }
   }
+  // The journal knows a step by its name, so no two have the same one.
+  claim every at, step in @steps {
+    every earlier in 0..at { @steps[earlier].name != step.name }
+  }
 
 pub Plan is Equal
 
 pub fn Plan.position_of(self, name: Str) -> Size? {
   claim if result is some(at) { at < @steps.size }
+  claim every at, step in @steps { (step.name == name) == (result == at) }
 
   @steps.find_where(step => step.name == name)
 }
