@@ -81,10 +81,36 @@ pub fn Edition.open(first: Entry) -> Edition {
   Edition { opened: first.at, trails: List.filled(board.states.size, Trail {}), board }
 }
 
+// These two are for claims, which can't edit a value or catch a failure in code.
+fn opened_by(first: Entry) -> Edition? {
+  Edition.open(first) catch _ { none }
+}
+
+fn Edition.after(take self, entry: Entry) -> Edition? {
+  @apply(entry) catch _ { return none }
+  self
+}
+
+// The one state that these entries add up to, or none if they break the rules.
+pub spec fn state_of(journal: [Entry]) -> Edition? {
+  last = try journal.last()
+  if journal.size == 1 { return opened_by(last) }
+  (try state_of(journal[..journal.size - 1])).after(last)
+}
+
 // Returns none if there are no entries.
 pub fn replay(journal: [Entry]) -> Edition? {
+  claim if succeeds { result == state_of(journal) }
+  claim if state_of(journal) is not none { succeeds }
+  claim if succeeds and result is some(edition) { edition.entry_count == journal.size }
+
   var edition = Edition.open(try journal.first())
-  for entry in journal[1..] { edition.apply(entry) }
+  for at in 1..journal.size {
+    invariant state_of(journal[..at]) == edition and edition.entry_count == at
+
+    edition.apply(journal[at])
+  }
+
   edition
 }
 

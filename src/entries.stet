@@ -61,7 +61,7 @@ spec fn is_line_of(line: [u8], entry: Entry) -> Bool {
 }
 
 // Whether the lines of `bytes` that have a line break are just these entries, numbered from 1.
-spec fn has_entries(bytes: [u8], entries: [Entry]) -> Bool {
+pub spec fn has_entries(bytes: [u8], entries: [Entry]) -> Bool {
   lines = bytes.parts('\n')
   lines.size == entries.size + 1
     and every at, entry in entries { entry.number == at + 1 and is_line_of(lines[at], entry) }
@@ -143,7 +143,9 @@ pub fn read(journal: [u8]) -> Contents {
       fail Damage { entry: number, problem: "it's out of sequence" }
     }
 
-    proof one_more_line(journal[..contents.size], line)
+    proof lines_join(journal[..contents.size], line + ['\n'])
+    proof parts_join(line, '\n', [])
+    prove line + ['\n'] == line + ['\n'] + []
     proof one_more(journal[..contents.size], contents.entries, line + ['\n'], entry)
     prove journal[..contents.size + line.size + 1] == journal[..contents.size] + (line + ['\n'])
     contents.entries.push(entry)

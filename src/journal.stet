@@ -2,8 +2,8 @@
 import io
 import ./board { Work }
 import ./desk { Desk, entry_of_output }
-import ./edition { Attempt, Edition, replay }
-import ./entries { Began, Damage, Ended, Entry, Event, PlanText, Ruled }
+import ./edition { Attempt, Edition, replay, state_of }
+import ./entries { Began, Damage, Ended, Entry, Event, PlanText, Ruled, spells }
 import ./rehearsal { Crash }
 
 // `is_attended` holds the lock for an instant, and that mustn't turn a runner away.
@@ -14,10 +14,21 @@ pub type Unavailable = locked | not_begun | already_begun
 // Leave to run one command. Only this module can make one.
 pub type Ticket { pub readonly attempt: Attempt }
 
-type Pen { lock: io.Lock, appender: io.Appender, written: Size = 0 }
+// `found` is what the file held when the pen was taken, and `entries` are all that it has been
+// given. After a write has failed, they may be ahead of the disk, so nothing more may be written.
+type Pen {
+  lock: io.Lock,
+  appender: io.Appender,
+  written: Size = 0,
+  has_failed: Bool = false,
+  found: ProofOnly<List<u8>>,
+  entries: ProofOnly<List<Entry>>,
+}
+  claim @has_failed or spells(@found + @appender.added, @entries)
 
-// After a failure, `edition` may be ahead of the disk, so the Journal has to be dropped.
 pub type Journal { pub readonly desk: Desk, pub readonly edition: Edition, pen: Pen }
+  // The writer's state is the one that its entries add up to.
+  claim state_of(@pen.entries) == @edition and @edition.entry_count == @pen.entries.size
 
 // An output file is only made once its entry is on disk. So if there's one past the journal's end,
 // the journal has lost entries, and trusting it could repeat a step.
@@ -26,7 +37,17 @@ fn latest_output(desk: Desk) -> Int {
   names.filter_map(name => entry_of_output(name)).max() else 0
 }
 
-fn read_contents(desk: Desk) -> entries.Contents {
+// Returns the whole entries, and the bytes that they take up.
+fn read_contents(desk: Desk) -> (List<Entry>, List<u8>) {
+  claim if succeeds { spells(result.1, result.0) }
+  claim if succeeds {
+    any entries.read(_) returned contents { result.0 == contents.entries }
+  }
+
+  claim before entries.read(bytes) {
+    every io.read(_, _) returned file { bytes == file }
+  }
+
   latest = latest_output(desk)  // This comes first, since a runner may be adding to both.
   bytes = io.read(desk.journal_file()) catch io.Error { reason: :missing, .. } { [] }
   contents = entries.read(bytes)
@@ -34,19 +55,23 @@ fn read_contents(desk: Desk) -> entries.Contents {
     fail Damage { entry: latest, problem: "it's missing, though its command has an output file" }
   }
 
-  contents
+  (contents.entries, bytes[..contents.size])
 }
 
 // Reads the journal without the lock, so it works while a runner does.
 pub fn peek(desk: Desk) -> Edition {
-  replay(read_contents(desk).entries) else fail Unavailable.not_begun
+  claim if succeeds {
+    any read_contents(_) returned found { state_of(found.0) == result }
+  }
+
+  replay(read_contents(desk).0) else fail Unavailable.not_begun
 }
 
 // Like `peek`, but returns the entries as they were written.
 pub fn history(desk: Desk) -> List<Entry> {
-  contents = read_contents(desk)
-  if contents.entries.is_empty() { fail Unavailable.not_begun }
-  contents.entries
+  (all, _) = read_contents(desk)
+  if all.is_empty() { fail Unavailable.not_begun }
+  all
 }
 
 // Whether a runner holds the lock now.
@@ -60,10 +85,10 @@ pub fn is_attended(desk: Desk) -> Bool {
 
 // The system releases a lock however this process ends, and children don't inherit it. An Appender
 // locks the journal itself, which still keeps runners apart if someone deletes the lock file.
-fn open_pen(desk: Desk) -> Pen {
+fn take_locks(desk: Desk) -> (io.Lock, io.Appender) {
   {
     lock = io.lock(desk.lock_file(), lock_patience)
-    Pen { lock, appender: io.open_appender(desk.journal_file(), wait: 0s) }
+    (lock, io.open_appender(desk.journal_file(), wait: 0s))
   } catch io.Error { reason: :busy, .. } {
     fail Unavailable.locked
   }
@@ -73,24 +98,42 @@ fn open_pen(desk: Desk) -> Pen {
 // read but never reached the disk. No later flush is sure to mend that, so this one starts from a
 // new copy of the whole entries, which replaces the old file in one step.
 fn take_pen(desk: Desk) -> (Pen, List<Entry>) {
-  var pen = open_pen(desk)
-  contents = read_contents(desk)
-  whole = pen.appender.file.read_exact(0, contents.size) else fail pen.appender.file.error(:changed)
+  claim before read_contents(_) { io.lock returned _ }
+  claim if succeeds {
+    result.0.entries == result.1
+      and not result.0.has_failed
+      and result.0.appender.added.is_empty()
+      and any io.save(_, saved, _) returned _ { saved == result.0.found }
+  }
+
+  // The old file stays locked until the new one has replaced it.
+  (lock, _old_file) = take_locks(desk)
+  (earlier, whole) = read_contents(desk)
   io.save(desk.journal_file(), whole)
-  pen.appender = io.open_appender(desk.journal_file(), wait: 0s)
-  (pen, contents.entries)
+  appender = io.open_appender(desk.journal_file(), wait: 0s)
+  (Pen { lock, appender, found: proof_only(whole), entries: proof_only(earlier) }, earlier)
 }
 
 fn Pen.write(edit self, entry: Entry, crash: Crash) {
+  require not @has_failed
+  proved require entry.number == @entries.size + 1
   claim if succeeds { io.Appender.add returned _ and io.Appender.sync returned _ }
   claim before io.Appender.sync(_) { io.Appender.add returned _ }
+  claim @entries == old @entries + [entry] and @has_failed == fails
+  claim if succeeds { @appender.synced_size == @appender.size }
 
+  spec before = @found + @appender.added
+  @has_failed = true
   @written += 1
   line = entry.line()
+  proof entries.one_more(before, @entries, line, entry)
+  @entries = proof_only(@entries + [entry])
   is_torn = crash.inside == @written
   @appender.add(if is_torn { line.bytes[..line.size / 2] } else { line.bytes })
   @appender.sync()
   if is_torn or crash.after == @written { rehearsal.crash_now() }
+  prove @found + @appender.added == before + line
+  @has_failed = false
 }
 
 // Begins the journal of an edition that has none. `plan` has to be a valid plan's text.
@@ -106,6 +149,10 @@ pub fn create(desk: Desk, plan: Str) -> Journal {
 }
 
 pub fn open(desk: Desk) -> Journal {
+  claim if succeeds {
+    any read_contents(_) returned found { state_of(found.0) == result.edition }
+  }
+
   if not io.exists(desk.journal_file()) {
     _ = read_contents(desk)  // This fails if there has been one.
     fail Unavailable.not_begun
@@ -128,8 +175,25 @@ pub fn Journal.record(edit self, event: Event) {
 // Announces a command, and gives leave to run it.
 pub fn Journal.begin(edit self, at: Size, work: Work) -> Ticket {
   // There's no ticket unless the board allowed the move, and its entry was flushed.
-  claim if succeeds { board.Board.apply(move: :begin(work)) returned true }
+  claim if succeeds { board.Board.apply(at: at, move: :begin(work)) returned true }
   claim if succeeds { io.Appender.sync returned _ }
+
+  // The move, the ticket and the entry are all for that work on that step.
+  claim if succeeds {
+    (old @edition).board.after(at, :begin(work)) == @edition.board
+  }
+
+  claim if succeeds {
+    result.attempt.is_at((old @edition).board.plan.steps[at], work)
+  }
+
+  claim if succeeds { @edition.open_attempt(at) == result.attempt }
+  claim if succeeds {
+    any Pen.write(_, entry, _) returned _ { result.attempt.is_announced_by(entry) }
+  }
+
+  // Only the disk can stand in the way of a move that the rules allow.
+  claim if (old @edition).board.allows(at, :begin(work)) { succeeds or fails io.Error }
 
   mark = Random.below(entries.mark_count)
   @record(:began(Began { step: @edition.step(at).name, work, mark }))
@@ -138,9 +202,19 @@ pub fn Journal.begin(edit self, at: Size, work: Work) -> Ticket {
 
 // A probe only looks, so a preview may run one without an entry.
 pub fn Journal.unrecorded_probe(self, at: Size) -> Ticket {
-  claim result.attempt.work is :probe
-  claim result.attempt.command == @edition.board.plan.steps[at].probe_command
+  claim result.attempt.is_at(@edition.board.plan.steps[at], :probe)
 
   mark = Random.below(entries.mark_count)
   Ticket { attempt: Attempt.of(@edition.step(at), :probe, none, mark, Clock.now()) }
+}
+
+// Reading back what a runner has written gives that runner's state. With half a line after it, it
+// can't give any other.
+pub proof fn reads_back(journal: Journal, torn: [u8], file: [u8]) {
+  require not journal.pen.has_failed and not torn.has('\n')
+  require file == journal.pen.found + journal.pen.appender.added + torn
+  claim if torn.is_empty() { entries.read(file) succeeds }
+  claim if entries.read(file) returns contents { state_of(contents.entries) == journal.edition }
+
+  entries.half_a_line(journal.pen.found + journal.pen.appender.added, journal.pen.entries, torn)
 }

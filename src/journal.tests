@@ -1,4 +1,5 @@
 import system { FakeDisk }
+import ./entries { Chose, Direction }
 import ./helpers
 
 with Fs, Disk, FileInfo, FileControl = FakeDisk.new()
@@ -65,4 +66,20 @@ test "there's no ticket on a full disk, or for a move that the rules forbid" {
   Fs.free_bytes = 0
   expect journal.begin(1, :do) fails io.Error { reason: :full, .. }
   expect peek(night()).entry_count == 2
+}
+
+// The proofs take it that the file holds what was saved and added. This tries that on a disk.
+test "each runner starts from the state that the last one had" (direction: Direction, note: Text) {
+  var first = journal_with_pages_begun()
+  first.record(:chose(Chose { direction }))
+  first.record(:amended(PlanText { plan: helpers.courier_plan().replace("do ads", "sell ads") }))
+  had = copy first.edition
+  _ = take first
+
+  var second = open(night())
+  expect second.edition == had
+  expect second.begin(1, :do).attempt.command == "sell ads"
+  second.record(:ended(Ended { step: "pages", outcome: :failed, note }))
+  Disk.restart(0)
+  expect peek(night()) == second.edition
 }

@@ -7,25 +7,33 @@ pub proof fn one_more(bytes: [u8], entries: [Entry], added: [u8], entry: Entry) 
   claim spells(bytes + added, entries + [entry])
 
   spec line = added[..added.size - 1]
-  prove added == line + ['\n']
-  one_more_line(bytes, line)
+  prove added == line + ['\n'] + []
+  parts_join(line, '\n', [])
+  lines_join(bytes, added)
 }
 
-proof fn one_more_line(bytes: [u8], line: [u8]) {
-  require unfinished_line(bytes).is_empty(), not line.has('\n')
-  claim (bytes + (line + ['\n'])).parts('\n')
-    == bytes.parts('\n')[..bytes.parts('\n').size - 1] + [line, []]
+// A line that isn't finished adds no entry.
+pub proof fn half_a_line(bytes: [u8], entries: [Entry], torn: [u8]) {
+  require spells(bytes, entries), not torn.has('\n')
+  claim has_entries(bytes + torn, entries)
+
+  parts_one(torn, '\n')
+  lines_join(bytes, torn)
+}
+
+proof fn lines_join(bytes: [u8], more: [u8]) {
+  require unfinished_line(bytes).is_empty()
+  claim (bytes + more).parts('\n')
+    == bytes.parts('\n')[..bytes.parts('\n').size - 1] + more.parts('\n')
   decreases bytes.size
 
   cut_is(bytes, '\n')
   if bytes.cut('\n') is (first, some(rest)) {
     parts_join(first, '\n', rest)
-    one_more_line(rest, line)
-    prove bytes + (line + ['\n']) == first + ['\n'] + (rest + (line + ['\n']))
-    parts_join(first, '\n', rest + (line + ['\n']))
+    lines_join(rest, more)
+    prove bytes + more == first + ['\n'] + (rest + more)
+    parts_join(first, '\n', rest + more)
   } else {
     parts_one(bytes, '\n')
-    prove bytes + (line + ['\n']) == line + ['\n'] + []
-    parts_join(line, '\n', [])
   }
 }
