@@ -20,19 +20,58 @@ const poll_interval = 100ms
 // Where a command finds the lock on its output file. It's above those that shell scripts use.
 const lock_fd = 100
 
+// The latest search was for this attempt's processes, and found none.
+spec fn was_found_gone(attempt: Attempt) -> Bool {
+  last is_running(_, sought) returned false and sought == attempt
+}
+
+// The command exited with 0, and the process that tracks its tree had nothing left to kill.
+spec fn emptied_its_tree(attempt: Attempt) -> Bool {
+  any run_in_tree(_, started) returned run {
+    started == attempt and run.status is :exited(0) and run.complete
+  }
+}
+
 pub data Linux {}
 
 pub Linux is Shell {
   fn run(self, desk: Desk, ticket: Ticket) -> Shell.run {
+    spec attempt = ticket.attempt
+
+    // It runs the ticket's command, once.
+    claim before run_in_tree(_, started) { started == attempt and run_in_tree never called }
+
+    // It has only ended if its tree was seen to empty, or a search afterward found it gone.
+    claim if result is :ok(:ended(_)) { emptied_its_tree(attempt) or was_found_gone(attempt) }
+    claim before is_running(_, _) { run_in_tree returned _ }
+
+    // The outcome is the one that this run of it earned.
+    claim if result is :ok(:ended(ending)) {
+      any endings.ending_of(of, _, _) returned earned { of == attempt and earned == ending }
+    }
+
+    claim before endings.ending_of(_, run, _) {
+      any run_in_tree(_, _) returned ran { ran == run }
+    }
+
     report = run_attempt(desk, ticket.attempt) catch e { :unsettled("{e}") }
     :ok(report)
   }
 
   fn survivors(self, desk: Desk, attempt: Attempt) -> Shell.survivors {
+    claim if result is :gone { was_found_gone(attempt) }
+    claim never uses processes.signal_marked
+
     find_survivors(desk, attempt) catch e { :running("the search failed: {e}") }
   }
 
   fn settle(self, desk: Desk, attempt: Attempt, patience: Duration) -> Shell.settle {
+    // That it's gone says nothing about what it did.
+    claim if result is :ok(:ended(ending)) { was_found_gone(attempt) and ending.outcome is :unseen }
+
+    // No other attempt's processes are signaled.
+    claim before processes.signal_marked(mark, _) { mark == attempt.mark }
+
     report = settle_attempt(desk, attempt, patience) catch e { :unsettled("{e}") }
     :ok(report)
   }
@@ -69,6 +108,15 @@ fn last_line(file: io.File) -> List<u8> {
 // The output file is locked, and the command's tree is handed that lock. So the file stays locked
 // for as long as the tree lasts, even if this program doesn't.
 fn run_in_tree(desk: Desk, attempt: Attempt) -> exec.RunResult {
+  claim before exec.run(_, start, timeout, _, _, _) {
+    io.File.lock returned _
+      and start.group is :tree(_)
+      and timeout == attempt.limit
+      and any processes.limits_that_mark(mark) returned limits {
+        mark == attempt.mark and limits == start.limits
+      }
+  }
+
   output = io.open_to_write(desk.output_file(attempt))
   output.lock(0s)
   output.resize(0)  // An earlier preview's answer mustn't be taken for this one's.
@@ -88,6 +136,11 @@ fn run_in_tree(desk: Desk, attempt: Attempt) -> exec.RunResult {
 }
 
 fn is_output_locked(desk: Desk, attempt: Attempt) -> Bool {
+  // A file that can't be examined isn't taken to be free.
+  claim if succeeds and not result {
+    io.File.lock returned _ or io.open failed io.Error { reason: :missing, .. }
+  }
+
   output = io.open(desk.output_file(attempt)) catch io.Error { reason: :missing, .. } {
     return false
   }
@@ -98,6 +151,11 @@ fn is_output_locked(desk: Desk, attempt: Attempt) -> Bool {
 
 // The lock covers a process that can't be seen, and the mark one that has closed its files.
 fn is_running(desk: Desk, attempt: Attempt) -> Bool {
+  claim if succeeds and not result {
+    is_output_locked(_, attempt) returned false
+      and any processes.marked(mark) returned found { mark == attempt.mark and found.is_empty() }
+  }
+
   is_output_locked(desk, attempt) or not processes.marked(attempt.mark).is_empty()
 }
 
