@@ -130,6 +130,9 @@ pub fn Board.apply(edit self, at: Size, move: Move) -> Bool {
     result == (was is :undecided and move is :rule(_))
   }
 
+  // Nothing but its end moves a step that's busy, so no other command begins until then.
+  claim if was is :busy(_) and result { move is :end(_) }
+
   // A crash can always be recovered from, whichever command it caught.
   claim if was is :busy(_) and move is :end(:unseen) { result and @states[at] is :unprobed }
 

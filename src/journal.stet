@@ -5,6 +5,7 @@ import ./desk { Desk, entry_of_output }
 import ./edition { Attempt, Edition, replay, state_of }
 import ./entries { Began, Damage, Ended, Entry, Event, PlanText, Ruled, spells }
 import ./rehearsal { Crash }
+import ./shell { Gone }
 
 // `is_attended` holds the lock for an instant, and that mustn't turn a runner away.
 const lock_patience = 500ms
@@ -164,12 +165,35 @@ pub fn open(desk: Desk) -> Journal {
   Journal { desk, edition, pen }
 }
 
-pub fn Journal.record(edit self, event: Event) {
+fn Journal.append(edit self, event: Event) {
   claim before Pen.write(_, written, _) { Edition.apply(entry: written) returned _ }
 
   entry = Entry { number: @edition.entry_count + 1, at: Clock.now(), event }
   @edition.apply(entry)
   @pen.write(entry, @desk.rehearsed_crash)
+}
+
+// Records anything but a command's beginning or end.
+pub fn Journal.record(edit self, event: Event) {
+  proved require event is :amended(_) | :chose(_) | :settling(_) | :ruled(_)
+
+  // A step that's busy stays busy, with the same attempt.
+  claim every at, state in (old @edition).board.states {
+    if state is :busy(_) { @edition.open_attempt(at) == (old @edition).open_attempt(at) }
+  }
+
+  @append(event)
+}
+
+// Records the end of the attempt that a step is busy with.
+pub fn Journal.end(edit self, at: Size, gone: Gone) {
+  require @edition.open_attempt(at) == gone.attempt
+  claim if succeeds {
+    (old @edition).board.after(at, :end(gone.ending.outcome)) == @edition.board
+  }
+
+  ending = gone.ending
+  @append(:ended(Ended { step: gone.attempt.step, outcome: ending.outcome, note: ending.note }))
 }
 
 // Announces a command, and gives leave to run it.
@@ -196,7 +220,7 @@ pub fn Journal.begin(edit self, at: Size, work: Work) -> Ticket {
   claim if (old @edition).board.allows(at, :begin(work)) { succeeds or fails io.Error }
 
   mark = Random.below(entries.mark_count)
-  @record(:began(Began { step: @edition.step(at).name, work, mark }))
+  @append(:began(Began { step: @edition.step(at).name, work, mark }))
   Ticket { attempt: @edition.trails[at].attempt else panic("it was just recorded") }
 }
 

@@ -79,7 +79,7 @@ test "each runner starts from the state that the last one had" (direction: Direc
   var second = open(night())
   expect second.edition == had
   expect second.begin(1, :do).attempt.command == "sell ads"
-  second.record(:ended(Ended { step: "pages", outcome: :failed, note }))
+  second.append(:ended(Ended { step: "pages", outcome: :failed, note }))
   Disk.restart(0)
   expect peek(night()) == second.edition
 }

@@ -15,6 +15,25 @@ import ./linux
 import ./plan
 import ./rehearsal { Crash }
 import ./runner
+import ./preview
+import ./shell
+
+// There's no way around the functions whose claims keep the rules in NOTES.md. A command only runs
+// on a ticket, and the only ticket without an entry is for a preview's probe.
+claim never uses programs except [linux.run_in_tree, ProcessControl]
+claim never uses linux.run_in_tree except [shell.Shell.run]
+claim never uses shell.Shell.run except [shell.run]
+claim never uses journal.Journal.unrecorded_probe except [preview.look_at]
+
+// An attempt's end is only recorded on the shell's word.
+claim never uses shell.Report.about except [shell.run, shell.settle]
+
+claim never uses journal.Pen.write except [
+  journal.create,
+  journal.Journal.record,
+  journal.Journal.begin,
+  journal.Journal.end,
+]
 
 // Runs a newspaper edition's production steps, and recovers them after a crash.
 data Options {

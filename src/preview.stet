@@ -12,6 +12,18 @@ pub data Finding { at: Size, note: Text, moves: List<Move> = [] }
 pub data Preview { board: Board, findings: List<Finding> }
 
 fn look_at(journal: Journal, at: Size) -> Finding {
+  // Not even a preview probes a step until a search has found its last attempt gone.
+  claim before shell.run(_, _) {
+    if journal.edition.board.states[at] is :busy(_) {
+      journal.edition.trails[at].attempt is some(attempt)
+        and shell.survivors(_, attempt) returned none
+    }
+  }
+
+  claim before shell.run(_, ticket) {
+    ticket.attempt.is_at(journal.edition.board.plan.steps[at], :probe)
+  }
+
   var moves = List<Move>()
   if journal.edition.open_attempt(at) is some(attempt) {
     if shell.survivors(journal.desk, attempt) is some(which) {
@@ -22,7 +34,8 @@ fn look_at(journal: Journal, at: Size) -> Finding {
   }
 
   match shell.run(journal.desk, journal.unrecorded_probe(at)) {
-    :ended(ending) => {
+    :gone(gone) => {
+      ending = gone.ending
       Finding { at, note: ending.note, moves: moves + [:begin(:probe), :end(ending.outcome)] }
     }
     :unsettled(why) => Finding { at, note: "it couldn't be probed: {why}" }

@@ -8,10 +8,10 @@ import ./board { Work }
 import ./desk { Desk }
 import ./display
 import ./edition { Attempt }
-import ./entries { Ended, Settling }
+import ./entries { Settling }
 import ./journal { Journal, Ticket }
 import ./schedule
-import ./shell { Report }
+import ./shell { Answer }
 
 // With `stops_survivors`, what outlived an earlier runner doesn't get the rest of its time limit.
 pub data Options { max_running: Int, stops_survivors: Bool }
@@ -29,7 +29,7 @@ fn Errand.covers(self, at: Size, work: Work) -> Bool {
 
 type Job = run(Size, Ticket) | settle(Size, Attempt, patience: Duration)
 
-data Finished { at: Size, report: Report }
+data Finished { at: Size, report: Answer }
 
 type Runner {
   errand: Errand,
@@ -75,8 +75,9 @@ fn Runner.take_report(edit self, edit journal: Journal, finished: Finished) {
   attempt = journal.edition.open_attempt(finished.at) else panic("a step with a job is busy")
   step = attempt.step
   match finished.report {
-    :ended(ending) => {
-      journal.record(:ended(Ended { step, outcome: ending.outcome, note: ending.note }))
+    :gone(gone) => {
+      journal.end(finished.at, gone)
+      ending = gone.ending
       output = journal.desk.output_file(attempt).display()
       @say(
         step,

@@ -24,18 +24,44 @@ pub port Shell {
 
 default Shell = linux.Linux {}
 
+// The shell's word that an attempt's processes are gone, without which the journal won't record its
+// end. Only this module can make one.
+pub type Gone { pub readonly attempt: Attempt, pub readonly ending: Ending }
+
+pub type Answer = gone(Gone) | unsettled(why: Text)
+
 pub const interrupted: Report = :unsettled("the runner was interrupted")
 
-pub fn run(desk: Desk, ticket: Ticket) -> Report {
-  if Shell.run(desk, ticket) is :ok(report) { report } else { interrupted }
+fn Report.about(self, attempt: Attempt) -> Answer {
+  match self {
+    :ended(ending) => :gone(Gone { attempt, ending })
+    :unsettled(why) => :unsettled(why)
+  }
 }
 
-pub fn settle(desk: Desk, attempt: Attempt, patience: Duration) -> Report {
-  if Shell.settle(desk, attempt, patience) is :ok(report) { report } else { interrupted }
+pub fn run(desk: Desk, ticket: Ticket) -> Answer {
+  claim before Shell.run(_, given) { given.attempt == ticket.attempt and Shell.run never called }
+  claim if result is :gone(gone) {
+    gone.attempt == ticket.attempt and Shell.run returned :ok(:ended(gone.ending))
+  }
+
+  report = if Shell.run(desk, ticket) is :ok(given) { given } else { interrupted }
+  report.about(ticket.attempt)
+}
+
+pub fn settle(desk: Desk, attempt: Attempt, patience: Duration) -> Answer {
+  claim if result is :gone(gone) {
+    gone.attempt == attempt and Shell.settle(_, attempt, _) returned :ok(:ended(gone.ending))
+  }
+
+  report = if Shell.settle(desk, attempt, patience) is :ok(given) { given } else { interrupted }
+  report.about(attempt)
 }
 
 // Returns none only if they're known to be gone.
 pub fn survivors(desk: Desk, attempt: Attempt) -> Text? {
+  claim (result is none) == (Shell.survivors(_, attempt) returned :gone)
+
   match Shell.survivors(desk, attempt) {
     :gone => none
     :running(which) => which
