@@ -8,6 +8,7 @@ import ./plan
 import ./preview { look }
 import ./runner
 import ./schedule
+import ./shell
 
 // The command doesn't suit the edition as it stands.
 pub data Refusal { reason: Text }
@@ -69,11 +70,19 @@ pub fn amend(desk: Desk) -> u8 {
 }
 
 pub fn preview(desk: Desk) -> u8 {
+  claim never uses journal.Pen.write
+  claim never uses shell.settle
+
   io.write_stdout(display.preview(look(open_unchanged(desk))))
   0
 }
 
 pub fn resume(desk: Desk, options: runner.Options, is_redo: Bool) -> u8 {
+  // An unwind is never turned around without --redo.
+  claim before journal.Pen.write(_, _, _) {
+    is_redo or any open_unchanged(_) returned opened { opened.edition.direction is :finish }
+  }
+
   var log = open_unchanged(desk)
 
   // After a crash during an unwind, "continue" could be meant as "go on unwinding".

@@ -35,6 +35,15 @@ claim never uses journal.Pen.write except [
   journal.Journal.end,
 ]
 
+// The only ruling that's ever recorded is the one that the editor typed.
+claim before journal.Journal.record(_, event) {
+  if event is :ruled(ruled) {
+    any cli.read<Options>(_, _, _, _, _) returned options {
+      options.command is :rule(_, step, ruling, _) and ruled.step == step and ruled.ruling == ruling
+    }
+  }
+}
+
 // Runs a newspaper edition's production steps, and recovers them after a crash.
 data Options {
   crash_after: Positive?,   // to rehearse, die after writing N journal entries
