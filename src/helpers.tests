@@ -25,3 +25,26 @@ pub fn courier_plan() -> Text {
 
   text
 }
+
+// A step of a drawn plan, whose steps are named s0, s1 and so on. It depends on the earlier ones
+// that its bits choose.
+pub data Sketch { needs: u8, is_irreversible: Bool }
+
+pub fn needs_in(sketches: [Sketch], at: Size) -> List<Text> {
+  List
+    .filled_by(at, need => need)
+    .filter(need => ((sketches[at].needs >> need) & 1) == 1)
+    .map(need => "s{need}")
+}
+
+pub fn plan_text(sketches: [Sketch]) -> Text {
+  var text = "edition: Any\n"
+  for at, sketch in sketches {
+    text.add("step: s{at}\ndo: do s{at}\nprobe: probe s{at}\n")
+    text.add(if sketch.is_irreversible { "irreversible: yes\n" } else { "undo: undo s{at}\n" })
+    needs = needs_in(sketches, at)
+    if not needs.is_empty() { text.add("after: {needs.join(" ")}\n") }
+  }
+
+  text
+}

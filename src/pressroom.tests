@@ -12,6 +12,9 @@ import ./shell { Ending, Shell }
 pub type Quirk = fails_early | fails_late | wont_stop
 
 pub shared type Room {
+  // All that each step depends on, however indirectly.
+  pub rests_on: Map<Text, List<Text>> = courier_footings(),
+  pub irreversible: Set<Text> = Set.of(["plates"]),
   pub quirks: Map<Text, Quirk> = Map(),
   pub in_effect: Set<Text> = Set(),
   // Every command that has been started.
@@ -28,15 +31,16 @@ pub port Pressroom {
   settle(step: Str, may_finish: Bool) -> Bool
 }
 
-// The same dependencies as in helpers.courier_plan, including the indirect ones.
-fn rests_on(step: Str) -> List<Text> {
-  match step {
-    "layout" => ["pages", "ads"]
-    "web" => ["ads"]
-    "plates" => ["pages", "ads", "layout"]
-    "trucks" => ["pages", "ads", "layout", "plates"]
-    else => []
-  }
+// The same dependencies as in helpers.courier_plan.
+fn courier_footings() -> Map<Text, List<Text>> {
+  Map.of_pairs([
+    ("pages", []),
+    ("ads", []),
+    ("layout", ["pages", "ads"]),
+    ("web", ["ads"]),
+    ("plates", ["pages", "ads", "layout"]),
+    ("trucks", ["pages", "ads", "layout", "plates"]),
+  ])
 }
 
 pub Room is Pressroom {
@@ -46,11 +50,11 @@ pub Room is Pressroom {
     match attempt.work {
       :do => {
         expect not @in_effect.has(step)
-        expect rests_on(step).all(need => @in_effect.has(need) and not @live.has(need))
+        expect @rests_on[step].all(need => @in_effect.has(need) and not @live.has(need))
       }
       :undo => {
-        expect @in_effect.has(step) and step != "plates"
-        for other in @in_effect.keys() + @live.keys() { expect not rests_on(other).has(step) }
+        expect @in_effect.has(step) and not @irreversible.has(step)
+        for other in @in_effect.keys() + @live.keys() { expect not @rests_on[other].has(step) }
       }
       :probe => {}
     }

@@ -1,23 +1,6 @@
 import ./board { Move }
+import ./helpers { Sketch, plan_text }
 import ./plan
-
-// Each step depends on the earlier ones that its bits choose.
-data Sketch { needs: u8, is_irreversible: Bool }
-
-fn plan_text(sketches: [Sketch]) -> Text {
-  var text = "edition: Any\n"
-  for at, sketch in sketches {
-    text.add("step: s{at}\ndo: x\nprobe: x\n")
-    text.add(if sketch.is_irreversible { "irreversible: yes\n" } else { "undo: x\n" })
-    needs = List
-      .filled_by(at, need => need)
-      .filter(need => ((sketch.needs >> need) & 1) == 1)
-      .map(need => "s{need}")
-    if not needs.is_empty() { text.add("after: {needs.join(" ")}\n") }
-  }
-
-  text
-}
 
 fn allowed(board: Board, works: [Work]) -> Set<Due> {
   var all = Set<Due>()
