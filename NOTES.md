@@ -37,8 +37,9 @@
   for at most one more time limit.
 - A process that can't be stopped holds its branch, and no ruling is taken until it has gone.
 - Commands are marked by a huge limit on file size (src/processes.stet). Under an operator's own
-  `ulimit -f` they go unmarked. Recovery then only sees them by the lock on their output, and can
-  wait for them but not stop them.
+  `ulimit -f` they go unmarked, and a step's own `ulimit -f` loses the mark too. Recovery then only
+  sees them by the lock on their output, and can wait for them but not stop them. Their time limit
+  still holds, unless the process that tracks them (stet-exec) is killed.
 - If the journal can't be written, nothing more begins, and running commands may finish.
 - A torn last entry is dropped. Any other damage makes every command that reads the journal refuse,
   since no crash explains it. That includes a bad line with anything after it, two entries that have

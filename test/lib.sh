@@ -47,3 +47,12 @@ add_step() {
   printf 'probe: test -e %s && echo done || echo not-done\n' "$1" >> "$plan"
   [ -z "${3:-}" ] || printf 'after: %s\n' "$3" >> "$plan"
 }
+
+# crash_during FOLDER: kills the runner once its command has written the file pid.
+crash_during() {
+  "$PROGRAM" run "$1" > /dev/null &
+  runner=$!
+  eventually test -s "$1/pid"
+  kill -KILL $runner
+  wait $runner 2> /dev/null || true
+}

@@ -3,15 +3,6 @@
 set -e
 . "$(dirname "$0")/lib.sh"
 
-# crash_during FOLDER: kills the runner once its command has written the file pid.
-crash_during() {
-  "$PROGRAM" run "$1" > /dev/null &
-  runner=$!
-  eventually test -s "$1/pid"
-  kill -KILL $runner
-  wait $runner 2> /dev/null || true
-}
-
 # Hangs the first time, with a child that's hard to find and to stop, and succeeds the second time.
 cat > stubborn <<'END'
 if [ -e pid ]; then
