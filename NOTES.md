@@ -28,6 +28,7 @@
 - A probe that couldn't tell isn't asked again. `rule` first settles and probes a step that's in
   doubt, and refuses if that answers the question. It needs the lock, so it can't be given mid-run.
 - `preview` runs probes, but records nothing and stops nothing. The recovery probes again.
+  If a preview's probe outlives it, that holds its step until it has ended or I've stopped it.
 - `run` refuses an edition that has begun. After an `unwind`, `continue` needs `--redo`, so that it
   can't be mistaken for "go on unwinding".
 - The journal keeps the plan as it was begun. If the file has changed, recovery refuses until `amend`

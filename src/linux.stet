@@ -41,6 +41,13 @@ pub Linux is Shell {
     // It runs the ticket's command, once.
     claim before run_in_tree(_, started) { started == attempt and run_in_tree never called }
 
+    // No probe begins while an earlier preview's still has its lock.
+    claim before run_in_tree(_, _) {
+      attempt.work is not :probe or any is_output_locked(_, earlier, _) returned false {
+        earlier.entry is none and earlier.step == attempt.step and earlier.work is :probe
+      }
+    }
+
     // It has only ended if its tree was seen to empty, or a search afterward found it gone.
     claim if result is :ok(:ended(_)) { emptied_its_tree(attempt) or was_found_gone(attempt) }
     claim before is_running(_, _) { run_in_tree returned _ }
@@ -135,7 +142,7 @@ fn run_in_tree(desk: Desk, attempt: Attempt) -> exec.RunResult {
   }
 }
 
-fn is_output_locked(desk: Desk, attempt: Attempt) -> Bool {
+fn is_output_locked(desk: Desk, attempt: Attempt, patience: Duration = 0s) -> Bool {
   // A file that can't be examined isn't taken to be free.
   claim if succeeds and not result {
     io.File.lock returned _ or io.open failed io.Error { reason: :missing, .. }
@@ -145,7 +152,7 @@ fn is_output_locked(desk: Desk, attempt: Attempt) -> Bool {
     return false
   }
 
-  output.lock(0s, shared: true) catch io.Error { reason: :busy, .. } { return true }
+  output.lock(patience, shared: true) catch io.Error { reason: :busy, .. } { return true }
   false
 }
 
@@ -194,6 +201,13 @@ fn unstoppable(desk: Desk, attempt: Attempt) -> Report {
 }
 
 fn run_attempt(desk: Desk, attempt: Attempt) -> Report {
+  // A preview's probe has no entry to find it by, and only its lock shows that it has outlived the
+  // preview. Its step was in doubt, so the next command for that step is always a probe.
+  previewed = Attempt { ..attempt, entry: none }
+  if attempt.work is :probe and is_output_locked(desk, previewed, grace) {
+    return unstoppable(desk, previewed)
+  }
+
   run = run_in_tree(desk, attempt)
   if tasks.is_canceled() { return shell.interrupted }
 

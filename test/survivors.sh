@@ -69,3 +69,21 @@ expect_text out 'work: probe found it done'
 : > twice/answer
 expect_exit 0 preview twice
 expect_text out 'work: probe gave no answer'
+
+# A preview's probe has no entry, but it too holds its step if it outlives the preview and the tracker.
+new_edition glance 60s
+printf 'step: work\ndo: touch work\nundo: true\nprobe: %s\n' \
+  'if [ -e pid ]; then echo not-done; else echo $PPID > tracker; sleep 60 & echo $! > pid; wait; fi' \
+  >> $plan
+expect_exit 137 run glance --crash-after 2
+"$PROGRAM" preview glance > /dev/null &
+previewer=$!
+eventually test -s glance/pid
+kill -STOP $previewer
+kill -KILL "$(cat glance/tracker)" $previewer
+wait $previewer 2> /dev/null || true
+expect_exit 1 continue glance
+expect_text out 'preview.work.probe.log open'
+[ ! -e glance/work ]
+kill -KILL "$(cat glance/pid)"
+expect_exit 0 continue glance
