@@ -6,9 +6,6 @@ pub proof fn one_more(bytes: [u8], entries: [Entry], added: [u8], entry: Entry) 
   require spells(bytes, entries), spells_one(added, entry), entry.number == entries.size + 1
   claim spells(bytes + added, entries + [entry])
 
-  spec line = added[..added.size - 1]
-  prove added == line + ['\n'] + []
-  parts_join(line, '\n', [])
   lines_join(bytes, added)
 }
 
@@ -17,7 +14,6 @@ pub proof fn half_a_line(bytes: [u8], entries: [Entry], torn: [u8]) {
   require spells(bytes, entries), not torn.has('\n')
   claim has_entries(bytes + torn, entries)
 
-  parts_one(torn, '\n')
   lines_join(bytes, torn)
 }
 
@@ -27,13 +23,5 @@ proof fn lines_join(bytes: [u8], more: [u8]) {
     == bytes.parts('\n')[..bytes.parts('\n').size - 1] + more.parts('\n')
   decreases bytes.size
 
-  cut_is(bytes, '\n')
-  if bytes.cut('\n') is (first, some(rest)) {
-    parts_join(first, '\n', rest)
-    lines_join(rest, more)
-    prove bytes + more == first + ['\n'] + (rest + more)
-    parts_join(first, '\n', rest + more)
-  } else {
-    parts_one(bytes, '\n')
-  }
+  if bytes.cut('\n') is (first, some(rest)) { lines_join(rest, more) }
 }
