@@ -8,6 +8,9 @@
 - Is one bad line at the journal's end torn, even if it has its line break? Here it is, since a power
   cut can keep a line's end and lose its middle. So other damage to that one line is dropped too,
   unless it announced a command that has an output file.
+- Does rule 5 need a cgroup for each command, which not every user may make? Here there's none. So
+  recovery misses a process that has lost its mark (see below), has closed both its output and file
+  100, and whose tracker has been killed. Its step could then be repeated.
 
 ## Rules that must always hold
 1. No step is run again, or undone, on a guess. Only a clean exit, a probe's answer or my recorded

@@ -89,7 +89,6 @@ fn start_options(desk: Desk, attempt: Attempt) -> exec.Start {
   // that it can finish. The tree still kills it one time limit later, if nobody has settled it.
   outlives_runner = attempt.work is not :probe
   exec.Start {
-    output: :file(desk.output_file(attempt), :append),
     error: :same_as_output,
     folder: desk.folder,
     env: [exec.Variable { name: "EDITION_STEP", value: attempt.step }],
@@ -112,8 +111,22 @@ fn last_line(file: io.File) -> List<u8> {
   }
 }
 
+// Returns the output file empty, locked and open for appending.
+fn open_output(path: Path) -> io.File {
+  file = io.open_to_write(path)  // This makes its name durable.
+  output = match FileControl.open_append(:path(path), 0x1b6) {
+    :ok(handle) => io.File.of(handle, file.name)
+    :failed(reason) => fail file.error(reason)
+  }
+
+  output.lock(0s)
+  file.resize(0)  // An earlier preview's answer mustn't be taken for this one's.
+  output
+}
+
 // The output file is locked, and the command's tree is handed that lock. So the file stays locked
-// for as long as the tree lasts, even if this program doesn't.
+// for as long as the tree lasts, even if this program doesn't. The command has it both as its
+// output and as a spare file, since many programs close one or the other.
 fn run_in_tree(desk: Desk, attempt: Attempt) -> exec.RunResult {
   claim before exec.run(_, start, timeout, _, _, _) {
     io.File.lock returned _
@@ -124,17 +137,20 @@ fn run_in_tree(desk: Desk, attempt: Attempt) -> exec.RunResult {
       }
   }
 
-  output = io.open_to_write(desk.output_file(attempt))
-  output.lock(0s)
-  output.resize(0)  // An earlier preview's answer mustn't be taken for this one's.
-  lock = match Exec.from_file(output.handle, 0) {
+  output = open_output(desk.output_file(attempt))
+  lock = match Exec.from_file_at_end(output.handle) {
     :ok(conn) => conn
     :failed(reason) => fail output.error(reason)
   }
 
   exec.run(
     exec.any_program("/bin/sh", ["-c", "--", attempt.command]),
-    exec.Start { ..start_options(desk, attempt), extra_fds: [lock.id()], first_extra_fd: lock_fd },
+    exec.Start {
+      ..start_options(desk, attempt),
+      output: :conn(lock.id()),
+      extra_fds: [lock.id()],
+      first_extra_fd: lock_fd,
+    },
     timeout: attempt.limit,
     stop: exec.StopOptions { grace },
   ) catch e {

@@ -12,6 +12,12 @@ expect_exit 0 run pair
 [ "$(cat pair/.edition/output/0002.a.do.log)" = "$(printf 'from a\noops')" ]
 expect_text pair/c '"type":"began","step":"c","work":"do"'
 
+# Output is kept in order, even if part of it is written by name.
+new_edition chatty 20s
+add_step talk 'echo one; echo two >> /dev/stderr; echo three'
+expect_exit 0 run chatty
+[ "$(echo $(cat chatty/.edition/output/0002.talk.do.log))" = 'one two three' ]
+
 # The time limit also ends a process that ignores SIGTERM and has a session of its own.
 new_edition slow 2s
 add_step stuck 'trap "" TERM; setsid sleep 60 & echo $! > pid; sleep 60'

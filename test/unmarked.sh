@@ -42,9 +42,13 @@ held() {
   [ "$(cat held/work)" = once ] && [ -e held/next ]
 }
 
-# If the tracker dies too, what the command started still holds the lock. No ruling is taken.
+# If the tracker dies too, what the command started still holds the lock, unless it has closed both
+# its output and its spare files. No ruling is taken.
+redirected() { untracked '> /dev/null 2>&1'; }
+tidied() { untracked '100>&-'; }
 untracked() {
-  edition_that untracked 4s "echo \$PPID > tracker; sh -c 'echo \$\$ > pid; $until_go' & wait"
+  child="bash -c 'exec $1; echo \$\$ > pid; $until_go'"
+  edition_that untracked 4s "echo \$PPID > tracker; $child & wait"
   crash_during untracked
   kill -KILL "$(cat untracked/tracker)"
   expect_exit 2 rule untracked work not-done --by Ann --why guessed
@@ -73,7 +77,7 @@ limited() {
 # Each spends its time waiting, so they run side by side.
 cases=
 for whose in operator step; do
-  for case in held untracked limited; do
+  for case in held redirected tidied limited; do
     mkdir $whose-$case
     (
       cd $whose-$case
