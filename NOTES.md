@@ -5,9 +5,9 @@
   step that it depends on. Steps after it, and other branches, are still undone.
 - Does "settling" a child mean killing it? Here a command that outlived its runner may finish within
   its time limit, since work that's cut off halfway is what needs rulings. `--stop` ends it at once.
-- Is one bad line at the journal's end torn, even if it has its line break? Here it is, since a power
-  cut can keep a line's end and lose its middle. So other damage to that one line is dropped too,
-  unless it announced a command that has an output file.
+- Is one bad line at the journal's end torn, even if it has its line break? Here it is, since a
+  power cut can keep a line's end and lose its middle. So other damage to that one line is dropped
+  too, unless it announced a command that has an output file.
 - Does rule 5 need a cgroup for each command, which not every user may make? Here there's none. So
   recovery misses a process that has lost its mark (see below), has closed both its output and file
   100, and whose tracker has been killed. Its step could then be repeated.
@@ -34,11 +34,11 @@
   If a preview's probe outlives it, that holds its step until it has ended or I've stopped it.
 - `run` refuses an edition that has begun. After an `unwind`, `continue` needs `--redo`, so that it
   can't be mistaken for "go on unwinding".
-- The journal keeps the plan as it was begun. If the file has changed, recovery refuses until `amend`
-  adopts it or it's moved aside. Only the title, commands and limits can be amended.
+- The journal keeps the plan as it was begun. If the file has changed, recovery refuses until
+  `amend` adopts it or it's moved aside. Only the title, commands and limits can be amended.
 - A command that's stopped gets SIGTERM, and SIGKILL 3 s later. Ctrl-C and SIGTERM stop all running
-  commands and leave them in doubt. Any other death of the runner leaves a `do` or an `undo` running,
-  for at most one more time limit.
+  commands and leave them in doubt. Any other death of the runner leaves a `do` or an `undo`
+  running, for at most one more time limit.
 - A process that can't be stopped holds its branch, and no ruling is taken until it has gone.
 - Commands are marked by a huge limit on file size (src/processes.stet). Under an operator's own
   `ulimit -f` they go unmarked, and a step's own `ulimit -f` loses the mark too. Recovery then only
@@ -50,4 +50,5 @@
   run together, and an output file whose entry is missing. Whole entries that were cut off the end,
   or zeroed right up to it, are only missed by their output files.
 - Commands run with no limit on how many at once, unless `--jobs` gives one.
-- A step's name is up to 200 letters, digits, `-` and `_`. An irreversible step can't have an `undo`.
+- A step's name is up to 200 letters, digits, `-` and `_`. An irreversible step can't have an
+  `undo`.

@@ -78,11 +78,12 @@ Proved, for any plan, of the rules that the runner consults:
 - A command that fails, times out or leaves processes behind never counts as a success or an answer.
 
 Proved of the journal:
-- A command only starts on a ticket, which is only given once the rules have allowed the move and its
-  entry has been written and flushed. The ticket, the entry and the move are for the same step and
-  the same do, undo or probe, and the ticket has the plan's command and limit for it. The one ticket
-  without an entry is for a preview's probe. A preview records nothing.
-- Reading gives just the entries that the lines hold, in order, and leaves out one last line at most.
+- A command only starts on a ticket, which is only given once the rules have allowed the move and
+  its entry has been written and flushed. The ticket, the entry and the move are for the same step
+  and the same do, undo or probe, and the ticket has the plan's command and limit for it. The one
+  ticket without an entry is for a preview's probe. A preview records nothing.
+- Reading gives just the entries that the lines hold, in order, and leaves out one last line at
+  most.
 - What a runner has written reads back as the state that the runner had. Half a line after it can't
   turn that into another state. This takes it that the file holds what was written to it.
 - The only ruling that's recorded is the one on the command line. After an `unwind`, `continue`
@@ -98,15 +99,16 @@ Proved of processes:
   begins while an earlier preview's probe of that step still has its lock.
 
 These proofs stop at the operating system. That the tracker, the lock and the mark between them show
-every live process is only tested, and NOTES.md has the case in which they don't.
+every live process, and that what has gone is in fact reported so, is only tested. NOTES.md has the
+case in which a process is missed.
 
 Checked on every call: that an end is for the very attempt that its step is busy with, and that
 nothing is written to the journal after a write has failed.
 
 Only tested: reading the plan and the command line; that a half-written entry is dropped and not
-refused; that damage is noticed; the runner's lock; picking the next work, and passing each ticket to
-`/bin/sh` once; time limits; finding and stopping processes, with their marks or without; reading a
-probe's last line; what the preview and the displays show. Recovery as a whole is tested by simulated
-kills, power cuts and disk errors, and by killing the real program after and inside journal entries.
-Both try each such point on a fixed plan, and some of them on drawn plans, which may have several
-irreversible steps. That a probe or a ruling tells the truth is up to you.
+refused; that damage is noticed; the runner's lock; picking the next work, and passing each ticket
+to `/bin/sh` once; time limits; finding and stopping processes, with their marks or without; reading
+a probe's last line; what the preview and the displays show. Recovery as a whole is tested by
+simulated kills, power cuts and disk errors, and by killing the real program after and inside
+journal entries. Both try each such point on a fixed plan, and some of them on drawn plans, which
+may have several irreversible steps. That a probe or a ruling tells the truth is up to you.

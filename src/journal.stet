@@ -176,6 +176,9 @@ fn Journal.append(edit self, event: Event) {
 // Records anything but a command's beginning or end.
 pub fn Journal.record(edit self, event: Event) {
   proved require event is :amended(_) | :chose(_) | :settling(_) | :ruled(_)
+  claim if succeeds {
+    any Pen.write(_, entry, _) returned _ { entry.event == event }
+  }
 
   // A step that's busy stays busy, with the same attempt.
   claim every at, state in (old @edition).board.states {
@@ -190,6 +193,14 @@ pub fn Journal.end(edit self, at: Size, gone: Gone) {
   require @edition.open_attempt(at) == gone.attempt
   claim if succeeds {
     (old @edition).board.after(at, :end(gone.ending.outcome)) == @edition.board
+  }
+
+  claim if succeeds {
+    any Pen.write(_, entry, _) returned _ {
+      entry.event is :ended(ended)
+        and ended.step == gone.attempt.step
+        and ended.outcome == gone.ending.outcome
+    }
   }
 
   ending = gone.ending
