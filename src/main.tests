@@ -415,3 +415,13 @@ test "damage to the last few entries is refused, and can't hide a choice to unwi
     expect read_file("night/.edition/journal") == damaged and Pressroom.started.size == 4
   })
 }
+
+test "damage to the last entry alone can't hide a choice to unwind" with scenarios {
+  at_desk(() => {
+    crash_after(15s, "run night")
+    expect code_of("unwind night --crash-after 1") == 137
+    written = read_file("night/.edition/journal") else panic("it has begun")
+    write_file("night/.edition/journal", written.replace("unwind", "unwinD"))
+    expect code_of("continue night") == 4 and starts_of("do plates") == 0
+  })
+}
