@@ -1,4 +1,5 @@
 import system { FakeDisk }
+import ./board
 import ./entries { Chose, Direction }
 import ./helpers
 
@@ -82,4 +83,54 @@ test "each runner starts from the state that the last one had" (direction: Direc
   second.append(:ended(Ended { step: "pages", outcome: :failed, note }))
   Disk.restart(0)
   expect peek(night()) == second.edition
+}
+
+type Decision = choose(Direction) | amend | rule(board.Ruling)
+type Decisions = List<Decision> where 1 <= it.size <= 4
+
+// A ruling needs a step whose probe couldn't tell.
+fn Journal.blind_ads(edit self) {
+  for work in [if @edition.board.states[1] is :done { Work.undo } else { Work.do }, Work.probe] {
+    _ = @begin(1, work)
+    @append(:ended(Ended { step: "ads", outcome: :failed, note: "" }))
+  }
+}
+
+fn Journal.decide(edit self, decision: Decision) {
+  if decision is :rule(_) { @blind_ads() }
+  @record(match decision {
+    :choose(direction) => :chose(Chose { direction })
+    :amend => :amended(PlanText { plan: helpers.courier_plan() })
+    :rule(ruling) => :ruled(Ruled { step: "ads", ruling, editor: "Ann", reason: "looked" })
+  })
+}
+
+type Mishap = cut_off | zeroed | changed(mask: u8)
+
+// A probe can find out again how a command ended, but nothing can find out what the editor decided.
+test "whatever becomes of the journal's end, no decision is lost without a word" (
+  decisions: Decisions,
+  mishap: Mishap,
+  from_end: u8,
+) {
+  var journal = journal_with_pages_begun()
+  for decision in decisions { journal.decide(decision) }
+  decided = history(night())
+  if each(true, false) {
+    journal.record(:settling(entries.Settling { step: "pages" }))
+  }
+
+  _ = take journal
+
+  Disk.restart(0)
+  edit bytes = Fs.files[path]
+  at = bytes.size - 1 - Int(from_end)
+  match mishap {
+    :cut_off => bytes.truncate(at)
+    :zeroed => for later in at..bytes.size { bytes[later] = 0 }
+    :changed(mask) => bytes[at] ^= mask
+  }
+
+  _ = open(night()) catch Damage(_) { return }
+  expect history(night()).first_items(decided.size) == decided
 }
