@@ -5,9 +5,6 @@
   step that it depends on. Steps after it, and other branches, are still undone.
 - Does "settling" a child mean killing it? Here a command that outlived its runner may finish within
   its time limit, since work that's cut off halfway is what needs rulings. `--stop` ends it at once.
-- Is one bad line at the journal's end torn, even if it has its line break? Here it is, since a
-  power cut can keep a line's end and lose its middle. So other damage to that one line is dropped
-  too, unless it announced a command that has an output file.
 - Does rule 5 need a cgroup for each command, which not every user may make? Here there's none. So
   recovery misses a process that has lost its mark (see below), has closed both its output and file
   100, and whose tracker has been killed. Its step could then be repeated.
@@ -47,8 +44,9 @@
 - If the journal can't be written, nothing more begins, and running commands may finish.
 - A torn last entry is dropped. Any other damage makes every command that reads the journal refuse,
   since no crash explains it. That includes a bad line with anything after it, two entries that have
-  run together, and an output file whose entry is missing. Whole entries that were cut off the end,
-  or zeroed right up to it, are only missed by their output files.
+  run together, and a file in `output/` whose name begins with the number of a missing entry and a
+  dot. Each command, choice, ruling and amendment leaves such a file. Other entries can be lost from
+  the end unnoticed, to one bad line or to a cut, and then their steps are probed again.
 - Commands run with no limit on how many at once, unless `--jobs` gives one.
 - A step's name is up to 200 letters, digits, `-` and `_`. An irreversible step can't have an
   `undo`.

@@ -63,8 +63,9 @@ An edition is a folder with a file named `plan`, which `edition check FOLDER` re
 - A probe must change nothing. It answers by exiting with 0 after a last line of `done` or
   `not-done`. Anything else means that it can't tell, which is the right answer for half-done work.
 
-The runner keeps its files in `FOLDER/.edition`. `output/` has each command's output, and `journal`
-has a line for each entry: a CRC-32, and then JSON. Use a new folder for each night.
+The runner keeps its files in `FOLDER/.edition`. `journal` has a line for each entry: a CRC-32, and
+then JSON. `output/` has each command's output, and an empty receipt for each of your decisions.
+Recovery checks the journal against those, so leave them there. Use a new folder for each night.
 
 ## What's proved, and what's tested
 

@@ -14,5 +14,10 @@ pub fn Desk.output_file(self, attempt: Attempt) -> Path {
   "{@output_folder()}/{prefix}.{attempt.step}.{attempt.work.name}.log"
 }
 
-// The number of the journal entry that an output file's name begins with.
+// An empty file, which shows that the journal has had that entry.
+pub fn Desk.receipt_file(self, entry: Size) -> Path {
+  "{@output_folder()}/{entry.zero_pad(4)}.decision"
+}
+
+// The number of the journal entry that a receipt's or an output file's name begins with.
 pub fn entry_of_output(file_name: Str) -> Int? { file_name.cut('.').0.to_int() }

@@ -31,11 +31,12 @@ pub type Journal { pub readonly desk: Desk, pub readonly edition: Edition, pen: 
   // The writer's state is the one that its entries add up to.
   claim state_of(@pen.entries) == @edition and @edition.entry_count == @pen.entries.size
 
-// An output file is only made once its entry is on disk. So if there's one past the journal's end,
-// the journal has lost entries, and trusting it could repeat a step.
-fn latest_output(desk: Desk) -> Int {
+// An output file or a receipt is only made once its entry is on disk. So if there's one past the
+// journal's end, the journal has lost entries, and trusting it could repeat a step or forget what
+// the editor decided. Returns the latest one's entry and name.
+fn latest_output(desk: Desk) -> (Int, Text)? {
   names = io.list_names(desk.output_folder()) catch io.Error { reason: :missing, .. } { [] }
-  names.filter_map(name => entry_of_output(name)).max() else 0
+  names.filter_map(name => (try entry_of_output(name), name)).max()
 }
 
 // Returns the whole entries, and the bytes that they take up.
@@ -52,8 +53,8 @@ fn read_contents(desk: Desk) -> (List<Entry>, List<u8>) {
   latest = latest_output(desk)  // This comes first, since a runner may be adding to both.
   bytes = io.read(desk.journal_file()) catch io.Error { reason: :missing, .. } { [] }
   contents = entries.read(bytes)
-  if latest > contents.entries.size {
-    fail Damage { entry: latest, problem: "it's missing, though its command has an output file" }
+  if latest is some((entry, name)) and entry > contents.entries.size {
+    fail Damage { entry, problem: "it's missing, though output/{name} shows that it was written" }
   }
 
   (contents.entries, bytes[..contents.size])
@@ -186,6 +187,11 @@ pub fn Journal.record(edit self, event: Event) {
   }
 
   @append(event)
+
+  // Damage to the last entry looks like a crash. A probe can make up for any other that's dropped.
+  if event is not :settling(_) {
+    _ = io.open_to_write(@desk.receipt_file(@edition.entry_count))
+  }
 }
 
 // Records the end of the attempt that a step is busy with.

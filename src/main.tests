@@ -418,8 +418,9 @@ test "damage to the last few entries is refused, and can't hide a choice to unwi
 
 test "damage to the last entry alone can't hide a choice to unwind" with scenarios {
   at_desk(() => {
-    crash_after(15s, "run night")
-    expect code_of("unwind night --crash-after 1") == 137
+    for step in ["pages", "ads"] { Pressroom.quirks["do {step}"] = :fails_early }
+    expect code_of("run night") == 1 and code_of("unwind night") == 0
+    Pressroom.quirks.clear()
     written = read_file("night/.edition/journal") else panic("it has begun")
     write_file("night/.edition/journal", written.replace("unwind", "unwinD"))
     expect code_of("continue night") == 4 and starts_of("do plates") == 0
