@@ -1,5 +1,8 @@
 # Helpers for the scripts here. Each runs in an empty folder, with the built program in $PROGRAM.
 
+# A limit on memory, in KiB, that no machine can reach.
+vast=1000000000000000
+
 fail() {
   echo "$*"
   exit 1

@@ -15,9 +15,33 @@ bash -c 'exec 100>&- >&- 2>&-; echo $$ > pid; exec sleep 20' &
 wait
 END
 
-new_edition night 60s
-add_step work 'ulimit -f 100000; echo $PPID > tracker; exec sh ../quiet'
-crash_during night
-kill -KILL "$(cat night/tracker)"
-expect_exit 0 continue night --stop
-expect_text out 'work: do outlived its runner, and was stopped'
+# found WHOSE LIMIT MISHAP
+found() {
+  own_limit=
+  if [ "$1" = operator ]; then ulimit $2; else own_limit="ulimit $2;"; fi
+  new_edition night 60s
+  add_step work "$own_limit ulimit ${2% *} > limit; echo \$PPID > tracker; exec sh ../../quiet"
+  crash_during night
+  [ "$(cat night/limit)" = "${2#* }" ] || fail "the limit became $(cat night/limit)"
+  case $3 in
+    untracked) kill -KILL "$(cat night/tracker)" ;;
+    tidied) rm night/.edition/output/*.log ;;
+  esac
+
+  expect_exit 0 continue night --stop
+  expect_text out 'work: do outlived its runner, and was stopped'
+}
+
+failed=
+for limit in '-f 100000' "-d $vast" '-t 1000' '-s 8000' '-c 0' '-l 64' '-n 512'; do
+  for whose in operator step; do
+    for mishap in untracked tidied; do
+      case=$whose${limit% *}-$mishap
+      mkdir $case
+      (cd $case; found $whose "$limit" $mishap) &
+      wait $! || failed="$failed $case"
+    done
+  done
+done
+
+[ -z "$failed" ] || fail "failed:$failed"
