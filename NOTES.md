@@ -6,8 +6,10 @@
 - Does "settling" a child mean killing it? Here a command that outlived its runner may finish within
   its time limit, since work that's cut off halfway is what needs rulings. `--stop` ends it at once.
 - Does rule 5 need a cgroup for each command, which not every user may make? Here there's none. So
-  recovery misses a process that has lost its mark (see below), has closed both its output and file
-  100, and whose tracker has been killed. Its step could then be repeated.
+  recovery misses a process that has lost both its mark (see below) and the lock on its output, and
+  its step could then be repeated. The lock is lost if the output file is removed, or if the process
+  has closed both its output and file 100, and its tracker has been killed or has given up on it.
+  `sudo` with its output redirected may do all of that, which hasn't been tried.
 
 ## Rules that must always hold
 1. No step is run again, or undone, on a guess. Only a clean exit, a probe's answer or my recorded
@@ -37,8 +39,8 @@
   commands and leave them in doubt. Any other death of the runner leaves a `do` or an `undo`
   running, for at most one more time limit.
 - A process that can't be stopped holds its branch, and no ruling is taken until it has gone.
-- Commands are marked by a huge limit on file size (src/processes.stet). Under an operator's own
-  `ulimit -f` they go unmarked, and a step's own `ulimit -f` loses the mark too. Recovery then only
+- Commands are marked by huge limits on file size and data size (src/processes.stet). The mark is
+  lost if both `ulimit -f` and `ulimit -d` are set, by the operator or the step. Recovery then only
   sees them by the lock on their output, and can wait for them but not stop them. Their time limit
   still holds, unless the process that tracks them (stet-exec) is killed.
 - If the journal can't be written, nothing more begins, and running commands may finish.

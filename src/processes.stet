@@ -1,8 +1,8 @@
 // Finds and signals the processes of one command, wherever they've got to.
 //
 // A process ID can be reused, and a process can leave its group or clear its environment. So each
-// command is given a limit on file size that's far beyond any disk and has its mark in the low
-// bits. Everything that it starts inherits that, and anyone can read it in /proc/PID/limits.
+// command is given limits that are far beyond any machine and have its mark in the low bits.
+// Everything that it starts inherits them, and anyone can read them in /proc/PID/limits.
 import exec
 import io
 import unix
@@ -14,18 +14,26 @@ pub data Found { pid: Pid, start_time: Int, name: Text }
 
 type Pid = Int where it > 1
 
-// An operator's own limit on file size is left alone, and then commands go unmarked.
+// The limits that carry a mark. There are two, since a step or an operator may have a use for one.
+table Carrier | resource: unix.Resource | heading: Str {
+  file_size   | :file_size              | "Max file size"
+  data_size   | :heap                   | "Max data size"
+}
+
+// An operator's own limit is left alone, and then it carries no mark.
 pub fn limits_that_mark(mark: Mark) -> List<exec.ResourceLimit> {
-  :ok(soft, hard) = Process.resource_limit(:file_size) else return []
-  if soft < marked_limits_start or hard != unix.unlimited { return [] }
-  [exec.ResourceLimit { resource: :file_size, soft: marked_limits_start + mark, hard }]
+  Carrier.all.filter_map(carrier => {
+    :ok(soft, hard) = Process.resource_limit(carrier.resource) else return none
+    if soft < marked_limits_start or hard != unix.unlimited { return none }
+    exec.ResourceLimit { resource: carrier.resource, soft: marked_limits_start + mark, hard }
+  })
 }
 
 fn has_mark(limits: Str, mark: Mark) -> Bool {
-  limits.lines().any(line => {
-    soft = line.strip_prefix("Max file size")?.words().first() else return false
+  limits.lines().any(line => Carrier.all.any(carrier => {
+    soft = line.strip_prefix(carrier.heading)?.words().first() else return false
     soft.to_int() == marked_limits_start + mark
-  })
+  }))
 }
 
 // Returns none if it has ended, or if the system hides it, as it may another user's.
@@ -73,7 +81,7 @@ pub fn signal_marked(mark: Mark, signal: unix.SignalKind) {
 test "only the command's own mark matches" {
   limits = """
     Max cpu time              unlimited            unlimited            seconds
-    Max file size             2305843009213693959  unlimited            bytes
+    Max {each("file", "data")} size             2305843009213693959  unlimited            bytes
     """
   expect has_mark(limits, 7) and not has_mark(limits, 0) and not has_mark(limits, 70)
   expect not has_mark(limits.replace("2305843009213693959", each("unlimited", "7")), 7)

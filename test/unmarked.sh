@@ -1,6 +1,6 @@
 #!/bin/sh
-# A command loses its mark under any `ulimit -f`, the operator's or its own. Recovery then can't stop
-# it, but still mustn't probe, repeat or undo its step while it runs.
+# A command loses its mark under `ulimit -f` and `ulimit -d` together, the operator's or its own.
+# Recovery then can't stop it, but still mustn't probe, repeat or undo its step while it runs.
 set -e
 . "$(dirname "$0")/lib.sh"
 
@@ -81,8 +81,8 @@ for whose in operator step; do
     mkdir $whose-$case
     (
       cd $whose-$case
-      own_limit=
-      if [ $whose = operator ]; then ulimit -f 100000; else own_limit='ulimit -f 100000;'; fi
+      own_limit="ulimit -f 100000; ulimit -d $vast;"
+      if [ $whose = operator ]; then eval "$own_limit"; own_limit=; fi
       $case
     ) &
     cases="$cases $!:$whose-$case"
