@@ -56,3 +56,11 @@ wait $runner || code=$?
 [ $code = 143 ]
 expect_text first interrupted
 has_ended busy/pid
+
+# A probe that the system couldn't start hasn't been asked, so the step needs no ruling.
+new_edition starved 20s
+add_step work 'touch work'
+expect_exit 137 run starved --crash-after 2
+(ulimit -n 64; expect_exit 1 continue starved)
+expect_text out "probe couldn't be started"
+expect_exit 0 continue starved
