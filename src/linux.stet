@@ -52,6 +52,11 @@ pub Linux is Shell {
     claim if result is :ok(:ended(_)) { emptied_its_tree(attempt) or was_found_gone(attempt) }
     claim before is_running(_, _) { run_in_tree returned _ }
 
+    // A probe's end is final, so one that was never asked doesn't end.
+    claim if result is :ok(:ended(_)) and attempt.work is :probe {
+      any run_in_tree(_, _) returned run { run.status is not :not_runnable | :failed(_) }
+    }
+
     // The outcome is the one that this run of it earned.
     claim if result is :ok(:ended(ending)) {
       any endings.ending_of(of, _, _) returned earned { of == attempt and earned == ending }
