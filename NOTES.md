@@ -27,8 +27,10 @@
 - A step that fails or needs a ruling holds only its own branch. It's tried at most once by each
   `run`, `continue` or `unwind`.
 - If a command fails and its probe then finds that it took effect, the probe is believed.
-- A probe that couldn't tell isn't asked again. `rule` first settles and probes a step that's in
-  doubt, and refuses if that answers the question. It needs the lock, so it can't be given mid-run.
+- A probe that couldn't tell isn't asked again. One that couldn't be started is, and its step takes
+  no ruling until then.
+- `rule` first settles and probes a step that's in doubt, and refuses if that answers the question.
+  It needs the lock, so it can't be given mid-run.
 - `preview` runs probes, but records nothing and stops nothing. The recovery probes again.
   If a preview's probe outlives it, that holds its step until it has ended or I've stopped it.
 - `run` refuses an edition that has begun. After an `unwind`, `continue` needs `--redo`, so that it

@@ -115,7 +115,9 @@ pub fn rule(desk: Desk, ruled: Ruled) -> u8 {
     :not_done => fail Refusal {
       reason: "{ruled.step} is known not to be done, and takes no ruling",
     }
-    :busy(_) | :unprobed => fail Refusal { reason: "{ruled.step} may still be running" }
+    :busy(_) | :unprobed => fail Refusal {
+      reason: "{ruled.step} may still be running, or couldn't be probed",
+    }
   }
 
   io.write_stdout(display.status(log.edition, false, display.local_zone()))

@@ -235,7 +235,11 @@ fn run_attempt(desk: Desk, attempt: Attempt) -> Report {
   // A tree leaves processes behind if the one that tracks it is killed.
   if not endings.is_clean(run) and not stop(desk, attempt) { return unstoppable(desk, attempt) }
   answer = if attempt.work is :probe { last_line(io.open(desk.output_file(attempt))) } else { [] }
-  :ended(endings.ending_of(attempt, run, answer))
+  ending = endings.ending_of(attempt, run, answer)
+
+  // The system may only be short of files or processes, so the next recovery asks again.
+  is_unasked = attempt.work is :probe and run.status is :not_runnable | :failed(_)
+  if is_unasked { :unsettled(ending.note) } else { :ended(ending) }
 }
 
 fn settle_attempt(desk: Desk, attempt: Attempt, patience: Duration) -> Report {
