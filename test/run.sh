@@ -64,3 +64,18 @@ expect_exit 137 run starved --crash-after 2
 (ulimit -n 64; expect_exit 1 continue starved)
 expect_text out "probe couldn't be started"
 expect_exit 0 continue starved
+
+# The edition goes on while its output is stuck, as it is after Ctrl-S or behind a pager.
+new_edition paused 20s
+add_step a 'touch a'
+add_step b 'touch b' a
+mkfifo screen
+exec 3<> screen
+dd if=/dev/zero of=screen bs=1 oflag=nonblock 2> /dev/null || true  # This fills it.
+"$PROGRAM" run paused > screen 3<&- &
+runner=$!
+eventually test -e paused/b
+exec 4< screen 3<&-
+tr -d '\0' <&4 > shown
+wait $runner
+[ "$(echo $(head -n 4 shown | cut -c 11-))" = 'a: do began a: do succeeded b: do began b: do succeeded' ]
