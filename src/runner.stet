@@ -95,6 +95,9 @@ fn Runner.direct(
   hand_out: fn(take Job),
   next_report: fn() -> tasks.Next<Finished>,
 ) {
+  // It never waits for someone to read the news.
+  claim never uses Stdout
+
   @settle_survivors(edit journal, hand_out)
   loop {
     @begin_due(edit journal, hand_out)
