@@ -1,9 +1,9 @@
-// Carries an edition as far as it can go. One task owns the journal and hands out jobs, and others
-// wait on the commands, so a slow disk or a stuck terminal never holds up a time limit.
+// Carries an edition as far as it can go. One task owns the journal and hands out jobs, others wait
+// on the commands, and one prints the news. So a slow disk never holds up a time limit, and a stuck
+// terminal never holds up the work.
 import io
 import queue { Queue }
 import tasks
-import zone { Zone }
 import ./board { Work }
 import ./desk { Desk }
 import ./display
@@ -34,19 +34,18 @@ data Finished { at: Size, report: Answer }
 type Runner {
   errand: Errand,
   options: Options,
-  zone: Zone,
   running: Size = 0,
   // A step is done or undone once in a run at most, so one that keeps failing can't loop.
   tried: Set<Size> = Set(),
 }
 
-// The edition goes on even if nobody is reading, since the journal is the record.
-fn Runner.say(self, step: Str, news: Str) {
-  io.write_stdout(display.news(@zone, Clock.now(), step, news)) catch _ {}
-}
-
 // Any step that's busy when a runner starts was left so by an earlier one.
-fn Runner.settle_survivors(edit self, edit journal: Journal, hand_out: fn(take Job)) {
+fn Runner.settle_survivors(
+  edit self,
+  edit journal: Journal,
+  hand_out: fn(take Job),
+  say: fn(Str, Str),
+) {
   for at in 0..journal.edition.board.states.size {
     if not @errand.covers(at, :probe) { continue }
     attempt = journal.edition.open_attempt(at) else continue
@@ -55,22 +54,22 @@ fn Runner.settle_survivors(edit self, edit journal: Journal, hand_out: fn(take J
     journal.record(:settling(Settling { step: attempt.step }))
     hand_out(:settle(at, attempt, patience))
     @running += 1
-    @say(attempt.step, display.settling(attempt.work, patience))
+    say(attempt.step, display.settling(attempt.work, patience))
   }
 }
 
-fn Runner.begin_due(edit self, edit journal: Journal, hand_out: fn(take Job)) {
+fn Runner.begin_due(edit self, edit journal: Journal, hand_out: fn(take Job), say: fn(Str, Str)) {
   for due in schedule.due(journal.edition.board, journal.edition.direction) {
     if @running >= @options.max_running or tasks.is_canceled() { return }
     if not @errand.covers(due.at, due.work) { continue }
     if due.work is not :probe and not @tried.add(due.at) { continue }
     hand_out(:run(due.at, journal.begin(due.at, due.work)))
     @running += 1
-    @say(journal.edition.step(due.at).name, "{due.work.name} began")
+    say(journal.edition.step(due.at).name, "{due.work.name} began")
   }
 }
 
-fn Runner.take_report(edit self, edit journal: Journal, finished: Finished) {
+fn Runner.take_report(edit self, edit journal: Journal, finished: Finished, say: fn(Str, Str)) {
   @running -= 1
   attempt = journal.edition.open_attempt(finished.at) else panic("a step with a job is busy")
   step = attempt.step
@@ -79,13 +78,13 @@ fn Runner.take_report(edit self, edit journal: Journal, finished: Finished) {
       journal.end(finished.at, gone)
       ending = gone.ending
       output = journal.desk.output_file(attempt).display()
-      @say(
+      say(
         step,
         if ending.outcome is :failed { "{ending.note} (see {output})" } else { ending.note },
       )
     }
     // The step stays busy, which holds its branch until a later run has settled it.
-    :unsettled(why) => @say(step, "left in doubt: {why}")
+    :unsettled(why) => say(step, "left in doubt: {why}")
   }
 }
 
@@ -94,17 +93,18 @@ fn Runner.direct(
   edit journal: Journal,
   hand_out: fn(take Job),
   next_report: fn() -> tasks.Next<Finished>,
+  say: fn(Str, Str),
 ) {
   // It never waits for someone to read the news.
   claim never uses Stdout
 
-  @settle_survivors(edit journal, hand_out)
+  @settle_survivors(edit journal, hand_out, say)
   loop {
-    @begin_due(edit journal, hand_out)
+    @begin_due(edit journal, hand_out, say)
     if @running == 0 { return }
     :ok(finished) = next_report() else return
     if tasks.is_canceled() { return }
-    @take_report(edit journal, finished)
+    @take_report(edit journal, finished, say)
   }
 }
 
@@ -115,9 +115,10 @@ fn carry_out(desk: Desk, job: Job) -> Finished {
   }
 }
 
-// A step has one job at a time, so a queue with a place for each step is never full.
+// A step has one job at a time, so a queue with a place for each step is never full. The queue of
+// news has no limit.
 fn send<T: Owned>(to: fn(take queue.Request<T>) -> queue.Response<T>, take item: T) {
-  if not queue.try_put(to, item) { panic("the queue has a place for each step") }
+  if not queue.try_put(to, item) { panic("each queue has room for all that it may be sent") }
 }
 
 // Returns when nothing more can be done. If it's canceled, it stops the commands and records
@@ -125,26 +126,37 @@ fn send<T: Owned>(to: fn(take queue.Request<T>) -> queue.Response<T>, take item:
 pub fn drive(edit journal: Journal, errand: Errand, options: Options) {
   desk = copy journal.desk
   step_count = journal.edition.board.states.size
-  var runner = Runner { errand, options, zone: display.local_zone() }, disk_error: io.Error? = none
+  local = display.local_zone()
+  var runner = Runner { errand, options }, disk_error: io.Error? = none
   Queue<Job>.new(step_count).with_handle(jobs => {
     Queue<Finished>.new(step_count).with_handle(reports => {
-      _ = tasks.all(
-        () => {
-          // Failing here would cancel the commands halfway, so a disk error waits for them.
-          runner.direct(
-            edit journal,
-            job => send(jobs, job),
-            () => queue.pop(reports),
-          ) catch io.Error(e) {
-            disk_error = e
-          }
+      Queue<Text>.new(Size.largest()).with_handle(news => {
+        _ = tasks.all(
+          () => {
+            // Failing here would cancel the commands halfway, so a disk error waits for them.
+            runner.direct(
+              edit journal,
+              job => send(jobs, job),
+              () => queue.pop(reports),
+              (step, text) => send(news, display.news(local, Clock.now(), step, text)),
+            ) catch io.Error(e) {
+              disk_error = e
+            }
 
-          queue.close(jobs)
-        },
-        () => tasks.each_index(step_count, _ => {
-          while queue.pop(jobs) is :ok(job) { send(reports, carry_out(desk, job)) }
-        }),
-      )
+            queue.close(jobs)
+            queue.close(news)
+          },
+          () => tasks.each_index(step_count, _ => {
+            while queue.pop(jobs) is :ok(job) { send(reports, carry_out(desk, job)) }
+          }),
+          // The edition goes on even if nobody is reading, since the journal is the record.
+          () => {
+            while queue.pop(news) is :ok(line) {
+              io.write_stdout(line) catch _ {}
+            }
+          },
+        )
+      })
     })
   })
 
