@@ -426,3 +426,19 @@ test "damage to the last entry alone can't hide a choice to unwind" with scenari
     expect code_of("continue night") == 4 and starts_of("do plates") == 0
   })
 }
+
+test "the editor is told what a ruling means, since \"done\" could be said of an undo"
+    with scenarios {
+  at_desk(() => {
+    crash_after(15s, "run night")
+    Pressroom.quirks["undo ads"] = :fails_late
+    Pressroom.quirks["probe ads"] = :fails_early
+    expect run_command("unwind night").stdout.ends_with("""
+      Look at what ads left, and then record your ruling:
+        edition rule FOLDER ads done|not-done --by NAME --why REASON
+      Say done if the step is in effect, and not-done if it isn't, as after an undo that worked.
+
+      """)
+    expect rule("ads not-done") == 0 and code_of("unwind night") == 0 and starts_of("undo ads") == 1
+  })
+}
