@@ -62,6 +62,8 @@ An edition is a folder with a file named `plan`, which `edition check FOLDER` re
   power cut. After any other end, the step is probed.
 - A probe must change nothing. It answers by exiting with 0 after a last line of `done` or
   `not-done`. Anything else means that it can't tell, which is the right answer for half-done work.
+- In an answer or a ruling, `done` means that the step is in effect. So after an undo that worked,
+  it's `not-done`.
 
 The runner keeps its files in `FOLDER/.edition`. `journal` has a line for each entry: a CRC-32, and
 then JSON. `output/` has each command's output, and an empty receipt for each of your decisions.

@@ -104,6 +104,7 @@ fn advice(edition: Edition, is_attended: Bool) -> Text {
     return """
       Look at what {edition.step(at).name} left, and then record your ruling:
         edition rule FOLDER {edition.step(at).name} done|not-done --by NAME --why REASON
+      Say done if the step is in effect, and not-done if it isn't, as after an undo that worked.
       """
   }
 

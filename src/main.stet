@@ -59,7 +59,7 @@ type Command =
   | preview(folder: cli.File)         // show what a recovery would find and do
   | resume(folder: cli.File, Resume)  // recover, and finish the edition
   | unwind(folder: cli.File, Unwind)  // recover, and undo all that can be undone
-  // say done or not-done, where a probe can't tell
+  // say whether STEP is in effect (done) or not (not-done)
   | rule(folder: cli.File, step: Text, ruling: board.Ruling, Rule)
   | amend(folder: cli.File)   // adopt changes to the plan's commands and time limits
   | sample(folder: cli.File)  // make a new FOLDER with an edition to rehearse on
