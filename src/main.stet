@@ -39,8 +39,16 @@ claim never uses journal.Pen.write except [
 claim before journal.Journal.record(_, event) {
   if event is :ruled(ruled) {
     any cli.read<Options>(_, _, _, _, _) returned options {
-      options.command is :rule(_, step, ruling, _) and ruled.step == step and ruled.ruling == ruling
+      options.command is :rule(_, step, ruling, rule)
+        and ruled == entries.Ruled { step, ruling, editor: rule.by, reason: rule.why }
     }
+  }
+}
+
+// Leave to turn an unwind around only comes from --redo.
+claim before commands.resume(_, _, is_redo) {
+  any cli.read<Options>(_, _, _, _, _) returned options {
+    options.command is :resume(_, how) and is_redo == how.redo
   }
 }
 
