@@ -10,6 +10,17 @@
   its step could then be repeated. The lock is lost if the output file is removed, or if the process
   has closed both its output and file 100, and its tracker has been killed or has given up on it.
   `sudo` with its output redirected may do all of that, which hasn't been tried.
+- Must output be kept from a command that reopens it? Here it goes straight to a file, so that the
+  command can outlive its runner, and `> /dev/stderr` empties that file. Keeping it would take one
+  more process for each command, to relay it.
+- Must a time limit hold when no runner is watching? Here a command that outlives its runner may run
+  for up to twice its limit, and while a runner is suspended (Ctrl-Z), limits aren't enforced at
+  all. Keeping them exactly would take a timer process for each command.
+- Is a copy of an edition's folder another edition? Here it shares the marks of the commands that
+  were running, so recovering the copy waits for the original's commands, or stops them. Tying marks
+  to the folder would instead miss the survivors of an edition that had been moved to another disk.
+- Do several accounts share an edition? Here only the one that began it may open `.edition/lock`,
+  which even `status` needs. Locking a folder would let the others in.
 
 ## Rules that must always hold
 1. No step is run again, or undone, on a guess. Only a clean exit, a probe's answer or my recorded
@@ -32,14 +43,20 @@
 - `rule` first settles and probes a step that's in doubt, and refuses if that answers the question.
   It needs the lock, so it can't be given mid-run.
 - `preview` runs probes, but records nothing and stops nothing. The recovery probes again.
-  If a preview's probe outlives it, that holds its step until it has ended or I've stopped it.
+  If a preview's probe outlives it, that holds its step for as long as it keeps its output's lock.
+- While any command holds the lock, even `preview`, `status` says that a runner is at work, and
+  shows each command whose end isn't recorded as running.
 - `run` refuses an edition that has begun. After an `unwind`, `continue` needs `--redo`, so that it
   can't be mistaken for "go on unwinding".
 - The journal keeps the plan as it was begun. If the file has changed, recovery refuses until
   `amend` adopts it or it's moved aside. Only the title, commands and limits can be amended.
-- A command that's stopped gets SIGTERM, and SIGKILL 3 s later. Ctrl-C and SIGTERM stop all running
-  commands and leave them in doubt. Any other death of the runner leaves a `do` or an `undo`
+- A command that's stopped gets SIGTERM, and SIGKILL 3 s later. What a `do` or an `undo` leaves in
+  the background gets SIGTERM, and has until the time limit.
+- Ctrl-C and SIGTERM stop the commands that this runner began, and leave them in doubt. An earlier
+  runner's that it was waiting for go on. Any other death of the runner leaves a `do` or an `undo`
   running, for at most one more time limit.
+- The work goes on while the runner's output is stuck or closed. It waits for stuck output before it
+  exits, and exits with 4 if its last status couldn't be written.
 - A process that can't be stopped holds its branch, and no ruling is taken until it has gone.
 - Commands are marked by huge limits on file size and data size (src/processes.stet). The mark is
   lost if both `ulimit -f` and `ulimit -d` are set, by the operator or the step. Recovery then only
@@ -51,6 +68,9 @@
   run together, and a file in `output/` whose name begins with the number of a missing entry and a
   dot. Each command, choice, ruling and amendment leaves such a file. Other entries can be lost from
   the end unnoticed, to one bad line or to a cut, and then their steps are probed again.
-- Commands run with no limit on how many at once, unless `--jobs` gives one.
+- Commands run with no limit on how many at once, unless `--jobs` gives one. Each takes about five
+  open files, and those that don't fit are left for the next recovery. None can start under a hard
+  `ulimit -n` of about 100 or less.
+- `plan` and `.edition` can't be links that lead out of the edition's folder.
 - A step's name is up to 200 letters, digits, `-` and `_`. An irreversible step can't have an
   `undo`.

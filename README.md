@@ -58,6 +58,7 @@ An edition is a folder with a file named `plan`, which `edition check FOLDER` re
 - `after` names steps above this one, with spaces between them.
 - A command is one line for `/bin/sh`. It runs in the folder, with its step's name in
   `$EDITION_STEP` and no input. What it leaves in the background is stopped.
+- A command's output goes to a file, which `> /dev/stderr` would empty. Write `>&2`.
 - A `do` or an `undo` that exits with 0 is believed, so it should `sync` work that has to outlast a
   power cut. After any other end, the step is probed.
 - A probe must change nothing. It answers by exiting with 0 after a last line of `done` or
@@ -96,8 +97,9 @@ Proved of processes:
 - Once a command has begun, nothing else begins for its step until its end is recorded. That takes a
   report on that attempt, and the outcome that's recorded is the report's.
 - An attempt is only reported ended if it exited with 0 and its tracker had nothing left to kill, or
-  if the latest search found its output unlocked and no process with its mark. A search that fails
-  doesn't count, and a survivor that's found gone is never taken for a success.
+  if the latest search found its output unlocked or missing, and no process with its mark. A search
+  that fails doesn't count, and a survivor that's found gone is never taken for a success.
+- A probe that couldn't be started is never recorded as one that can't tell.
 - A preview doesn't probe a step until such a search has found its last attempt gone, and no probe
   begins while an earlier preview's probe of that step still has its lock.
 
@@ -109,9 +111,10 @@ Checked on every call: that an end is for the very attempt that its step is busy
 nothing is written to the journal after a write has failed.
 
 Only tested: reading the plan and the command line; that a half-written entry is dropped and not
-refused; that damage is noticed; the runner's lock; picking the next work, and passing each ticket
-to `/bin/sh` once; time limits; finding and stopping processes, with their marks or without; reading
-a probe's last line; what the preview and the displays show. Recovery as a whole is tested by
-simulated kills, power cuts and disk errors, and by killing the real program after and inside
-journal entries. Both try each such point on a fixed plan, and some of them on drawn plans, which
-may have several irreversible steps. That a probe or a ruling tells the truth is up to you.
+refused; that damage is noticed, and can't lose a decision; the runner's lock; picking the next
+work, so that an unwind only undoes; passing each ticket to `/bin/sh` once; time limits; finding and
+stopping processes, with their marks or without; reading a probe's last line; what the preview and
+the displays show. Recovery as a whole is tested by simulated kills, power cuts and disk errors, and
+by killing the real program after and inside journal entries. Both try each such point on a fixed
+plan, and some of them on drawn plans, which may have several irreversible steps. That a probe or a
+ruling tells the truth is up to you.
