@@ -1,0 +1,99 @@
+#!/bin/sh
+# Whichever command prints, in whichever way and whatever becomes of it, its output file holds just
+# what it printed, in order.
+set -e
+. "$(dirname "$0")/lib.sh"
+
+# Prints in each way, and puts the same in the file said. The last is more than a pipe holds.
+cat > talk <<'END'
+while read -r way; do
+  eval "echo \"\$way\" $way"
+  printf '%s\n' "$way" >> said
+done <<'WAYS'
+>&1
+>&2
+> /dev/stdout
+> /dev/stderr
+>> /dev/stderr
+1<> /dev/stdout
+> /dev/fd/2
+> /proc/self/fd/1
+| tee /dev/stderr > /dev/null
+| dd of=/dev/stdout status=none
+| sort -o /dev/stderr
+| (cat > /proc/$$/fd/2)
+| env -i setsid -w sh -c 'cat > /dev/stderr'
+WAYS
+seq 30000 >> said
+seq 30000
+END
+
+# The command talks, lets something happen to it, and talks again.
+cat > command <<'END'
+talk() { sh ../../talk; }
+ready() { echo $$ > pid; }
+talk
+case $1 in
+  plain) talk ;;
+  left_behind) sh -c 'trap ". ../../talk; exit" TERM; echo $$ > pid; sleep 60 & wait' &
+    until [ -s pid ]; do sleep 0.05; done ;;
+  self_killed) talk; kill -KILL 0 ;;
+  orphaned) ready; timeout 60 sh -c 'until [ -e go ]; do sleep 0.05; done'; talk ;;
+  timed_out | interrupted | stopped) trap 'talk; exit 1' TERM; sleep 60 & ready; wait ;;
+  stubborn) trap '' TERM; ready; talk; sleep 60 ;;
+esac
+END
+
+# Begins a runner in a process group of its own, which gets as far as the command.
+start() {
+  limit=60s
+  [ $fate != timed_out ] || limit=5s
+  new_edition night $limit
+  command="exec sh ../../command $fate"
+  way=run
+  case $work in
+    do) set -- "$command" true 'echo not-done' ;;
+    undo) set -- true "$command" 'echo done' ;;
+    probe) set -- false true "$command" ;;
+  esac
+
+  printf 'step: work\ndo: %s\nundo: %s\nprobe: %s\n' "$@" >> $plan
+  if [ $work = undo ]; then expect_exit 0 run night; way=unwind; fi
+  setsid "$PROGRAM" $way night > shown 2>&1 &
+  runner=$!
+}
+
+signal_runner() {
+  eventually test -s night/pid
+  kill -$1 -$runner
+  wait $runner 2> /dev/null || true
+}
+
+expect_all_kept() {
+  start
+  case $fate in
+    interrupted) signal_runner TERM ;;
+    orphaned) signal_runner KILL; touch night/go; "$PROGRAM" $recovery night > out || true ;;
+    stopped | stubborn) signal_runner KILL; "$PROGRAM" $recovery night --stop > out || true ;;
+    *) wait $runner || true ;;
+  esac
+
+  [ "$(grep -cx 30000 night/said)" = 2 ] || fail "$work, $fate: it didn't get to talk twice"
+  cmp night/said "$(ls night/.edition/output/*.$work.log | tail -n 1)"
+}
+
+# A probe dies with its runner. A recovery in the other direction doesn't run the command again.
+cases=
+for work in do undo probe; do
+  for fate in plain left_behind self_killed timed_out interrupted orphaned stopped stubborn; do
+    case $work-$fate in probe-orphaned | probe-stopped | probe-stubborn) continue ;; esac
+    if [ $work = do ]; then recovery=unwind; else recovery='continue --redo'; fi
+    mkdir $work-$fate
+    (cd $work-$fate; expect_all_kept) &
+    cases="$cases $!:$work-$fate"
+  done
+done
+
+failed=
+for case in $cases; do wait "${case%:*}" || failed="$failed ${case#*:}"; done
+[ -z "$failed" ] || fail "failed:$failed"
