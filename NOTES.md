@@ -10,9 +10,6 @@
   its step could then be repeated. The lock is lost if the output file is removed, or if the process
   has closed both its output and file 100, and its tracker has been killed or has given up on it.
   `sudo` with its output redirected may do all of that, which hasn't been tried.
-- Must output be kept from a command that reopens it? Here it goes straight to a file, so that the
-  command can outlive its runner, and `> /dev/stderr` empties that file. Keeping it would take one
-  more process for each command, to relay it.
 - Must a time limit hold when no runner is watching? Here a command that outlives its runner may run
   for up to twice its limit, and while a runner is suspended (Ctrl-Z), limits aren't enforced at
   all. Keeping them exactly would take a timer process for each command.
@@ -33,13 +30,18 @@
    an earlier attempt at it is still running.
 6. A crash at any moment, even during recovery or halfway through a journal entry, leaves an edition
    that I can still finish or unwind.
+7. Nothing that a command has printed is lost because of how it, or something it started, writes to
+   its output.
 
 ## Other rules
 - A step that fails or needs a ruling holds only its own branch. It's tried at most once by each
   `run`, `continue` or `unwind`.
 - If a command fails and its probe then finds that it took effect, the probe is believed.
-- A probe that couldn't tell isn't asked again. One that couldn't be started is, and its step takes
-  no ruling until then.
+- A probe that couldn't tell isn't asked again. One that couldn't be started is, as is one whose
+  output couldn't all be kept, and its step takes no ruling until then.
+- Once an output file can't be written, as on a full disk, the rest of that output is dropped and
+  the command goes on. The output of a `do` or an `undo` is waited for 3 s at most after it ends,
+  and what comes later is still kept.
 - `rule` first settles and probes a step that's in doubt, and refuses if that answers the question.
   It needs the lock, so it can't be given mid-run.
 - `preview` runs probes, but records nothing and stops nothing. The recovery probes again.
@@ -68,7 +70,7 @@
   run together, and a file in `output/` whose name begins with the number of a missing entry and a
   dot. Each command, choice, ruling and amendment leaves such a file. Other entries can be lost from
   the end unnoticed, to one bad line or to a cut, and then their steps are probed again.
-- Commands run with no limit on how many at once, unless `--jobs` gives one. Each takes about five
+- Commands run with no limit on how many at once, unless `--jobs` gives one. Each takes about four
   open files, and those that don't fit are left for the next recovery. None can start under a hard
   `ulimit -n` of about 100 or less.
 - `plan` and `.edition` can't be links that lead out of the edition's folder.

@@ -58,7 +58,8 @@ An edition is a folder with a file named `plan`, which `edition check FOLDER` re
 - `after` names steps above this one, with spaces between them.
 - A command is one line for `/bin/sh`. It runs in the folder, with its step's name in
   `$EDITION_STEP` and no input. What it leaves in the background is stopped.
-- A command's output goes to a file, which `> /dev/stderr` would empty. Write `>&2`.
+- All that a command prints is kept, in order, even after its runner has died. It goes through a
+  pipe to a `tee` process, which writes the file. Killing that with SIGKILL breaks the pipe.
 - A `do` or an `undo` that exits with 0 is believed, so it should `sync` work that has to outlast a
   power cut. After any other end, the step is probed.
 - A probe must change nothing. It answers by exiting with 0 after a last line of `done` or
@@ -100,6 +101,7 @@ Proved of processes:
   if the latest search found its output unlocked or missing, and no process with its mark. A search
   that fails doesn't count, and a survivor that's found gone is never taken for a success.
 - A probe that couldn't be started is never recorded as one that can't tell.
+- A probe's answer is only believed once the process that writes its output file has exited with 0.
 - A preview doesn't probe a step until such a search has found its last attempt gone, and no probe
   begins while an earlier preview's probe of that step still has its lock.
 
@@ -113,7 +115,7 @@ nothing is written to the journal after a write has failed.
 Only tested: reading the plan and the command line; that a half-written entry is dropped and not
 refused; that damage is noticed, and can't lose a decision; the runner's lock; picking the next
 work, so that an unwind only undoes; passing each ticket to `/bin/sh` once; time limits; finding and
-stopping processes, with their marks or without; reading a probe's last line; what the preview and
+stopping processes, with their marks or without; that all output is kept; reading a probe's last line; what the preview and
 the displays show. Recovery as a whole is tested by simulated kills, power cuts and disk errors, and
 by killing the real program after and inside journal entries. Both try each such point on a fixed
 plan, and some of them on drawn plans, which may have several irreversible steps. That a probe or a

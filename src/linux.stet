@@ -1,6 +1,7 @@
 // Runs a step's commands as real processes.
 import exec
 import io
+import net
 import tasks
 import ./desk { Desk }
 import ./edition { Attempt }
@@ -20,6 +21,16 @@ const poll_interval = 100ms
 // Where a command finds the lock on its output file. It's above those that shell scripts use.
 const lock_fd = 100
 
+// Copies its input to its output until the input ends. The command would die of SIGPIPE without it,
+// so it ignores signals, and it's tee because cat would give up on a full disk.
+const relay_script = `trap '' HUP INT QUIT TERM XFSZ; PATH=/usr/bin:/bin:$PATH; exec tee /dev/null`
+
+// How long the relay is waited for, once its command has ended.
+const relay_patience = 3s
+
+// How a command ended, and the process that relays its output, which may not have finished.
+data Ran { run: exec.RunResult, relay: exec.ChildId? }
+
 // The latest search was for this attempt's processes, and found none.
 spec fn was_found_gone(attempt: Attempt) -> Bool {
   last is_running(_, sought) returned false and sought == attempt
@@ -27,8 +38,8 @@ spec fn was_found_gone(attempt: Attempt) -> Bool {
 
 // The command exited with 0, and the process that tracks its tree had nothing left to kill.
 spec fn emptied_its_tree(attempt: Attempt) -> Bool {
-  any run_in_tree(_, started) returned run {
-    started == attempt and run.status is :exited(0) and run.complete
+  any run_in_tree(_, started) returned ran {
+    started == attempt and ran.run.status is :exited(0) and ran.run.complete
   }
 }
 
@@ -54,7 +65,7 @@ pub Linux is Shell {
 
     // A probe's end is final, so one that was never asked doesn't end.
     claim if result is :ok(:ended(_)) and attempt.work is :probe {
-      any run_in_tree(_, _) returned run { run.status is not :not_runnable | :failed(_) }
+      any run_in_tree(_, _) returned ran { ran.run.status is not :not_runnable | :failed(_) }
     }
 
     // The outcome is the one that this run of it earned.
@@ -63,8 +74,15 @@ pub Linux is Shell {
     }
 
     claim before endings.ending_of(_, run, _) {
-      any run_in_tree(_, _) returned ran { ran == run }
+      any run_in_tree(_, _) returned ran { ran.run == run }
     }
+
+    // A probe's answer is only believed if all that it printed has reached the file.
+    claim if result is :ok(:ended(ending)) and ending.outcome is :found_done | :found_not_done {
+      finish_relay returned true
+    }
+
+    claim before last_line(_) { finish_relay returned _ }
 
     report = run_attempt(desk, ticket.attempt) catch e { :unsettled("{e}") }
     :ok(report)
@@ -129,10 +147,28 @@ fn open_output(path: Path) -> io.File {
   output
 }
 
-// The output file is locked, and the command's tree is handed that lock. So the file stays locked
-// for as long as the tree lasts, even if this program doesn't. The command has it both as its
-// output and as a spare file, since many programs close one or the other.
-fn run_in_tree(desk: Desk, attempt: Attempt) -> exec.RunResult {
+// A command prints to a pipe, since opening /dev/stderr would empty a file. The relay at the other
+// end has no mark, and is outside the command's tree and this program's session. So whatever stops
+// either of those leaves it to pass on the last of the output.
+fn start_relay(output: net.Conn) -> exec.DetachedResult {
+  exec.start_detached(exec.any_program("/bin/sh", ["-c", relay_script]), exec.Start {
+    input: :pipe,
+    output: :conn(output.id()),
+    group: :new_session,
+  })
+}
+
+// Returns whether the relay has ended, having written all that it was given. A late one is left to
+// go on, since a process outside the tree may have been handed the command's output.
+fn finish_relay(relay: exec.ChildId?, patience: Duration) -> Bool {
+  child = relay else return true
+  tasks.limit_waits(patience, () => exec.wait_for_end(child)) is :exited(0)
+}
+
+// The output file is locked, and the command's tree is handed that lock as a spare file. So the
+// file stays locked for as long as the tree lasts, even if this program doesn't. Many programs
+// close their spare files, but the relay has the lock too, for as long as any of them can print.
+fn run_in_tree(desk: Desk, attempt: Attempt) -> Ran {
   claim before exec.run(_, start, timeout, _, _, _) {
     io.File.lock returned _
       and start.group is :tree(_)
@@ -148,11 +184,19 @@ fn run_in_tree(desk: Desk, attempt: Attempt) -> exec.RunResult {
     :failed(reason) => fail output.error(reason)
   }
 
-  exec.run(
+  _ = take output  // This frees an open file, and `lock` keeps the lock.
+  relay = match start_relay(lock) {
+    :started(child) => child
+    :not_runnable => return Ran { run: exec.RunResult { status: :not_runnable }, relay: none }
+    :failed(reason) => return Ran { run: exec.RunResult { status: :failed(reason) }, relay: none }
+  }
+
+  pipe = (Exec.stream(relay, :input) else panic("its input is a pipe")).into_owner()
+  run = exec.run(
     exec.any_program("/bin/sh", ["-c", "--", attempt.command]),
     exec.Start {
       ..start_options(desk, attempt),
-      output: :conn(lock.id()),
+      output: :conn(pipe.id()),
       extra_fds: [lock.id()],
       first_extra_fd: lock_fd,
     },
@@ -161,6 +205,8 @@ fn run_in_tree(desk: Desk, attempt: Attempt) -> exec.RunResult {
   ) catch e {
     e.result
   }
+
+  Ran { run, relay }
 }
 
 fn is_output_locked(desk: Desk, attempt: Attempt, patience: Duration = 0s) -> Bool {
@@ -229,12 +275,21 @@ fn run_attempt(desk: Desk, attempt: Attempt) -> Report {
     return unstoppable(desk, previewed)
   }
 
-  run = run_in_tree(desk, attempt)
-  if tasks.is_canceled() { return shell.interrupted }
+  Ran { run, relay } = run_in_tree(desk, attempt)
+  if tasks.is_canceled() {
+    _ = as_cleanup(() => finish_relay(relay, relay_patience))
+    return shell.interrupted
+  }
 
   // A tree leaves processes behind if the one that tracks it is killed.
   if not endings.is_clean(run) and not stop(desk, attempt) { return unstoppable(desk, attempt) }
-  answer = if attempt.work is :probe { last_line(io.open(desk.output_file(attempt))) } else { [] }
+
+  // An answer is the last of the output, so it's worth the rest of the time limit.
+  has_answer = attempt.work is :probe and endings.is_clean(run)
+  patience = if has_answer { attempt.time_left(Clock.now()) } else { 0s }
+  is_whole = finish_relay(relay, patience + relay_patience)
+  if has_answer and not is_whole { return :unsettled("the probe's output couldn't all be kept") }
+  answer = if has_answer { last_line(io.open(desk.output_file(attempt))) } else { [] }
   ending = endings.ending_of(attempt, run, answer)
 
   // The system may only be short of files or processes, so the next recovery asks again.

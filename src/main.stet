@@ -2,6 +2,7 @@
 //
 // Reads the command line, and turns each failure into a message and an exit code.
 import cli
+import exec
 import io
 import sockets
 import system
@@ -20,7 +21,7 @@ import ./shell
 
 // There's no way around the functions whose claims keep the rules in NOTES.md. A command only runs
 // on a ticket, and the only ticket without an entry is for a preview's probe.
-claim never uses programs except [linux.run_in_tree, ProcessControl]
+claim never uses programs except [linux.run_in_tree, exec.wait_for_end, ProcessControl]
 claim never uses linux.run_in_tree except [shell.Shell.run]
 claim never uses shell.Shell.run except [shell.run]
 claim never uses journal.Journal.unrecorded_probe except [preview.look_at]
