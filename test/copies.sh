@@ -26,3 +26,103 @@ expect_text shown 'work: do succeeded'
 # Once the command has gone, the copy recovers as usual.
 expect_exit 0 unwind trial --stop
 expect_text out 'work: probe found it not done'
+
+# Whatever would stop a command only does so in the folder that it was begun in. The command notes
+# any signal that it can catch, and works in another folder, so that can't show whose it is.
+cat > listen <<'END'
+home=$PWD/..
+[ ! -e "$home/pid" ] || exit 0
+for signal in HUP INT QUIT TERM; do trap "echo $signal >> '$home/signals'; exit 1" $signal; done
+cd /
+echo $$ > "$home/pid"
+for i in $(seq 1200); do [ ! -e "$home/go" ] || break; sleep 0.05; done
+END
+
+# An older version's journal doesn't say where a command was begun. Its checksum is the one in gzip.
+make_older() {
+  while read -r _ body; do
+    body=$(printf %s "$body" | sed 's/,"folder":"[^"]*"//')
+    sum=$(printf %s "$body" | gzip | tail -c 8 | od -An -N4 -tx1 | awk '{ print $4 $3 $2 $1 }')
+    printf '%s %s\n' "$sum" "$body"
+  done < night/.edition/journal > older
+  mv older night/.edition/journal
+}
+
+# Kills the runner during the command. A probe would die with it, so its runner is only paused.
+begin() {
+  limit=60s
+  case $how in at_limit | ruling) limit=6s ;; esac
+  new_edition night $limit
+  command='echo $PPID > ../tracker; sh ../../listen; echo not-done'
+  case $work in
+    do) set -- "$command" true 'echo not-done' ;;
+    undo) set -- true "$command" 'echo not-done' ;;
+    probe) set -- false true "$command" ;;
+  esac
+
+  printf 'step: work\ndo: %s\nundo: %s\nprobe: %s\n' "$@" >> $plan
+  way=run
+  if [ $work = undo ]; then expect_exit 0 run night; way=unwind; fi
+  "$PROGRAM" $way night > /dev/null &
+  runner=$!
+  trap 'touch go; kill -KILL $runner 2> /dev/null || true' EXIT
+  eventually test -s pid
+  if [ $work = probe ]; then kill -STOP $runner; else kill -KILL $runner; fi
+  [ $work = probe ] || wait $runner 2> /dev/null || true
+  [ $limit = 60s ] || kill -KILL "$(cat tracker)"  # It would end the command at about that limit too.
+  [ $journal = new ] || make_older
+}
+
+recover() {
+  case $how in
+    stop) expect_exit $1 continue trial --redo --stop ;;
+    unwind) expect_exit $1 unwind trial --stop ;;
+    at_limit) expect_exit $1 unwind trial ;;
+    ruling) expect_exit 2 rule trial work done --by Ann --why looked ;;
+  esac
+}
+
+expect_spared() {
+  recover 1
+  expect_text out "work: left in doubt: its $work belongs to another folder"
+  [ ! -e signals ] || fail "it was sent $(cat signals)"
+  if has_ended pid; then fail "it was killed"; fi
+}
+
+expect_stopped() {
+  recover 0
+  expect_text out "work: $work outlived its runner, and was stopped"
+  has_ended pid
+}
+
+copied() { cp -a night trial; expect_spared; }
+hard_linked() { cp -al night trial; expect_spared; }
+renamed() { mv night trial; expect_stopped; }
+linked() { ln -s night trial; expect_stopped; }
+
+# The copy takes the original's name, or is made where a disk may give it the original's inode.
+swapped() { mv night moved; cp -a moved night; ln -s night trial; expect_spared; }
+reborn() { cp -a night spare; rm -r night; cp -a spare trial; expect_spared; }
+
+cases=
+try() {
+  journal=$1 folder=$2 work=$3 how=$4
+  name=$1-$2-$3-$4
+  mkdir $name
+  (cd $name; begin; $folder) &
+  cases="$cases $!:$name"
+}
+
+for journal in new older; do
+  for folder in copied hard_linked swapped reborn renamed linked; do try $journal $folder do stop; done
+  for work in do undo; do
+    for how in unwind at_limit ruling; do try $journal copied $work $how; done
+    for how in unwind at_limit; do try $journal renamed $work $how; done
+  done
+
+  try $journal copied probe unwind
+done
+
+failed=
+for case in $cases; do wait "${case%:*}" || failed="$failed ${case#*:}"; done
+[ -z "$failed" ] || fail "failed:$failed"
