@@ -13,9 +13,6 @@
 - Must a time limit hold when no runner is watching? Here a command that outlives its runner may run
   for up to twice its limit, and while a runner is suspended (Ctrl-Z), limits aren't enforced at
   all. Keeping them exactly would take a timer process for each command.
-- Is a copy of an edition's folder another edition? Here it shares the marks of the commands that
-  were running, so recovering the copy waits for the original's commands, or stops them. Tying marks
-  to the folder would instead miss the survivors of an edition that had been moved to another disk.
 - Do several accounts share an edition? Here only the one that began it may open `.edition/lock`,
   which even `status` needs. Locking a folder would let the others in.
 
@@ -32,6 +29,7 @@
    that I can still finish or unwind.
 7. Nothing that a command has printed is lost because of how it, or something it started, writes to
    its output.
+8. Working on a copy of my edition never stops a command of the original.
 
 ## Other rules
 - A step that fails or needs a ruling holds only its own branch. It's tried at most once by each
@@ -59,7 +57,10 @@
   running, for at most one more time limit.
 - The work goes on while the runner's output is stuck or closed. It waits for stuck output before it
   exits, and exits with 4 if its last status couldn't be written.
-- A process that can't be stopped holds its branch, and no ruling is taken until it has gone.
+- A process that can't be stopped, or belongs to another folder, holds its branch. Until it has
+  gone, `rule` refuses with exit code 2.
+- An older version didn't record where a command was begun. One that it began counts as another
+  folder's unless it still has the lock on its output file here, and that file has no other name.
 - Commands are marked by huge limits on file size and data size (src/processes.stet). The mark is
   lost if both `ulimit -f` and `ulimit -d` are set, by the operator or the step. Recovery then only
   sees them by the lock on their output, and can wait for them but not stop them. Their time limit

@@ -71,6 +71,14 @@ The runner keeps its files in `FOLDER/.edition`. `journal` has a line for each e
 then JSON. `output/` has each command's output, and an empty receipt for each of your decisions.
 Recovery checks the journal against those, so leave them there. Use a new folder for each night.
 
+## After a crash
+
+- You can rehearse on a copy of an edition, even while it runs. A recovery waits for a command that
+  was begun in another folder, but never stops it. With `--stop`, or at the time limit, it leaves
+  that step in doubt and exits with 1. Recover again once the command has gone.
+- A folder that's renamed on the same disk is still the same edition. One that's moved to another
+  disk may count as a copy, and then its recovery can't stop the commands from before the move.
+
 ## What's proved, and what's tested
 
 Proved, for any plan, of the rules that the runner consults:
@@ -100,6 +108,9 @@ Proved of processes:
 - An attempt is only reported ended if it exited with 0 and its tracker had nothing left to kill, or
   if the latest search found its output unlocked or missing, and no process with its mark. A search
   that fails doesn't count, and a survivor that's found gone is never taken for a success.
+- Recovery only signals a command if the device, inode and creation time that were recorded for its
+  folder are this folder's. That they tell a copy from a renamed folder is only tested, as is what
+  happens with an older version's journal, which doesn't have them.
 - A probe that couldn't be started is never recorded as one that can't tell.
 - A probe's answer is only believed once the process that writes its output file has exited with 0.
 - A preview doesn't probe a step until such a search has found its last attempt gone, and no probe

@@ -1,6 +1,7 @@
 // An edition's state, as its journal's entries add up to it.
 import ./board { Board, Move, Work }
 import ./entries { Damage, Direction, Entry, Event, Mark }
+import ./folders { FolderId }
 import ./plan { Plan, Step }
 
 // One run of one command. `entry` is the number of the journal entry that announced it, or none
@@ -11,6 +12,7 @@ pub data Attempt {
   work: Work,
   command: Text,
   mark: Mark,
+  folder: FolderId?,
   began: Moment,
   limit: Duration,
 }
@@ -31,7 +33,7 @@ pub spec fn Attempt.is_at(self, step: Step, work: Work) -> Bool {
 // Whether `entry` announces this attempt, so that a later runner can find its processes.
 pub spec fn Attempt.is_announced_by(self, entry: Entry) -> Bool {
   entry.event is :began(began)
-    and (began.step, began.work, began.mark) == (@step, @work, @mark)
+    and (began.step, began.work, began.mark, began.folder) == (@step, @work, @mark, @folder)
     and @entry == entry.number
     and @began == entry.at
 }
@@ -44,9 +46,16 @@ fn command_for(step: Step, work: Work) -> Text {
   }
 }
 
-pub fn Attempt.of(step: Step, work: Work, entry: Size?, mark: Mark, began: Moment) -> Attempt {
+pub fn Attempt.of(
+  step: Step,
+  work: Work,
+  entry: Size?,
+  mark: Mark,
+  folder: FolderId?,
+  began: Moment,
+) -> Attempt {
   command = command_for(step, work)
-  Attempt { entry, step: step.name, work, command, mark, began, limit: step.limit }
+  Attempt { entry, step: step.name, work, command, mark, folder, began, limit: step.limit }
 }
 
 // A step's latest attempt, and its entries since it was last begun or undone.
@@ -138,8 +147,14 @@ fn Edition.move_step(edit self, entry: Entry, name: Text, move: Move) {
   if move is :begin(:do | :undo) { @trails[at].entries.clear() }
   @trails[at].entries.push(entry)
   if entry.event is :began(began) {
-    @trails[at].attempt =
-      Attempt.of(@board.plan.steps[at], began.work, entry.number, began.mark, entry.at)
+    @trails[at].attempt = Attempt.of(
+      @board.plan.steps[at],
+      began.work,
+      entry.number,
+      began.mark,
+      began.folder,
+      entry.at,
+    )
   }
 }
 

@@ -10,7 +10,7 @@ fn replayed(events: [Event]) -> Edition {
   replay(journal) else panic("there's a first entry")
 }
 
-fn began(step: Str, work: Work) -> Event { :began(Began { step, work, mark: 7 }) }
+fn began(step: Str, work: Work) -> Event { :began(Began { step, work, mark: 7, folder: "8:2" }) }
 fn succeeded(step: Str) -> Event { :ended(Ended { step, outcome: :succeeded, note: "" }) }
 
 test "a command with no recorded end is still busy, and its attempt is known" {
@@ -22,6 +22,7 @@ test "a command with no recorded end is still busy, and its attempt is known" {
     work: :undo,
     command: "undo ads",
     mark: 7,
+    folder: "8:2",
     began: Moment.epoch(),
     limit: 1m,
   }

@@ -7,6 +7,7 @@ fn note_for(work: Work, status: exec.ExitStatus, complete: Bool, last_line: Str)
     work,
     command: "x",
     mark: 0,
+    folder: none,
     began: Moment.epoch(),
     limit: 90s,
   }

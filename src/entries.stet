@@ -5,6 +5,7 @@ import crc
 import json { Json }
 import system
 import ./board { Outcome, Ruling, Work }
+import ./folders { FolderId }
 
 // Entries are numbered from 1.
 pub data Entry { number: Size, at: Moment, event: Event }
@@ -33,7 +34,9 @@ pub data Chose { direction: Direction }
 pub type Mark = Int where 0 <= it < mark_count
 pub const mark_count = 1 << 53
 
-pub data Began { step: Text, work: Work, mark: Mark }
+// `folder` is where the command was begun, which older versions didn't record.
+pub data Began { step: Text, work: Work, mark: Mark, folder: FolderId? = none }
+
 pub data Settling { step: Text }
 pub data Ended { step: Text, outcome: Outcome, note: Text }
 pub data Ruled { step: Text, ruling: Ruling, editor: Text, reason: Text }

@@ -21,6 +21,12 @@ test "an entry is a checksum and a line of JSON" {
       + "\n"
 }
 
+test "an older version's entry still reads, though it doesn't say where its command was begun" {
+  line = `66b879b0 {"number":2,"at":"1970-01-01T00:00:00.000Z","event":{"type":"began","step":"ads","work":"do","mark":7}}`
+  entries = three_entries()[..2]
+  expect read(concat([written(entries[..1]), line, "\n"])).entries == entries
+}
+
 test "a journal that's cut anywhere reads as the entries that are whole" (
   events: List<Event>,
   cut: u16,

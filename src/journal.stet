@@ -4,6 +4,7 @@ import ./board { Work }
 import ./desk { Desk, entry_of_output }
 import ./edition { Attempt, Edition, replay, state_of }
 import ./entries { Began, Damage, Ended, Entry, Event, PlanText, Ruled, spells }
+import ./folders { FolderId }
 import ./rehearsal { Crash }
 import ./shell { Gone }
 
@@ -27,7 +28,12 @@ type Pen {
 }
   claim @has_failed or spells(@found + @appender.added, @entries)
 
-pub type Journal { pub readonly desk: Desk, pub readonly edition: Edition, pen: Pen }
+pub type Journal {
+  pub readonly desk: Desk,
+  pub readonly edition: Edition,
+  folder: FolderId,
+  pen: Pen,
+}
   // The writer's state is the one that its entries add up to.
   claim state_of(@pen.entries) == @edition and @edition.entry_count == @pen.entries.size
 
@@ -146,8 +152,9 @@ pub fn create(desk: Desk, plan: Str) -> Journal {
 
   first = Entry { number: 1, at: Clock.now(), event: :opened(PlanText { plan }) }
   edition = Edition.open(first)
+  folder = folders.id_of(desk.folder)
   pen.write(first, desk.rehearsed_crash)
-  Journal { desk, edition, pen }
+  Journal { desk, edition, folder, pen }
 }
 
 pub fn open(desk: Desk) -> Journal {
@@ -163,7 +170,7 @@ pub fn open(desk: Desk) -> Journal {
   (pen, earlier) = take_pen(desk)
   edition = replay(earlier) else fail Unavailable.not_begun
   io.make_folders(desk.output_folder())
-  Journal { desk, edition, pen }
+  Journal { desk, edition, folder: folders.id_of(desk.folder), pen }
 }
 
 fn Journal.append(edit self, event: Event) {
@@ -229,6 +236,7 @@ pub fn Journal.begin(edit self, at: Size, work: Work) -> Ticket {
   }
 
   claim if succeeds { @edition.open_attempt(at) == result.attempt }
+  claim if succeeds { result.attempt.folder == @folder }
   claim if succeeds {
     any Pen.write(_, entry, _) returned _ { result.attempt.is_announced_by(entry) }
   }
@@ -237,7 +245,7 @@ pub fn Journal.begin(edit self, at: Size, work: Work) -> Ticket {
   claim if (old @edition).board.allows(at, :begin(work)) { succeeds or fails io.Error }
 
   mark = Random.below(entries.mark_count)
-  @append(:began(Began { step: @edition.step(at).name, work, mark }))
+  @append(:began(Began { step: @edition.step(at).name, work, mark, folder: @folder }))
   Ticket { attempt: @edition.trails[at].attempt else panic("it was just recorded") }
 }
 
@@ -246,7 +254,7 @@ pub fn Journal.unrecorded_probe(self, at: Size) -> Ticket {
   claim result.attempt.is_at(@edition.board.plan.steps[at], :probe)
 
   mark = Random.below(entries.mark_count)
-  Ticket { attempt: Attempt.of(@edition.step(at), :probe, none, mark, Clock.now()) }
+  Ticket { attempt: Attempt.of(@edition.step(at), :probe, none, mark, @folder, Clock.now()) }
 }
 
 // Reading back what a runner has written gives that runner's state. With half a line after it, it

@@ -1,11 +1,13 @@
 // Runs a step's commands as real processes.
 import exec
+import file_details
 import io
 import net
 import tasks
 import ./desk { Desk }
 import ./edition { Attempt }
 import ./endings
+import ./folders
 import ./journal { Ticket }
 import ./processes
 import ./shell { Ending, Report, Shell }
@@ -101,6 +103,9 @@ pub Linux is Shell {
 
     // No other attempt's processes are signaled.
     claim before processes.signal_marked(mark, _) { mark == attempt.mark }
+
+    // Nor is a command that was begun in another folder.
+    claim before processes.signal_marked(_, _) { was_begun_at(desk, attempt) returned true }
 
     report = settle_attempt(desk, attempt, patience) catch e { :unsettled("{e}") }
     :ok(report)
@@ -297,18 +302,37 @@ fn run_attempt(desk: Desk, attempt: Attempt) -> Report {
   if is_unasked { :unsettled(ending.note) } else { :ended(ending) }
 }
 
-fn settle_attempt(desk: Desk, attempt: Attempt, patience: Duration) -> Report {
-  how = if not is_running(desk, attempt) {
-    "wasn't seen to end"
-  } else if ends_within(desk, attempt, patience) {
-    "outlived its runner, and ended"
-  } else if tasks.is_canceled() {
-    return shell.interrupted
-  } else if stop(desk, attempt) {
-    "outlived its runner, and was stopped"
-  } else {
-    return unstoppable(desk, attempt)
+// A copy of a folder has the marks of the original's commands, so a mark doesn't show whose one is.
+fn was_begun_at(desk: Desk, attempt: Attempt) -> Bool {
+  claim if succeeds and attempt.folder is some(begun_in) {
+    any folders.id_of(path) returned here { path == desk.folder and result == (here == begun_in) }
   }
 
+  if attempt.folder is some(begun_in) { return folders.id_of(desk.folder) == begun_in }
+
+  // With an older journal, it has to have the lock on an output file that's in no other folder.
+  output = file_details.metadata(desk.output_file(attempt), follow: false) else return false
+  output.kind is :file and output.links == 1 and is_output_locked(desk, attempt)
+}
+
+fn unseen(attempt: Attempt, how: Str) -> Report {
   :ended(Ending { outcome: :unseen, note: "{attempt.work.name} {how}" })
+}
+
+fn settle_attempt(desk: Desk, attempt: Attempt, patience: Duration) -> Report {
+  if not is_running(desk, attempt) { return unseen(attempt, "wasn't seen to end") }
+
+  // This comes before the wait, during which another folder could take this one's name.
+  is_ours = was_begun_at(desk, attempt)
+  if ends_within(desk, attempt, patience) {
+    unseen(attempt, "outlived its runner, and ended")
+  } else if tasks.is_canceled() {
+    shell.interrupted
+  } else if not is_ours {
+    :unsettled("its {attempt.work.name} belongs to another folder, so it wasn't stopped")
+  } else if stop(desk, attempt) {
+    unseen(attempt, "outlived its runner, and was stopped")
+  } else {
+    unstoppable(desk, attempt)
+  }
 }

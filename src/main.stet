@@ -17,6 +17,7 @@ import ./plan
 import ./rehearsal { Crash }
 import ./runner
 import ./preview
+import ./processes
 import ./shell
 
 // There's no way around the functions whose claims keep the rules in NOTES.md. A command only runs
@@ -25,6 +26,9 @@ claim never uses programs except [linux.run_in_tree, exec.wait_for_end, ProcessC
 claim never uses linux.run_in_tree except [shell.Shell.run]
 claim never uses shell.Shell.run except [shell.run]
 claim never uses journal.Journal.unrecorded_probe except [preview.look_at]
+
+// A process is only signaled by the runner that began it, or by one that's settling it.
+claim never uses processes.signal_marked except [shell.Shell.run, shell.Shell.settle]
 
 // An attempt's end is only recorded on the shell's word.
 claim never uses shell.Report.about except [shell.run, shell.settle]

@@ -30,12 +30,10 @@ expect_text out 'work: probe found it not done'
 # Whatever would stop a command only does so in the folder that it was begun in. The command notes
 # any signal that it can catch, and works in another folder, so that can't show whose it is.
 cat > listen <<'END'
-home=$PWD/..
-[ ! -e "$home/pid" ] || exit 0
-for signal in HUP INT QUIT TERM; do trap "echo $signal >> '$home/signals'; exit 1" $signal; done
-cd /
-echo $$ > "$home/pid"
-for i in $(seq 1200); do [ ! -e "$home/go" ] || break; sleep 0.05; done
+[ ! -e pid ] || exit 0
+for signal in HUP INT QUIT TERM; do trap "echo $signal >> signals; exit 1" $signal; done
+echo $$ > pid
+for i in $(seq 600); do [ ! -e go ] || break; sleep 0.1; done
 END
 
 # An older version's journal doesn't say where a command was begun. Its checksum is the one in gzip.
@@ -53,7 +51,7 @@ begin() {
   limit=60s
   case $how in at_limit | ruling) limit=6s ;; esac
   new_edition night $limit
-  command='echo $PPID > ../tracker; sh ../../listen; echo not-done'
+  command='cd ..; echo $PPID > tracker; sh ../listen; echo not-done'
   case $work in
     do) set -- "$command" true 'echo not-done' ;;
     undo) set -- true "$command" 'echo not-done' ;;
@@ -65,11 +63,17 @@ begin() {
   if [ $work = undo ]; then expect_exit 0 run night; way=unwind; fi
   "$PROGRAM" $way night > /dev/null &
   runner=$!
-  trap 'touch go; kill -KILL $runner 2> /dev/null || true' EXIT
+  trap 'touch go; [ $work != probe ] || kill -KILL $runner; eventually has_ended pid' EXIT
   eventually test -s pid
-  if [ $work = probe ]; then kill -STOP $runner; else kill -KILL $runner; fi
-  [ $work = probe ] || wait $runner 2> /dev/null || true
-  [ $limit = 60s ] || kill -KILL "$(cat tracker)"  # It would end the command at about that limit too.
+  if [ $work = probe ]; then
+    kill -STOP $runner
+  else
+    kill -KILL $runner
+    wait $runner 2> /dev/null || true
+  fi
+
+  # The tracker would end the command at about the same limit as the recovery.
+  [ $limit = 60s ] || kill -KILL "$(cat tracker)"
   [ $journal = new ] || make_older
 }
 
@@ -100,7 +104,7 @@ hard_linked() { cp -al night trial; expect_spared; }
 renamed() { mv night trial; expect_stopped; }
 linked() { ln -s night trial; expect_stopped; }
 
-# The copy takes the original's name, or is made where a disk may give it the original's inode.
+# The copy takes the original's name, or is all that's left of it.
 swapped() { mv night moved; cp -a moved night; ln -s night trial; expect_spared; }
 reborn() { cp -a night spare; rm -r night; cp -a spare trial; expect_spared; }
 
@@ -114,7 +118,10 @@ try() {
 }
 
 for journal in new older; do
-  for folder in copied hard_linked swapped reborn renamed linked; do try $journal $folder do stop; done
+  for folder in copied hard_linked swapped reborn renamed linked; do
+    try $journal $folder do stop
+  done
+
   for work in do undo; do
     for how in unwind at_limit ruling; do try $journal copied $work $how; done
     for how in unwind at_limit; do try $journal renamed $work $how; done
