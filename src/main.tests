@@ -1,7 +1,7 @@
 // These tests run the real main on a simulated machine.
 import server/scenarios {
-  CommandResult, run_command, read_file, remove_file, set_disk_fault, start_command, wait,
-  write_file,
+  CommandResult, main_host, run_command, read_file, remove_file, set_disk_fault, start_command,
+  wait, write_file,
 }
 import ./helpers
 import ./pressroom { FakeShell, Pressroom, Room }
@@ -129,6 +129,28 @@ test "status shows a run in progress, and then what a crash left in doubt" with 
     expect process.wait_for_exit(1s) == 137
     after = run_command("status night").stdout
     expect after.count("IN DOUBT") == 2 and after.contains("No runner is at work.")
+  })
+}
+
+// The lock file's mode keeps out any account but the one that made it.
+fn status_for_a_colleague() -> CommandResult {
+  main_host().edit_disk(disk => { disk.denied = ["night/.edition/lock"] })
+  result = run_command("status night")
+  main_host().edit_disk(disk => disk.denied.clear())
+  result
+}
+
+test "an editor who can't open the lock file gets the owner's status" with scenarios {
+  at_desk(() => {
+    process = start_command("run night")
+    wait(15s)
+    expect status_for_a_colleague() == run_command("status night")
+    expect status_for_a_colleague().stdout.ends_with("A runner is at work.\n")
+
+    process.signal(:kill)
+    expect process.wait_for_exit(1s) == 137
+    expect status_for_a_colleague() == run_command("status night")
+    expect status_for_a_colleague().stdout.contains("No runner is at work.")
   })
 }
 
