@@ -19,12 +19,17 @@ pub fn check(desk: Desk) -> u8 {
 }
 
 pub fn status(desk: Desk) -> u8 {
+  // Looking changes no file and takes no lock, so it can't get in a runner's way.
+  claim never uses files except [files.read]
+
   edition = journal.peek(desk)
   io.write_stdout(display.status(edition, journal.is_attended(desk), display.local_zone()))
   0
 }
 
 pub fn history(desk: Desk) -> u8 {
+  claim never uses files except [files.read]
+
   io.write_stdout(display.history(journal.history(desk), display.local_zone()))
   0
 }

@@ -154,6 +154,34 @@ test "an editor who can't open the lock file gets the owner's status" with scena
   })
 }
 
+test "whichever file an editor is denied, status works if history does" with scenarios {
+  at_desk(() => {
+    process = start_command("run night")
+    wait(15s)
+    if each(true, false) {
+      process.signal(:kill)
+      expect process.wait_for_exit(1s) == 137
+    }
+
+    owners = run_command("status night")
+    name = each("plan", ".edition/lock", ".edition/journal", ".edition/output")
+    main_host().edit_disk(disk => { disk.denied = ["night/{name}"] })
+    if code_of("history night") == 0 { expect run_command("status night") == owners }
+  })
+}
+
+test "status leaves no lock file of its own, and editors who watch never turn a runner away"
+    with scenarios {
+  at_desk(() => {
+    crash_after(15s, "run night")
+    remove_file("night/.edition/lock")
+    expect code_of("status night") == 0 and read_file("night/.edition/lock") is none
+    commands = ["status", "status", "continue", "status"]
+    codes = simulate(only: [], () => tasks.map(commands, command => code_of("{command} night")))
+    expect codes == [0, 0, 0, 0] and in_effect() == everything
+  })
+}
+
 test "a command that outlived its runner may finish, and isn't repeated" with scenarios {
   at_desk(() => {
     expect code_of("continue night") == 2
