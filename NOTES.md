@@ -13,8 +13,6 @@
 - Must a time limit hold when no runner is watching? Here a command that outlives its runner may run
   for up to twice its limit, and while a runner is suspended (Ctrl-Z), limits aren't enforced at
   all. Keeping them exactly would take a timer process for each command.
-- Do several accounts share an edition? Here only the one that began it may open `.edition/lock`,
-  which even `status` needs. Locking a folder would let the others in.
 
 ## Rules that must always hold
 1. No step is run again, or undone, on a guess. Only a clean exit, a probe's answer or my recorded
@@ -30,6 +28,7 @@
 7. Nothing that a command has printed is lost because of how it, or something it started, writes to
    its output.
 8. Working on a copy of my edition never stops a command of the original.
+9. Looking at an edition's status, from any account, never changes it or turns its runner away.
 
 ## Other rules
 - A step that fails or needs a ruling holds only its own branch. It's tried at most once by each

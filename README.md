@@ -70,6 +70,7 @@ An edition is a folder with a file named `plan`, which `edition check FOLDER` re
 The runner keeps its files in `FOLDER/.edition`. `journal` has a line for each entry: a CRC-32, and
 then JSON. `output/` has each command's output, and an empty receipt for each of your decisions.
 Recovery checks the journal against those, so leave them there. Use a new folder for each night.
+Any account that can read the journal and list `output/` gets the same `status` and `history`.
 
 ## After a crash
 
@@ -101,6 +102,7 @@ Proved of the journal:
   turn that into another state. This takes it that the file holds what was written to it.
 - The only ruling that's recorded is the one on the command line. After an `unwind`, `continue`
   records nothing without `--redo`.
+- `status` and `history` only read files. They change none, and take no lock.
 
 Proved of processes:
 - Once a command has begun, nothing else begins for its step until its end is recorded. That takes a
@@ -124,7 +126,8 @@ Checked on every call: that an end is for the very attempt that its step is busy
 nothing is written to the journal after a write has failed.
 
 Only tested: reading the plan and the command line; that a half-written entry is dropped and not
-refused; that damage is noticed, and can't lose a decision; the runner's lock; picking the next
+refused; that damage is noticed, and can't lose a decision; the runner's lock, and that `status`
+sees it, even when it's denied other files (on a simulated disk); picking the next
 work, so that an unwind only undoes; passing each ticket to `/bin/sh` once; time limits; finding and
 stopping processes, with their marks or without; that all output is kept; reading a probe's last line; what the preview and
 the displays show. Recovery as a whole is tested by simulated kills, power cuts and disk errors, and

@@ -5,10 +5,11 @@ import ./desk { Desk, entry_of_output }
 import ./edition { Attempt, Edition, replay, state_of }
 import ./entries { Began, Damage, Ended, Entry, Event, PlanText, Ruled, spells }
 import ./folders { FolderId }
+import ./presence
 import ./rehearsal { Crash }
 import ./shell { Gone }
 
-// `is_attended` holds the lock for an instant, and that mustn't turn a runner away.
+// A runner that has just been killed may take a moment to let go of the lock.
 const lock_patience = 500ms
 
 pub type Unavailable = locked | not_begun | already_begun
@@ -82,14 +83,8 @@ pub fn history(desk: Desk) -> List<Entry> {
   all
 }
 
-// Whether a runner holds the lock now.
-pub fn is_attended(desk: Desk) -> Bool {
-  _lock = io.lock(desk.lock_file(), 0s, shared: true) catch io.Error { reason: :busy, .. } {
-    return true
-  }
-
-  false
-}
+// Whether a runner is at work now. Anyone who can read the journal can ask.
+pub fn is_attended(desk: Desk) -> Bool { presence.is_shown(io.open(desk.journal_file())) }
 
 // The system releases a lock however this process ends, and children don't inherit it. An Appender
 // locks the journal itself, which still keeps runners apart if someone deletes the lock file.
@@ -119,6 +114,7 @@ fn take_pen(desk: Desk) -> (Pen, List<Entry>) {
   (earlier, whole) = read_contents(desk)
   io.save(desk.journal_file(), whole)
   appender = io.open_appender(desk.journal_file(), wait: 0s)
+  presence.show(appender.file)
   (Pen { lock, appender, found: proof_only(whole), entries: proof_only(earlier) }, earlier)
 }
 
