@@ -1,18 +1,7 @@
 # Notes
 
 ## Open questions
-- Does an irreversible step stop all undoing, or only its own branch? Here it holds itself and every
-  step that it depends on. Steps after it, and other branches, are still undone.
-- Does "settling" a child mean killing it? Here a command that outlived its runner may finish within
-  its time limit, since work that's cut off halfway is what needs rulings. `--stop` ends it at once.
-- Does rule 5 need a cgroup for each command, which not every user may make? Here there's none. So
-  recovery misses a process that has lost both its mark (see below) and the lock on its output, and
-  its step could then be repeated. The lock is lost if the output file is removed, or if the process
-  has closed both its output and file 100, and its tracker has been killed or has given up on it.
-  `sudo` with its output redirected may do all of that, which hasn't been tried.
-- Must a time limit hold when no runner is watching? Here a command that outlives its runner may run
-  for up to twice its limit, and while a runner is suspended (Ctrl-Z), limits aren't enforced at
-  all. Keeping them exactly would take a timer process for each command.
+None.
 
 ## Rules that must always hold
 1. No step is run again, or undone, on a guess. Only a clean exit, a probe's answer or my recorded
@@ -53,17 +42,17 @@
   the background gets SIGTERM, and has until the time limit.
 - Ctrl-C and SIGTERM stop the commands that this runner began, and leave them in doubt. An earlier
   runner's that it was waiting for go on. Any other death of the runner leaves a `do` or an `undo`
-  running, for at most one more time limit.
+  running.
 - The work goes on while the runner's output is stuck or closed. It waits for stuck output before it
   exits, and exits with 4 if its last status couldn't be written.
 - A process that can't be stopped, or belongs to another folder, holds its branch. Until it has
   gone, `rule` refuses with exit code 2.
 - An older version didn't record where a command was begun. One that it began counts as another
   folder's unless it still has the lock on its output file here, and that file has no other name.
-- Commands are marked by huge limits on file size and data size (src/processes.stet). The mark is
-  lost if both `ulimit -f` and `ulimit -d` are set, by the operator or the step. Recovery then only
-  sees them by the lock on their output, and can wait for them but not stop them. Their time limit
-  still holds, unless the process that tracks them (stet-exec) is killed.
+- Commands are marked by huge limits on file size and data size (src/processes.stet). If one has
+  lost its mark, recovery only sees it by the lock on its output, and can wait for it but not stop
+  it. A copy's recovery doesn't see it at all. Its time limit still holds, unless the process that
+  tracks it (stet-exec) is killed.
 - If the journal can't be written, nothing more begins, and running commands may finish.
 - A torn last entry is dropped. Any other damage makes every command that reads the journal refuse,
   since no crash explains it. That includes a bad line with anything after it, two entries that have

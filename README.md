@@ -74,11 +74,23 @@ Any account that can read the journal and list `output/` gets the same `status` 
 
 ## After a crash
 
+- A command that outlived its runner may finish, unless you give `--stop`. **So a plain `unwind`
+  lets a release of the plates that's under way go through.** Use `unwind --stop` to cut it off.
+- An irreversible step holds itself and all that it rests on. Other branches still unwind.
+- With no runner watching, a command may run for up to twice its limit. A runner that's suspended
+  (Ctrl-Z) enforces no limit at all.
 - You can rehearse on a copy of an edition, even while it runs. A recovery waits for a command that
   was begun in another folder, but never stops it. With `--stop`, or at the time limit, it leaves
   that step in doubt and exits with 1. Recover again once the command has gone.
 - A folder that's renamed on the same disk is still the same edition. One that's moved to another
   disk may count as a copy, and then its recovery can't stop the commands from before the move.
+- Recovery can miss a process, and its step could then be repeated. There's no cgroup, so it finds
+  one by a mark in its resource limits, or by the lock on its output file. It's missed only if it
+  has lost both, as `sudo` with its output redirected may (that hasn't been tried).
+  - The mark is lost if both `ulimit -f` and `ulimit -d` are set, by the operator or the step.
+  - The lock is lost if the output file is removed. It's also lost if the process has closed both
+    its output and file 100, and its tracker (stet-exec) has been killed or has given up on it.
+    Killing its `tee` counts as closing its output.
 
 ## What's proved, and what's tested
 
@@ -119,18 +131,18 @@ Proved of processes:
   begins while an earlier preview's probe of that step still has its lock.
 
 These proofs stop at the operating system. That the tracker, the lock and the mark between them show
-every live process, and that what has gone is in fact reported so, is only tested. NOTES.md has the
-case in which a process is missed.
+every live process, and that what has gone is in fact reported so, is only tested. "After a crash" has
+the case in which a process is missed.
 
 Checked on every call: that an end is for the very attempt that its step is busy with, and that
 nothing is written to the journal after a write has failed.
 
 Only tested: reading the plan and the command line; that a half-written entry is dropped and not
 refused; that damage is noticed, and can't lose a decision; the runner's lock, and that `status`
-sees it, even when it's denied other files (on a simulated disk); picking the next
-work, so that an unwind only undoes; passing each ticket to `/bin/sh` once; time limits; finding and
-stopping processes, with their marks or without; that all output is kept; reading a probe's last line; what the preview and
-the displays show. Recovery as a whole is tested by simulated kills, power cuts and disk errors, and
-by killing the real program after and inside journal entries. Both try each such point on a fixed
-plan, and some of them on drawn plans, which may have several irreversible steps. That a probe or a
-ruling tells the truth is up to you.
+sees it, even when it's denied other files (on a simulated disk); picking the next work, so that an
+unwind only undoes; passing each ticket to `/bin/sh` once; time limits; finding and stopping
+processes, with their marks or without; that all output is kept; reading a probe's last line; what
+the preview and the displays show. Recovery as a whole is tested by simulated kills, power cuts and
+disk errors, and by killing the real program after and inside journal entries. Both try each such
+point on a fixed plan, and some of them on drawn plans, which may have several irreversible steps.
+That a probe or a ruling tells the truth is up to you.
