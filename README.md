@@ -131,8 +131,8 @@ Proved of processes:
   begins while an earlier preview's probe of that step still has its lock.
 
 These proofs stop at the operating system. That the tracker, the lock and the mark between them show
-every live process, and that what has gone is in fact reported so, is only tested. "After a crash" has
-the case in which a process is missed.
+every live process, and that what has gone is in fact reported so, is only tested. "After a crash"
+has the case in which a process is missed.
 
 Checked on every call: that an end is for the very attempt that its step is busy with, and that
 nothing is written to the journal after a write has failed.

@@ -85,6 +85,9 @@ pub Linux is Shell {
     }
 
     claim before last_line(_) { finish_relay returned _ }
+    claim before finish_relay(relay, _) {
+      any run_in_tree(_, _) returned ran { ran.relay == relay }
+    }
 
     report = run_attempt(desk, ticket.attempt) catch e { :unsettled("{e}") }
     :ok(report)
@@ -166,7 +169,11 @@ fn start_relay(output: net.Conn) -> exec.DetachedResult {
 // Returns whether the relay has ended, having written all that it was given. A late one is left to
 // go on, since a process outside the tree may have been handed the command's output.
 fn finish_relay(relay: exec.ChildId?, patience: Duration) -> Bool {
-  child = relay else return true
+  claim if result {
+    relay is some(child) and exec.wait_for_end(child) returned :exited(0)
+  }
+
+  child = relay else return false
   tasks.limit_waits(patience, () => exec.wait_for_end(child)) is :exited(0)
 }
 
