@@ -1,7 +1,9 @@
 # Notes
 
 ## Open questions
-None.
+- Should a second `correct` also run again what a failed first one had already undone? It doesn't:
+  "those that were done" is read as done when this correction is recorded. So it can exit with 0
+  while such steps still wait for `continue`.
 
 ## Rules that must always hold
 1. No step is run again, or undone, on a guess. Only a clean exit, a probe's answer or my recorded
@@ -18,10 +20,26 @@ None.
    its output.
 8. Working on a copy of my edition never stops a command of the original.
 9. Looking at an edition's status, from any account, never changes it or turns its runner away.
+10. A step that needs approval never begins on work that has been undone or redone since I approved
+    it.
+11. Once my correction is recorded, nothing more is built on the old work, whatever crashes or
+    fails.
+12. A correction never runs or undoes a step that it doesn't cover.
 
 ## Other rules
-- A step that fails or needs a ruling holds only its own branch. It's tried at most once by each
-  `run`, `continue` or `unwind`.
+- A step that fails, or needs a ruling or an approval, holds only its own branch. Its do and its
+  undo are each tried at most once by each `run`, `continue`, `unwind` or `correct`.
+- An approval lapses when the undo begins, even if that undo then fails. A mark alone doesn't end
+  it. Approving a step again is allowed, and so is approving during an unwind, though `status`
+  doesn't ask for it then.
+- `approve` and `correct` need the lock, so they can't be given mid-run. `approve` doesn't probe, so
+  it refuses a step that's in doubt.
+- `correct` settles and probes before it refuses, unless a step is unknown. It leaves an uncovered
+  step alone even if that's in doubt or has an earlier mark, and so does its preview. A covered step
+  that rests on such a mark is undone, and waits for `continue`.
+- The preview of a correction refuses while a covered step's command is running, since it can't know
+  how that will end. `correct` itself would wait for it.
+- An edition with a mark isn't finished, even if every step is done.
 - If a command fails and its probe then finds that it took effect, the probe is believed.
 - A probe that couldn't tell isn't asked again. One that couldn't be started is, as is one whose
   output couldn't all be kept, and its step takes no ruling until then.
@@ -36,8 +54,9 @@ None.
   shows each command whose end isn't recorded as running.
 - `run` refuses an edition that has begun. After an `unwind`, `continue` needs `--redo`, so that it
   can't be mistaken for "go on unwinding".
-- The journal keeps the plan as it was begun. If the file has changed, recovery refuses until
-  `amend` adopts it or it's moved aside. Only the title, commands and limits can be amended.
+- The journal keeps the plan as it was begun. If the file has changed, recovery, `approve` and
+  `correct` refuse until `amend` adopts it or it's moved aside. Only the title, commands and limits
+  can be amended.
 - A command that's stopped gets SIGTERM, and SIGKILL 3 s later. What a `do` or an `undo` leaves in
   the background gets SIGTERM, and has until the time limit.
 - Ctrl-C and SIGTERM stop the commands that this runner began, and leave them in doubt. An earlier
@@ -57,8 +76,9 @@ None.
 - A torn last entry is dropped. Any other damage makes every command that reads the journal refuse,
   since no crash explains it. That includes a bad line with anything after it, two entries that have
   run together, and a file in `output/` whose name begins with the number of a missing entry and a
-  dot. Each command, choice, ruling and amendment leaves such a file. Other entries can be lost from
-  the end unnoticed, to one bad line or to a cut, and then their steps are probed again.
+  dot. Each command, choice, ruling, amendment, approval and correction leaves such a file. Other
+  entries can be lost from the end unnoticed, to one bad line or to a cut, and then their steps are
+  probed again.
 - Commands run with no limit on how many at once, unless `--jobs` gives one. Each takes about four
   open files, and those that don't fit are left for the next recovery. None can start under a hard
   `ulimit -n` of about 100 or less.
