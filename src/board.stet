@@ -18,11 +18,12 @@ pub type Outcome = succeeded | failed | unseen | found_done | found_not_done
 
 pub type Ruling = done | not_done
 
-pub type Move = begin(Work) | end(Outcome) | rule(Ruling)
+pub type Move = begin(Work) | end(Outcome) | rule(Ruling) | approve
 
 // The moves that a step's own state allows, and where they lead.
 fn state_after(state: State, move: Move) -> State? {
   match (state, move) {
+    (:not_done, :approve) => :not_done
     (:not_done, :begin(:do)) => :busy(:do)
     (:done, :begin(:undo)) => :busy(:undo)
     (:unprobed, :begin(:probe)) => :busy(:probe)
@@ -39,19 +40,26 @@ fn state_after(state: State, move: Move) -> State? {
   }
 }
 
-pub type Board { pub readonly plan: Plan, pub readonly states: List<State> }
-  claim @states.size == @plan.steps.size
-  // Whatever may be in effect stands on steps that are all done.
+pub type Board {
+  pub readonly plan: Plan,
+  pub readonly states: List<State>,
+  // Whether each step has an approval that hasn't lapsed.
+  pub readonly is_approved: List<Bool>,
+}
+  claim @states.size == @plan.steps.size and @is_approved.size == @states.size
+  // Whatever may be in effect, or is approved, stands on steps that are all done.
   claim every at, step in @plan.steps {
-    if @states[at] is not :not_done {
+    if @states[at] is not :not_done or @is_approved[at] {
       every need in step.needs { @states[need] is :done }
     }
   }
 
 pub fn Board.new(take plan: Plan) -> Board {
   claim every state in result.states { state is :not_done }
+  claim not result.is_approved.has(true)
 
-  Board { states: List.filled(plan.steps.size, State.not_done), plan }
+  size = plan.steps.size
+  Board { plan, states: List.filled(size, State.not_done), is_approved: List.filled(size, false) }
 }
 
 // The first step that `at` depends on and that isn't done.
@@ -74,6 +82,18 @@ pub fn Board.holder(self, at: Size) -> Size? {
   none
 }
 
+pub fn Board.lacks_approval(self, at: Size) -> Bool {
+  require at < @states.size
+
+  @plan.steps[at].needs_approval and not @is_approved[at]
+}
+
+// Whether an approval is all that keeps the step from beginning.
+pub fn Board.awaits_approval(self, at: Size) -> Bool {
+  @lacks_approval(at) and @allows(at, :approve)
+}
+
+// Whether the step could begin, apart from any approval that it needs.
 spec fn Board.is_ready(self, at: Size) -> Bool {
   at < @states.size
     and @states[at] is :not_done
@@ -94,9 +114,20 @@ pub fn Board.allows(self, at: Size, move: Move) -> Bool {
 
   if state_after(@states[at], move) is none { return false }
   match move {
-    :begin(:do) => @unmet_need(at) is none
+    :approve => @plan.steps[at].needs_approval and @unmet_need(at) is none
+    :begin(:do) => not @lacks_approval(at) and @unmet_need(at) is none
     :begin(:undo) => not @plan.steps[at].is_irreversible() and @holder(at) is none
     :begin(:probe) | :end(_) | :rule(_) => true
+  }
+}
+
+// An undo ends the approvals of its step and of those that depend on it directly. Any step that
+// rests on it less directly lost its approval earlier, when the step between them was undone.
+fn lapse(edit is_approved: List<Bool>, plan: Plan, undone: Size) {
+  for at in undone..is_approved.size {
+    if is_approved[at] and (at == undone or plan.steps[at].needs.has(undone)) {
+      is_approved[at] = false
+    }
   }
 }
 
@@ -104,12 +135,29 @@ pub fn Board.allows(self, at: Size, move: Move) -> Bool {
 pub fn Board.apply(edit self, at: Size, move: Move) -> Bool {
   require at < @states.size
   spec was = old @states[at]
+  spec needs_approval = (old @plan).steps[at].needs_approval
 
   // Work begins exactly when the step's state is known and its neighbors allow it.
-  claim if move is :begin(:do) { result == (old self).is_ready(at) }
+  claim if move is :begin(:do) {
+    result == ((old self).is_ready(at) and (not needs_approval or old @is_approved[at]))
+  }
+
   claim if move is :begin(:undo) { result == (old self).is_free_to_undo(at) }
   claim if move is :begin(:probe) { result == (was is :unprobed) }
   claim if move is :begin(work) and result { @states[at] == :busy(work) }
+
+  // An approval is taken exactly when it's needed and the step is ready. Only an undo ends it.
+  claim if move is :approve { result == (needs_approval and (old self).is_ready(at)) }
+  claim every other, step in @plan.steps {
+    @is_approved[other]
+      == if result and move is :approve and other == at {
+        true
+      } else if result and move is :begin(:undo) and (other == at or step.needs.has(at)) {
+        false
+      } else {
+        old @is_approved[other]
+      }
+  }
 
   // Nothing becomes known without evidence.
   claim if @states[at] is :done and was is not :done {
@@ -143,6 +191,8 @@ pub fn Board.apply(edit self, at: Size, move: Move) -> Bool {
 
   if not @allows(at, move) { return false }
   @states[at] = state_after(@states[at], move) else panic("an allowed move leads somewhere")
+  if move is :approve { @is_approved[at] = true }
+  if move is :begin(:undo) { lapse(edit @is_approved, @plan, at) }
   true
 }
 
@@ -155,13 +205,14 @@ pub fn Board.after(take self, at: Size, move: Move) -> Board? {
 
 // Takes up new commands and time limits. Returns false if anything else differs.
 pub fn Board.amend(edit self, take plan: Plan) -> Bool {
-  claim @states == old @states
+  claim @states == old @states and @is_approved == old @is_approved
   claim @plan == if result { plan } else { old @plan }
   claim if plan == old @plan { result }
   claim every at, step in @plan.steps {
     step.name == (old @plan).steps[at].name
       and step.needs == (old @plan).steps[at].needs
       and (step.undo_command is none) == ((old @plan).steps[at].undo_command is none)
+      and step.needs_approval == (old @plan).steps[at].needs_approval
   }
 
   if not @plan.has_same_shape(plan) { return false }

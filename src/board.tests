@@ -10,8 +10,8 @@ fn Board.play(edit self, name: Str, moves: [Move]) -> Bool {
   true
 }
 
-fn board_with_done(names: [Str]) -> Board {
-  var board = Board.new(plan.parse(helpers.courier_plan()))
+fn board_with_done(names: [Str], held: [Text] = []) -> Board {
+  var board = Board.new(plan.parse(helpers.with_approvals(helpers.courier_plan(), held)))
   for name in names { expect board.play(name, [:begin(:do), :end(:succeeded)]) }
   board
 }
@@ -48,4 +48,34 @@ test "undoing stops at an irreversible step, and other branches are still undone
   var board = board_with_done(["pages", "ads", "layout", "web", "plates", "trucks"])
   for name in ["trucks", "web"] { expect board.play(name, [:begin(:undo), :end(:succeeded)]) }
   for name in ["plates", "layout", "pages", "ads"] { expect not board.play(name, [:begin(:undo)]) }
+}
+
+test "a step that needs approval waits for it, and can only have it once it's ready" {
+  var board = board_with_done(["pages", "ads"], held: ["plates"])
+  for name in ["plates", "layout"] { expect not board.play(name, [:approve]) }
+  expect board.play("layout", [:begin(:do), :end(:succeeded)])
+  expect not board.play("plates", [:begin(:do)])
+  expect board.play("plates", [:approve, :begin(:do)])
+  expect not board.play("plates", [:approve])
+}
+
+test "an approval outlasts a failed attempt, and an undo on another branch" {
+  var board = board_with_done(["pages", "ads", "layout", "web"], held: ["plates"])
+  expect board.play("plates", [:approve, :begin(:do), :end(each(:failed, :unseen))])
+  expect board.play("web", [:begin(:undo)])
+  expect board.play("plates", [:begin(:probe), :end(:found_not_done), :begin(:do)])
+}
+
+test "an approval lapses once an undo begins beneath it, even one that fails" {
+  var board = board_with_done(["pages", "ads", "layout"], held: ["plates"])
+  expect board.play("plates", [:approve])
+  expect board.play("layout", [:begin(:undo), :end(:failed), :begin(:probe), :end(:found_done)])
+  expect not board.play("plates", [:begin(:do)])
+}
+
+test "a step that has been undone needs a new approval" {
+  var board = board_with_done([], held: ["ads"])
+  expect board.play("ads", [:approve, :begin(:do), :end(:succeeded)])
+  expect board.play("ads", [:begin(:undo), :end(:succeeded)])
+  expect not board.play("ads", [:begin(:do)])
 }

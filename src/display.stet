@@ -17,7 +17,8 @@ pub fn outline(plan: Plan) -> Text {
   var rows: List<List<Text>> = [["STEP", "LIMIT", "UNDO", "AFTER"]]
   for step in plan.steps {
     undo = if step.is_irreversible() { "irreversible" } else { "yes" }
-    rows.push([step.name, time.format_duration(step.limit), undo, names(plan, step.needs)])
+    name = if step.needs_approval { "{step.name} (needs approval)" } else { step.name }
+    rows.push([name, time.format_duration(step.limit), undo, names(plan, step.needs)])
   }
 
   "{printf.replace_control_chars(plan.title)}\n\n{unicode.format_table(rows, [])}"
@@ -68,6 +69,7 @@ fn describe(event: Event) -> Text {
 fn obstacle(board: Board, at: Size, direction: Direction) -> Text? {
   steps = board.plan.steps
   match (direction, board.states[at]) {
+    (:finish, :not_done) if board.awaits_approval(at) => "waits for approval"
     (:finish, :not_done) => "waits for {steps[try board.unmet_need(at)].name}"
     (:unwind, :done) if steps[at].is_irreversible() => "can't be undone"
     (:unwind, :done) => "kept for {steps[try board.holder(at)].name}"

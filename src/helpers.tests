@@ -26,6 +26,16 @@ pub fn courier_plan() -> Text {
   text
 }
 
+// The same plan, in which these steps need approval.
+pub fn with_approvals(plan: Str, steps: [Text]) -> Text {
+  var text = copy plan
+  for step in steps {
+    text = text.replace("step: {step}\n", "step: {step}\napproval: yes\n")
+  }
+
+  text
+}
+
 // A step of a drawn plan, whose steps are named s0, s1 and so on. It depends on the earlier ones
 // that its bits choose.
 pub data Sketch { needs: u8, is_irreversible: Bool }

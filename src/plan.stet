@@ -16,6 +16,7 @@ pub data Step {
   undo_command: Text?,
   probe_command: Text,
   limit: Duration,
+  needs_approval: Bool = false,
 }
 
 pub fn Step.is_irreversible(self) -> Bool { @undo_command is none }
@@ -45,6 +46,7 @@ pub fn Plan.has_same_shape(self, other: Plan) -> Bool {
     step.name == other.steps[at].name
       and step.needs == other.steps[at].needs
       and step.is_irreversible() == other.steps[at].is_irreversible()
+      and step.needs_approval == other.steps[at].needs_approval
   }
 }
 
@@ -81,14 +83,20 @@ fn Section.limit(self, otherwise: Duration) -> Duration {
   fail field.mistake("expected a time limit such as 90s or 5m")
 }
 
-fn Section.undo_command(self) -> Text? {
-  mark = @fields.get("irreversible") else return @required("undo")
-  if mark.value != "yes" {
-    fail mark.mistake("write `irreversible: yes`, or leave the line out")
+// Whether it has the line `key: yes`. Any other value is a mistake, and isn't taken for a no.
+fn Section.says_yes(self, key: Str) -> Bool {
+  field = @fields.get(key) else return false
+  if field.value != "yes" {
+    fail field.mistake("write `{key}: yes`, or leave the line out")
   }
 
+  true
+}
+
+fn Section.undo_command(self) -> Text? {
+  if not @says_yes("irreversible") { return @required("undo") }
   if @fields.has("undo") {
-    fail mark.mistake("an irreversible step can't have an `undo:`")
+    fail @fields["irreversible"].mistake("an irreversible step can't have an `undo:`")
   }
 
   none
@@ -149,7 +157,7 @@ fn Plan.needs_of(self, section: Section) -> List<Size> {
 }
 
 fn Plan.add_step(edit self, section: Section, usual_limit: Duration) {
-  section.allow_only(["step", "after", "do", "undo", "probe", "limit", "irreversible"])
+  section.allow_only(["step", "after", "do", "undo", "probe", "limit", "irreversible", "approval"])
   name = section.required("step")
   if not is_name(name) {
     problem = "a name is up to {max_name_bytes} letters, digits, - and _, and can't begin with -"
@@ -167,6 +175,7 @@ fn Plan.add_step(edit self, section: Section, usual_limit: Duration) {
     undo_command: section.undo_command(),
     probe_command: section.required("probe"),
     limit: section.limit(usual_limit),
+    needs_approval: section.says_yes("approval"),
   }
 
   @steps.push(step)

@@ -82,3 +82,11 @@ test "a damaged plan is read or refused, without a panic" (position: u16, insert
   at = Int(position) % two_steps.size
   _ = parse("{two_steps[..at]}{insert}{two_steps[at..]}") catch _ { return }
 }
+
+test "a step needs approval only if it says so, and a slip isn't taken for a no" {
+  held = parse(two_steps.replace("limit: 90s", "approval: yes"))
+  expect held.steps.map(step => step.needs_approval) == [false, true]
+  expect mistake_after("limit: 90s", "approval: {each("true", "Yes", "no")}")
+    == "15: write `approval: yes`, or leave the line out"
+  expect mistake_after("limit: 5m", "approval: yes").starts_with("3: expected one of edition")
+}
