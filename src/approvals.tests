@@ -1,5 +1,5 @@
 // Holds steps for the editor's approval, with the real main on a simulated machine.
-import server/scenarios { run_command, write_file }
+import server/scenarios { power_loss, read_file, run_command, start_command, wait, write_file }
 import ./helpers
 import ./main
 import ./pressroom { FakeShell, Pressroom, Room }
@@ -15,6 +15,8 @@ fn at_desk(held: [Text], scene: fn()) {
 
 fn code_of(arguments: Str) -> Int { run_command(arguments).exit_code }
 fn in_effect() -> Text { Pressroom.in_effect.keys().sorted().join(" ") }
+fn approve(step: Str) -> Int { code_of("approve night {step} --by Ann") }
+fn status() -> Text { run_command("status night").stdout }
 
 test "check shows which steps need approval" with scenarios {
   at_desk(["plates"], () => {
@@ -52,5 +54,108 @@ test "an amendment can't add or remove the need for approval" with scenarios {
       if each(true, false) { plan_holding([]) } else { plan_holding(["plates", "web"]) },
     )
     expect code_of("amend night") == 2 and code_of("continue night") == 2
+  })
+}
+
+test "approve runs nothing, and the next continue lets the step go" with scenarios {
+  at_desk(["plates"], () => {
+    expect approve("plates") == 2 and code_of("run night") == 1
+    expect approve("plates") == 0 and approve("plates") == 0 and Pressroom.started.size == 4
+    expect code_of("continue night") == 0 and in_effect() == "ads layout pages plates trucks web"
+    expect run_command("history night").stdout
+      .contains("0010   2027-03-01 09:00:20  plates  Ann approved it\n")
+  })
+}
+
+test "status gives the command for each approval that's due, and shows those that stand"
+    with scenarios {
+  at_desk(["layout", "web", "plates"], () => {
+    expect code_of("run night") == 1
+    expect status().count("edition approve FOLDER") == 2 and approve("web") == 0
+    expect status() == """
+      Courier, begun 2027-03-01 09:00:00 UTC
+
+      STEP                   STATE     SINCE     DETAIL
+      pages                  done      09:00:10  do succeeded
+      ads                    done      09:00:10  do succeeded
+      layout                 not done            waits for approval
+      web                    not done            approved by Ann
+      plates (irreversible)  not done            waits for layout
+      trucks                 not done            waits for plates
+
+      2 of 6 done. No runner is at work. You can `preview` the recovery, and then `continue` or `unwind`.
+      To let a waiting step go, approve it while no runner is at work, and then `continue`:
+        edition approve FOLDER layout --by NAME
+
+      """
+  })
+}
+
+fn refusal_of(step: Str) -> Text {
+  journal = read_file("night/.edition/journal")
+  started = Pressroom.started.size
+  result = run_command("approve night {step} --by Ann")
+  expect result.exit_code == 2
+  expect read_file("night/.edition/journal") == journal and Pressroom.started.size == started
+  result.stderr.trim().trim_prefix("edition: ")
+}
+
+test "an approval is refused unless the step needs one and is ready for it" with scenarios {
+  at_desk(["layout", "plates"], () => {
+    expect code_of("run night") == 1
+    expect refusal_of("sports") == "the plan has no step named sports"
+    expect refusal_of("web") == "web needs no approval"
+    expect refusal_of("plates") == "plates can't be approved while it waits for layout"
+    expect code_of("approve night layout") == 2 and approve("layout") == 0
+
+    process = start_command("continue night")
+    wait(each(5s, 15s))
+    process.signal(:kill)
+    _ = process.wait_for_exit(1s)
+    expect refusal_of("layout") == "layout can only be approved while it's known not to be done"
+  })
+}
+
+test "approve needs the lock and an unchanged plan" with scenarios {
+  at_desk(["pages"], () => {
+    process = start_command("run night")
+    wait(5s)
+    expect approve("pages") == 3 and process.wait_for_exit(1m) == 1
+    write_file("night/plan", plan_holding(["pages"]).replace("do web", "post web"))
+    expect refusal_of("pages").starts_with("the plan has changed")
+    expect code_of("amend night") == 0 and approve("pages") == 0
+  })
+}
+
+test "an approval outlasts a failed attempt, an amendment and a power cut" with scenarios {
+  at_desk(["plates"], () => {
+    Pressroom.quirks["do plates"] = :fails_early
+    expect code_of("run night") == 1 and approve("plates") == 0 and code_of("continue night") == 1
+    expect status().contains("approved by Ann") and code_of("amend night") == 0
+    Pressroom.quirks.clear()
+    _ = start_command("continue night")
+    wait(5s)
+    power_loss()
+    expect code_of("continue night --stop") == 0
+  })
+}
+
+test "an approval doesn't outlast an unwind, even one whose undo failed" with scenarios {
+  at_desk(["plates"], () => {
+    expect code_of("run night") == 1 and approve("plates") == 0
+    if each(true, false) { Pressroom.quirks["undo layout"] = :fails_early }
+    expect not run_command("unwind night").stdout.contains("approv")
+    expect code_of("continue night --redo") == 1 and in_effect() == "ads layout pages web"
+    expect approve("plates") == 0 and code_of("continue night") == 0
+  })
+}
+
+test "a journal that has lost an approval is damaged" with scenarios {
+  at_desk(["plates"], () => {
+    expect code_of("run night") == 1
+    before = read_file("night/.edition/journal") else panic("it has begun")
+    expect approve("plates") == 0
+    write_file("night/.edition/journal", before)
+    expect code_of("status night") == 4 and code_of("continue night") == 4
   })
 }

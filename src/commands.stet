@@ -1,10 +1,11 @@
 // What each command does. Each returns its exit code.
 import io
+import ./board { Board }
 import ./desk { Desk }
 import ./display
-import ./entries { Chose, PlanText, Ruled }
+import ./entries { Approved, Chose, PlanText, Ruled }
 import ./journal { Journal }
-import ./plan
+import ./plan { Plan }
 import ./preview { look }
 import ./runner
 import ./schedule
@@ -107,12 +108,14 @@ pub fn unwind(desk: Desk, options: runner.Options) -> u8 {
   drive_and_report(edit log, options)
 }
 
+fn position_of(plan: Plan, name: Str) -> Size {
+  plan.position_of(name) else fail Refusal { reason: "the plan has no step named {name}" }
+}
+
 // A ruling is only taken once the step's processes are gone and its probe has had its say.
 pub fn rule(desk: Desk, ruled: Ruled) -> u8 {
   var log = open_unchanged(desk)
-  at = log.edition.board.plan.position_of(ruled.step)
-    else fail Refusal { reason: "the plan has no step named {ruled.step}" }
-
+  at = position_of(log.edition.board.plan, ruled.step)
   runner.drive(edit log, :examine(at), runner.Options { max_running: 1, stops_survivors: false })
   match log.edition.board.states[at] {
     :undecided => log.record(:ruled(ruled))
@@ -125,6 +128,32 @@ pub fn rule(desk: Desk, ruled: Ruled) -> u8 {
     }
   }
 
+  io.write_stdout(display.status(log.edition, false, display.local_zone()))
+  0
+}
+
+// Why the board won't take an approval of that step.
+fn approval_refusal(board: Board, at: Size) -> Refusal {
+  step = board.plan.steps[at]
+  reason = if not step.needs_approval {
+    "{step.name} needs no approval"
+  } else if board.unmet_need(at) is some(need) {
+    "{step.name} can't be approved while it waits for {board.plan.steps[need].name}"
+  } else {
+    "{step.name} can only be approved while it's known not to be done"
+  }
+
+  Refusal { reason }
+}
+
+pub fn approve(desk: Desk, approved: Approved) -> u8 {
+  // It runs nothing, not even a probe, and stops nothing.
+  claim never uses shell.Shell
+
+  var log = open_unchanged(desk)
+  at = position_of(log.edition.board.plan, approved.step)
+  if not log.edition.board.allows(at, :approve) { fail approval_refusal(log.edition.board, at) }
+  log.record(:approved(approved))
   io.write_stdout(display.status(log.edition, false, display.local_zone()))
   0
 }

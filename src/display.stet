@@ -62,6 +62,7 @@ fn describe(event: Event) -> Text {
     :settling(_) => "settling began"
     :ended(ended) => ended.note
     :ruled(ruled) => "{ruled.editor} ruled it {ruled.ruling.name.replace("_", " ")}: {ruled.reason}"
+    :approved(approved) => "{approved.editor} approved it"
   }
 }
 
@@ -86,6 +87,7 @@ fn detail(edition: Edition, at: Size) -> Text {
     if not is_superseded { parts.push(describe(entry.event)) }
   }
 
+  if edition.board.is_approved[at] { parts.push("approved by {edition.trails[at].approver}") }
   if obstacle(edition.board, at, edition.direction) is some(text) { parts.push(text) }
   parts.join("; ")
 }
@@ -119,6 +121,20 @@ fn advice(edition: Edition, is_attended: Bool) -> Text {
   "No runner is at work. You can `preview` the recovery, and then {next}."
 }
 
+// A line for each approval that's due. An edition that's being unwound has no use for one.
+fn approvals_due(edition: Edition) -> Text {
+  if edition.direction is :unwind { return "" }
+  var lines = ""
+  for at, step in edition.board.plan.steps {
+    if edition.board.awaits_approval(at) {
+      lines.add("\n  edition approve FOLDER {step.name} --by NAME")
+    }
+  }
+
+  if lines.is_empty() { return "" }
+  "\nTo let a waiting step go, approve it while no runner is at work, and then `continue`:{lines}"
+}
+
 pub fn status(edition: Edition, is_attended: Bool, local: Zone) -> Text {
   states = edition.board.states
   var rows: List<List<Text>> = [["STEP", "STATE", "SINCE", "DETAIL"]]
@@ -133,7 +149,7 @@ pub fn status(edition: Edition, is_attended: Bool, local: Zone) -> Text {
     {title}, begun {local.format("%F %T %Z", edition.opened)}
 
     {unicode.format_table(rows, [])}
-    {done_count} of {states.size} done. {advice(edition, is_attended)}
+    {done_count} of {states.size} done. {advice(edition, is_attended)}{approvals_due(edition)}
 
     """
 }
@@ -179,6 +195,7 @@ fn step_of(event: Event) -> Str {
     :settling(settling) => settling.step
     :ended(ended) => ended.step
     :ruled(ruled) => ruled.step
+    :approved(approved) => approved.step
   }
 }
 

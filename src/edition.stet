@@ -58,8 +58,9 @@ pub fn Attempt.of(
   Attempt { entry, step: step.name, work, command, mark, folder, began, limit: step.limit }
 }
 
-// A step's latest attempt, and its entries since it was last begun or undone.
-pub data Trail { attempt: Attempt? = none, entries: List<Entry> = [] }
+// A step's latest attempt, and its entries since it was last begun or undone. An approval outlasts
+// those, so `approver` has who gave the latest, and the board says whether it stands.
+pub data Trail { attempt: Attempt? = none, entries: List<Entry> = [], approver: Text = "" }
 
 pub type Edition {
   pub readonly board: Board,
@@ -144,6 +145,11 @@ fn Edition.move_step(edit self, entry: Entry, name: Text, move: Move) {
 
   at = @position_of(entry, name)
   if not @board.apply(at, move) { fail out_of_turn(entry) }
+  if entry.event is :approved(approved) {
+    @trails[at].approver = approved.editor
+    return
+  }
+
   if move is :begin(:do | :undo) { @trails[at].entries.clear() }
   @trails[at].entries.push(entry)
   if entry.event is :began(began) {
@@ -164,6 +170,7 @@ pub spec fn move_in(event: Event, name: Text) -> Move? {
     :began(began) if began.step == name => :begin(began.work)
     :ended(ended) if ended.step == name => :end(ended.outcome)
     :ruled(ruled) if ruled.step == name => :rule(ruled.ruling)
+    :approved(approved) if approved.step == name => :approve
     else => none
   }
 }
@@ -211,6 +218,7 @@ pub fn Edition.apply(edit self, entry: Entry) {
     }
     :ended(ended) => @move_step(entry, ended.step, :end(ended.outcome))
     :ruled(ruled) => @move_step(entry, ruled.step, :rule(ruled.ruling))
+    :approved(approved) => @move_step(entry, approved.step, :approve)
   }
 
   @entry_count += 1

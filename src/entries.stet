@@ -20,6 +20,7 @@ pub type Event =
   | settling(Settling)
   | ended(Ended)
   | ruled(Ruled)
+  | approved(Approved)
 
 pub Event is Json { tag = :member("type") }
 
@@ -40,6 +41,7 @@ pub data Began { step: Text, work: Work, mark: Mark, folder: FolderId? = none }
 pub data Settling { step: Text }
 pub data Ended { step: Text, outcome: Outcome, note: Text }
 pub data Ruled { step: Text, ruling: Ruling, editor: Text, reason: Text }
+pub data Approved { step: Text, editor: Text }
 
 // The journal has something wrong with it that a crash can't explain.
 pub data Damage { entry: Int, problem: Text }

@@ -50,6 +50,16 @@ claim before journal.Journal.record(_, event) {
   }
 }
 
+// So is the only approval.
+claim before journal.Journal.record(_, event) {
+  if event is :approved(approved) {
+    any cli.read<Options>(_, _, _, _, _) returned options {
+      options.command is :approve(_, step, approve)
+        and approved == entries.Approved { step, editor: approve.by }
+    }
+  }
+}
+
 // Leave to turn an unwind around only comes from --redo.
 claim before commands.resume(_, _, is_redo) {
   any cli.read<Options>(_, _, _, _, _) returned options {
@@ -74,6 +84,8 @@ type Command =
   | unwind(folder: cli.File, Unwind)  // recover, and undo all that can be undone
   // say whether STEP is in effect (done) or not (not-done)
   | rule(folder: cli.File, step: Text, ruling: board.Ruling, Rule)
+  // let STEP begin at the next `continue`
+  | approve(folder: cli.File, step: Text, Approve)
   | amend(folder: cli.File)   // adopt changes to the plan's commands and time limits
   | sample(folder: cli.File)  // make a new FOLDER with an edition to rehearse on
 
@@ -101,6 +113,10 @@ data Rule {
   why: Words,  // what they saw
 }
 
+data Approve {
+  by: Words,  // who is approving
+}
+
 Options is cli.Cli {
   crash_after as "--crash-after N"
   crash_inside as "--crash-inside N"
@@ -112,6 +128,7 @@ Run is cli.Cli { jobs as "-j --jobs N" }
 Resume is cli.Cli { jobs as "-j --jobs N" }
 Unwind is cli.Cli { jobs as "-j --jobs N" }
 Rule is cli.Cli { by as "--by NAME", why as "--why REASON" }
+Approve is cli.Cli { by as "--by NAME" }
 
 fn Options.desk(self, folder: cli.File) -> Desk {
   Desk {
@@ -136,6 +153,8 @@ fn carry_out(options: Options) -> u8 {
     :unwind(folder, how) => commands.unwind(options.desk(folder), pace(how.jobs, how.stop))
     :amend(folder) => commands.amend(options.desk(folder))
     :sample(folder) => commands.sample(options.desk(folder))
+    :approve(folder, step, approve) =>
+      commands.approve(options.desk(folder), entries.Approved { step, editor: approve.by })
     :rule(folder, step, ruling, rule) => {
       commands.rule(options.desk(folder), entries.Ruled {
         step,
