@@ -20,6 +20,10 @@ pub type Ruling = done | not_done
 
 pub type Move = begin(Work) | end(Outcome) | rule(Ruling) | approve
 
+// What corrections have made of a step's work. Work that isn't fresh is stale, and has to be
+// undone.
+pub type Freshness = fresh | marked | rests_on_marked
+
 // The moves that a step's own state allows, and where they lead.
 fn state_after(state: State, move: Move) -> State? {
   match (state, move) {
@@ -45,12 +49,26 @@ pub type Board {
   pub readonly states: List<State>,
   // Whether each step has an approval that hasn't lapsed.
   pub readonly is_approved: List<Bool>,
+  pub readonly freshness: List<Freshness>,
 }
-  claim @states.size == @plan.steps.size and @is_approved.size == @states.size
+  claim @states.size == @plan.steps.size
+  claim @is_approved.size == @states.size and @freshness.size == @states.size
   // Whatever may be in effect, or is approved, stands on steps that are all done.
   claim every at, step in @plan.steps {
     if @states[at] is not :not_done or @is_approved[at] {
       every need in step.needs { @states[need] is :done }
+    }
+  }
+  // Stale work may still be in effect, and can always be undone.
+  claim every at, step in @plan.steps {
+    if @freshness[at] is not :fresh {
+      @states[at] is not :not_done and step.undo_command is not none
+    }
+  }
+  // Whatever stands on stale work is stale too, and nothing else is unless it's marked.
+  claim every at, step in @plan.steps {
+    if @states[at] is not :not_done and @freshness[at] is not :marked {
+      (@freshness[at] is :fresh) == every need in step.needs { @freshness[need] is :fresh }
     }
   }
 
@@ -59,15 +77,25 @@ pub fn Board.new(take plan: Plan) -> Board {
   claim not result.is_approved.has(true)
 
   size = plan.steps.size
-  Board { plan, states: List.filled(size, State.not_done), is_approved: List.filled(size, false) }
+  Board {
+    plan,
+    states: List.filled(size, State.not_done),
+    is_approved: List.filled(size, false),
+    freshness: List.filled(size, Freshness.fresh),
+  }
 }
 
-// The first step that `at` depends on and that isn't done.
+pub fn Board.is_stale(self, at: Size) -> Bool { @freshness[at] is not :fresh }
+
+// Whether the step is done, and no correction is waiting to undo it.
+pub fn Board.is_sound(self, at: Size) -> Bool { @states[at] is :done and not @is_stale(at) }
+
+// The first step that `at` depends on and that isn't sound.
 pub fn Board.unmet_need(self, at: Size) -> Size? {
   require at < @states.size
 
   for need in @plan.steps[at].needs {
-    if @states[need] is not :done { return need }
+    if not @is_sound(need) { return need }
   }
 
   none
@@ -95,9 +123,9 @@ pub fn Board.awaits_approval(self, at: Size) -> Bool {
 
 // Whether the step could begin, apart from any approval that it needs.
 spec fn Board.is_ready(self, at: Size) -> Bool {
-  at < @states.size
-    and @states[at] is :not_done
-    and every need in @plan.steps[at].needs { @states[need] is :done }
+  at < @states.size and @states[at] is :not_done and every need in @plan.steps[at].needs {
+    @states[need] is :done and @freshness[need] is :fresh
+  }
 }
 
 spec fn Board.is_free_to_undo(self, at: Size) -> Bool {
@@ -159,6 +187,11 @@ pub fn Board.apply(edit self, at: Size, move: Move) -> Bool {
       }
   }
 
+  // A mark lasts until its step is known not to be done, and no move makes one.
+  claim every other, state in @states {
+    @freshness[other] == if state is :not_done { Freshness.fresh } else { old @freshness[other] }
+  }
+
   // Nothing becomes known without evidence.
   claim if @states[at] is :done and was is not :done {
     (was, move) is (:busy(:do), :end(:succeeded))
@@ -193,6 +226,54 @@ pub fn Board.apply(edit self, at: Size, move: Move) -> Bool {
   @states[at] = state_after(@states[at], move) else panic("an allowed move leads somewhere")
   if move is :approve { @is_approved[at] = true }
   if move is :begin(:undo) { lapse(edit @is_approved, @plan, at) }
+  if @states[at] is :not_done { @freshness[at] = :fresh }
+  true
+}
+
+// The first step that stands in the way of a correction of the `named` steps.
+pub fn Board.obstruction(self, named: [Size]) -> Size? {
+  covered = @plan.covered_by(named)
+  for at, state in @states {
+    is_in_the_way = match state {
+      :not_done => named.has(at)
+      :done => @plan.steps[at].is_irreversible()
+      :busy(_) | :unprobed | :undecided => true
+    }
+
+    if covered.has(at) and is_in_the_way { return at }
+  }
+
+  none
+}
+
+// Marks the `named` steps for correction. Returns false, and marks none, if a step is in the way.
+pub fn Board.mark(edit self, named: [Size]) -> Bool {
+  claim @plan == old @plan and @states == old @states and @is_approved == old @is_approved
+
+  // Each named step has to be done, and all that's covered has to be undone already or undoable.
+  claim result == every at, state in @states {
+    if named.has(at) or (@plan.covered_by(named).has(at) and state is not :not_done) {
+      state is :done and @plan.steps[at].undo_command is not none
+    }
+  }
+
+  // Just those are marked, all together, and earlier marks stay.
+  claim every at, freshness in @freshness {
+    (freshness is :marked) == ((result and named.has(at)) or old @freshness[at] is :marked)
+  }
+
+  claim result or @freshness == old @freshness
+
+  if @obstruction(named) is not none { return false }
+  covered = @plan.covered_by(named)
+  for at, state in @states {
+    if named.has(at) {
+      @freshness[at] = :marked
+    } else if covered.has(at) and state is :done and @freshness[at] is :fresh {
+      @freshness[at] = :rests_on_marked
+    }
+  }
+
   true
 }
 
@@ -205,7 +286,7 @@ pub fn Board.after(take self, at: Size, move: Move) -> Board? {
 
 // Takes up new commands and time limits. Returns false if anything else differs.
 pub fn Board.amend(edit self, take plan: Plan) -> Bool {
-  claim @states == old @states and @is_approved == old @is_approved
+  claim @states == old @states and @is_approved == old @is_approved and @freshness == old @freshness
   claim @plan == if result { plan } else { old @plan }
   claim if plan == old @plan { result }
   claim every at, step in @plan.steps {

@@ -79,3 +79,47 @@ test "a step that has been undone needs a new approval" {
   expect board.play("ads", [:begin(:undo), :end(:succeeded)])
   expect not board.play("ads", [:begin(:do)])
 }
+
+fn Board.mark_steps(edit self, names: [Str]) -> Bool {
+  @mark(names.map(name => @plan.position_of(name) else panic("no such step")))
+}
+
+test "nothing begins on a marked step, however indirectly, until it has been done again" {
+  var board = board_with_done(["pages", "ads", "layout"])
+  expect board.mark_steps(["pages"])
+  expect not board.play("plates", [:begin(:do)]) and board.play("web", [:begin(:do)])
+  expect board.play("layout", [:begin(:undo), :end(:succeeded)])
+  expect not board.play("layout", [:begin(:do)])
+  expect board.play("pages", [:begin(:undo), :end(:succeeded), :begin(:do), :end(:succeeded)])
+  expect board.play("layout", [:begin(:do), :end(:succeeded)])
+  expect board.play("plates", [:begin(:do)])
+}
+
+test "a mark lasts until its step is known not to be done" {
+  var board = board_with_done(["ads"])
+  expect board.mark_steps(["ads"])
+  expect board.play("ads", [:begin(:undo), :end(:failed), :begin(:probe), :end(:failed)])
+  ruling = each(Ruling.all)
+  expect board.is_stale(1) and board.play("ads", [:rule(ruling)])
+  expect board.is_stale(1) == (ruling is :done)
+}
+
+test "a step can't be approved on marked work" {
+  var board = board_with_done(["pages", "ads", "layout"], held: ["plates"])
+  expect board.mark_steps([each("ads", "layout")]) and not board.play("plates", [:approve])
+}
+
+test "steps are marked all together, or not at all" {
+  var board = board_with_done(["pages", "ads", "layout"])
+  expect not board.mark_steps(["pages", "web"])
+  expect board.play("web", [:begin(:do)]) and not board.mark_steps(["pages", "ads"])
+  expect board.freshness.all(freshness => freshness is :fresh)
+  expect board.mark_steps(["pages"]) and board.mark_steps(["layout"])
+  expect board.freshness[..4] == [Freshness.marked, :fresh, :marked, :fresh]
+}
+
+test "nothing beneath plates that are out can be marked" {
+  var board = board_with_done(["pages", "ads", "layout", "web", "plates", "trucks"])
+  for name in ["pages", "layout", "plates"] { expect not board.mark_steps([name]) }
+  expect board.mark_steps(["web", "trucks"])
+}

@@ -40,6 +40,20 @@ pub fn Plan.position_of(self, name: Str) -> Size? {
   @steps.find_where(step => step.name == name)
 }
 
+// What a correction of the `named` steps covers: them, and all that rests on them.
+pub fn Plan.covered_by(self, named: [Size]) -> Set<Size> {
+  claim every at, step in @steps {
+    result.has(at) == (named.has(at) or any need in step.needs { result.has(need) })
+  }
+
+  var covered = Set<Size>()
+  for at, step in @steps {
+    if named.has(at) or step.needs.any(need => covered.has(need)) { covered.add(at) }
+  }
+
+  covered
+}
+
 // Whether the two differ in nothing but their titles, commands and time limits.
 pub fn Plan.has_same_shape(self, other: Plan) -> Bool {
   @steps.size == other.steps.size and every at, step in @steps {
