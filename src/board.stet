@@ -87,6 +87,8 @@ pub fn Board.new(take plan: Plan) -> Board {
 
 pub fn Board.is_stale(self, at: Size) -> Bool { @freshness[at] is not :fresh }
 
+pub fn Board.has_stale_work(self) -> Bool { @freshness.any(freshness => freshness is not :fresh) }
+
 // Whether the step is done, and no correction is waiting to undo it.
 pub fn Board.is_sound(self, at: Size) -> Bool { @states[at] is :done and not @is_stale(at) }
 

@@ -63,6 +63,8 @@ fn describe(event: Event) -> Text {
     :ended(ended) => ended.note
     :ruled(ruled) => "{ruled.editor} ruled it {ruled.ruling.name.replace("_", " ")}: {ruled.reason}"
     :approved(approved) => "{approved.editor} approved it"
+    :corrected(corrected) =>
+      "{corrected.editor} corrected {corrected.steps.join(", ")}: {corrected.reason}"
   }
 }
 
@@ -190,7 +192,7 @@ pub fn preview(seen: Preview) -> Text {
 
 fn step_of(event: Event) -> Str {
   match event {
-    :opened(_) | :amended(_) | :chose(_) => ""
+    :opened(_) | :amended(_) | :chose(_) | :corrected(_) => ""
     :began(began) => began.step
     :settling(settling) => settling.step
     :ended(ended) => ended.step

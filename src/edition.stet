@@ -219,6 +219,10 @@ pub fn Edition.apply(edit self, entry: Entry) {
     :ended(ended) => @move_step(entry, ended.step, :end(ended.outcome))
     :ruled(ruled) => @move_step(entry, ruled.step, :rule(ruled.ruling))
     :approved(approved) => @move_step(entry, approved.step, :approve)
+    :corrected(corrected) => {
+      named = corrected.steps.map(name => @position_of(entry, name))
+      if @direction is :unwind or not @board.mark(named) { fail out_of_turn(entry) }
+    }
   }
 
   @entry_count += 1

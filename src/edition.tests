@@ -1,4 +1,4 @@
-import ./entries { Began, Ended, Event, PlanText }
+import ./entries { Began, Chose, Corrected, Ended, Event, PlanText }
 import ./helpers
 
 fn replayed(events: [Event]) -> Edition {
@@ -34,6 +34,23 @@ test "a journal that breaks the rules is damaged" {
   expect replayed([succeeded("ads")]) fails Damage { entry: 2, .. }
   expect replayed([began("sports", :do)]) fails Damage { entry: 2, .. }
   expect replayed([:opened(PlanText { plan: "" })]) fails Damage { entry: 2, .. }
+}
+
+fn corrected(steps: List<Text>) -> Event {
+  :corrected(Corrected { steps, editor: "Ann", reason: "wrong price" })
+}
+
+test "a correction's entry marks its steps, and is damage where it would have been refused" {
+  ads_done = [began("ads", :do), succeeded("ads")]
+  expect replayed(ads_done + [corrected(["ads"])]).board.freshness[1] is :marked
+  expect replayed(ads_done + [corrected(["ads", each("pages", "sports")])]) fails Damage {
+    entry: 4,
+    ..,
+  }
+
+  expect replayed(
+    ads_done + [:chose(Chose { direction: :unwind }), corrected(["ads"])]
+  ) fails Damage { entry: 5, .. }
 }
 
 test "a survivor gets the rest of its time limit, however the clock has been set" {

@@ -21,6 +21,7 @@ pub type Event =
   | ended(Ended)
   | ruled(Ruled)
   | approved(Approved)
+  | corrected(Corrected)
 
 pub Event is Json { tag = :member("type") }
 
@@ -42,6 +43,9 @@ pub data Settling { step: Text }
 pub data Ended { step: Text, outcome: Outcome, note: Text }
 pub data Ruled { step: Text, ruling: Ruling, editor: Text, reason: Text }
 pub data Approved { step: Text, editor: Text }
+
+// One entry has all the steps that were named, so that a crash can't leave only some marked.
+pub data Corrected { steps: List<Text>, editor: Text, reason: Text }
 
 // The journal has something wrong with it that a crash can't explain.
 pub data Damage { entry: Int, problem: Text }

@@ -179,7 +179,12 @@ fn Journal.append(edit self, event: Event) {
 
 // Records anything but a command's beginning or end.
 pub fn Journal.record(edit self, event: Event) {
-  proved require event is :amended(_) | :chose(_) | :settling(_) | :ruled(_) | :approved(_)
+  proved require event is :amended(_)
+    | :chose(_)
+    | :settling(_)
+    | :ruled(_)
+    | :approved(_)
+    | :corrected(_)
   claim if succeeds {
     any Pen.write(_, entry, _) returned _ { entry.event == event }
   }

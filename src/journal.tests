@@ -9,8 +9,8 @@ const path = "night/.edition/journal"
 
 fn night() -> Desk { Desk { folder: "night" } }
 
-fn journal_with_pages_begun() -> Journal {
-  var journal = create(night(), helpers.courier_plan())
+fn journal_with_pages_begun(plan: Str = helpers.courier_plan()) -> Journal {
+  var journal = create(night(), plan)
   _ = journal.begin(0, :do)
   journal
 }
@@ -85,7 +85,7 @@ test "each runner starts from the state that the last one had" (direction: Direc
   expect peek(night()) == second.edition
 }
 
-type Decision = choose(Direction) | amend | rule(board.Ruling)
+type Decision = choose(Direction) | amend | rule(board.Ruling) | approve | correct
 type Decisions = List<Decision> where 1 <= it.size <= 4
 
 // A ruling needs a step whose probe couldn't tell.
@@ -96,11 +96,28 @@ fn Journal.blind_ads(edit self) {
   }
 }
 
+// Two more steps rest on nothing, so one can always be approved, and the other corrected.
+fn plan_to_decide_on() -> Text {
+  helpers.courier_plan()
+    + "step: held\napproval: yes\ndo: x\nundo: x\nprobe: x\nstep: wrong\ndo: x\nundo: x\nprobe: x\n"
+}
+
+// A correction needs a step that's done, in an edition that isn't being unwound.
+fn Journal.do_wrong(edit self) {
+  @record(:chose(Chose { direction: :finish }))
+  if @edition.board.states[7] is :done { return }
+  _ = @begin(7, :do)
+  @append(:ended(Ended { step: "wrong", outcome: :succeeded, note: "" }))
+}
+
 fn Journal.decide(edit self, decision: Decision) {
   if decision is :rule(_) { @blind_ads() }
+  if decision is :correct { @do_wrong() }
   @record(match decision {
     :choose(direction) => :chose(Chose { direction })
-    :amend => :amended(PlanText { plan: helpers.courier_plan() })
+    :amend => :amended(PlanText { plan: plan_to_decide_on() })
+    :approve => :approved(entries.Approved { step: "held", editor: "Ann" })
+    :correct => :corrected(entries.Corrected { steps: ["wrong"], editor: "Ann", reason: "typo" })
     :rule(ruling) => :ruled(Ruled { step: "ads", ruling, editor: "Ann", reason: "looked" })
   })
 }
@@ -113,7 +130,7 @@ test "whatever becomes of the journal's end, no decision is lost without a word"
   mishap: Mishap,
   from_end: u8,
 ) {
-  var journal = journal_with_pages_begun()
+  var journal = journal_with_pages_begun(plan_to_decide_on())
   for decision in decisions { journal.decide(decision) }
   decided = history(night())
   if each(true, false) {

@@ -35,8 +35,8 @@ type Runner {
   errand: Errand,
   options: Options,
   running: Size = 0,
-  // A step is done or undone once in a run at most, so one that keeps failing can't loop.
-  tried: Set<Size> = Set(),
+  // Each do and each undo is tried once in a run at most, so one that keeps failing can't loop.
+  tried: Set<(Size, Work)> = Set(),
 }
 
 // Any step that's busy when a runner starts was left so by an earlier one.
@@ -62,7 +62,7 @@ fn Runner.begin_due(edit self, edit journal: Journal, hand_out: fn(take Job), sa
   for due in schedule.due(journal.edition.board, journal.edition.direction) {
     if @running >= @options.max_running or tasks.is_canceled() { return }
     if not @errand.covers(due.at, due.work) { continue }
-    if due.work is not :probe and not @tried.add(due.at) { continue }
+    if due.work is not :probe and not @tried.add((due.at, due.work)) { continue }
     hand_out(:run(due.at, journal.begin(due.at, due.work)))
     @running += 1
     say(journal.edition.step(due.at).name, "{due.work.name} began")

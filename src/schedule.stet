@@ -16,18 +16,28 @@ fn held_steps(board: Board) -> List<Bool> {
   is_held
 }
 
-fn work_due(board: Board, direction: Direction) -> List<Due> {
+// An unwind undoes all that it can, and finishing undoes only what's stale.
+fn is_unwanted(board: Board, at: Size, direction: Direction) -> Bool {
+  direction is :unwind or board.is_stale(at)
+}
+
+fn undos_due(board: Board, direction: Direction) -> List<Due> {
   var found = List<Due>()
-  match direction {
-    :finish => for at in 0..board.states.size {
-      if board.allows(at, :begin(:do)) { found.push(Due { at, work: :do }) }
-    }
-    :unwind => for at, is_held in reverse held_steps(board) {
-      is_reversible = not board.plan.steps[at].is_irreversible()
-      if board.states[at] is :done and is_reversible and not is_held {
-        found.push(Due { at, work: :undo })
-      }
-    }
+  if direction is :finish and not board.has_stale_work() { return found }  // This saves a pass.
+  for at, is_held in reverse held_steps(board) {
+    is_reversible = not board.plan.steps[at].is_irreversible()
+    is_free = board.states[at] is :done and is_reversible and not is_held
+    if is_free and is_unwanted(board, at, direction) { found.push(Due { at, work: :undo }) }
+  }
+
+  found
+}
+
+fn work_due(board: Board, direction: Direction) -> List<Due> {
+  var found = undos_due(board, direction)
+  if direction is :unwind { return found }
+  for at in 0..board.states.size {
+    if board.allows(at, :begin(:do)) { found.push(Due { at, work: :do }) }
   }
 
   found
@@ -45,7 +55,7 @@ pub fn due(board: Board, direction: Direction) -> List<Due> {
 
 pub fn has_arrived(board: Board, direction: Direction) -> Bool {
   match direction {
-    :finish => board.states.all(state => state is :done)
+    :finish => board.states.all(state => state is :done) and not board.has_stale_work()
     :unwind => board.states.all(state => state is :not_done)
   }
 }
