@@ -3,7 +3,7 @@ import io
 import ./board { Board }
 import ./desk { Desk }
 import ./display
-import ./entries { Approved, Chose, PlanText, Ruled }
+import ./entries { Approved, Chose, Corrected, Direction, PlanText, Ruled }
 import ./journal { Journal }
 import ./plan { Plan }
 import ./preview { look }
@@ -116,7 +116,8 @@ fn position_of(plan: Plan, name: Str) -> Size {
 pub fn rule(desk: Desk, ruled: Ruled) -> u8 {
   var log = open_unchanged(desk)
   at = position_of(log.edition.board.plan, ruled.step)
-  runner.drive(edit log, :examine(at), runner.Options { max_running: 1, stops_survivors: false })
+  options = runner.Options { max_running: 1, stops_survivors: false }
+  runner.drive(edit log, :examine(Set.of([at])), options)
   match log.edition.board.states[at] {
     :undecided => log.record(:ruled(ruled))
     :done => fail Refusal { reason: "{ruled.step} is known to be done, and takes no ruling" }
@@ -156,6 +157,38 @@ pub fn approve(desk: Desk, approved: Approved) -> u8 {
   log.record(:approved(approved))
   io.write_stdout(display.status(log.edition, false, display.local_zone()))
   0
+}
+
+fn check_correction(board: Board, direction: Direction, named: [Size]) {
+  if board.obstruction(named) is some(at) {
+    problem = match board.states[at] {
+      :not_done => "isn't done, so there's nothing to correct"
+      :done => "is done and irreversible, so it's too late for this correction"
+      :busy(_) | :unprobed => "is in doubt: it may still be running, or couldn't be probed"
+      :undecided => "needs a ruling first"
+    }
+
+    fail Refusal { reason: "{board.plan.steps[at].name} {problem}" }
+  }
+
+  if direction is :unwind {
+    fail Refusal { reason: "this edition is being unwound, and takes no correction" }
+  }
+}
+
+pub fn correct(desk: Desk, corrected: Corrected, options: runner.Options) -> u8 {
+  var log = open_unchanged(desk)
+  named = corrected.steps.map(name => position_of(log.edition.board.plan, name))
+  runner.drive(edit log, :examine(log.edition.board.plan.covered_by(named)), options)
+  check_correction(log.edition.board, log.edition.direction, named)
+
+  steps = schedule.to_redo(log.edition.board, named)
+  log.record(:corrected(corrected))
+  runner.drive(edit log, :redo(steps), options)
+  io.write_stdout("\n" + display.status(log.edition, false, display.local_zone()))
+
+  // The marks made all of these stale, so one that's sound has been undone and done again.
+  if steps.all(at => log.edition.board.is_sound(at)) { 0 } else { 1 }
 }
 
 const sample_plan: [u8] = embed "../sample/plan"

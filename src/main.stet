@@ -60,6 +60,16 @@ claim before journal.Journal.record(_, event) {
   }
 }
 
+// And so is the only correction.
+claim before journal.Journal.record(_, event) {
+  if event is :corrected(corrected) {
+    any cli.read<Options>(_, _, _, _, _) returned options {
+      options.command is :correct(_, steps, correct)
+        and corrected == entries.Corrected { steps, editor: correct.by, reason: correct.why }
+    }
+  }
+}
+
 // Leave to turn an unwind around only comes from --redo.
 claim before commands.resume(_, _, is_redo) {
   any cli.read<Options>(_, _, _, _, _) returned options {
@@ -86,6 +96,8 @@ type Command =
   | rule(folder: cli.File, step: Text, ruling: board.Ruling, Rule)
   // let STEP begin at the next `continue`
   | approve(folder: cli.File, step: Text, Approve)
+  // undo each STEP and all that rests on it, and run them again
+  | correct(folder: cli.File, step: Steps, Correct)
   | amend(folder: cli.File)   // adopt changes to the plan's commands and time limits
   | sample(folder: cli.File)  // make a new FOLDER with an edition to rehearse on
 
@@ -117,6 +129,15 @@ data Approve {
   by: Words,  // who is approving
 }
 
+type Steps = List<Text> where it.size > 0
+
+data Correct {
+  by: Words,        // who is correcting
+  why: Words,       // what was wrong
+  jobs: Positive?,  // run at most N commands at once
+  stop: Bool,       // stop covered commands that outlived their runner, and don't wait for them
+}
+
 Options is cli.Cli {
   crash_after as "--crash-after N"
   crash_inside as "--crash-inside N"
@@ -129,6 +150,10 @@ Resume is cli.Cli { jobs as "-j --jobs N" }
 Unwind is cli.Cli { jobs as "-j --jobs N" }
 Rule is cli.Cli { by as "--by NAME", why as "--why REASON" }
 Approve is cli.Cli { by as "--by NAME" }
+
+Correct is cli.Cli {
+  by as "--by NAME", why as "--why REASON", jobs as "-j --jobs N"
+}
 
 fn Options.desk(self, folder: cli.File) -> Desk {
   Desk {
@@ -155,6 +180,10 @@ fn carry_out(options: Options) -> u8 {
     :sample(folder) => commands.sample(options.desk(folder))
     :approve(folder, step, approve) =>
       commands.approve(options.desk(folder), entries.Approved { step, editor: approve.by })
+    :correct(folder, steps, how) => {
+      corrected = entries.Corrected { steps, editor: how.by, reason: how.why }
+      commands.correct(options.desk(folder), corrected, pace(how.jobs, how.stop))
+    }
     :rule(folder, step, ruling, rule) => {
       commands.rule(options.desk(folder), entries.Ruled {
         step,

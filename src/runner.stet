@@ -10,22 +10,11 @@ import ./display
 import ./edition { Attempt }
 import ./entries { Settling }
 import ./journal { Journal, Ticket }
-import ./schedule
+import ./schedule { Errand }
 import ./shell { Answer }
 
 // With `stops_survivors`, what outlived an earlier runner doesn't get the rest of its time limit.
 pub data Options { max_running: Int, stops_survivors: Bool }
-
-// How much a runner takes on: all that the edition's direction calls for, or only finding out what
-// became of one step.
-pub type Errand = whole_edition | examine(Size)
-
-fn Errand.covers(self, at: Size, work: Work) -> Bool {
-  match self {
-    :whole_edition => true
-    :examine(step) => at == step and work is :probe
-  }
-}
 
 type Job = run(Size, Ticket) | settle(Size, Attempt, patience: Duration)
 

@@ -4,6 +4,23 @@ import ./entries { Direction }
 
 pub data Due { at: Size, work: Work }
 
+// How much a runner takes on: all that the edition's direction calls for, only finding out what
+// became of some steps, or all that's called for on some steps.
+pub type Errand = whole_edition | examine(Set<Size>) | redo(Set<Size>)
+
+pub fn Errand.covers(self, at: Size, work: Work) -> Bool {
+  match self {
+    :whole_edition => true
+    :examine(steps) => steps.has(at) and work is :probe
+    :redo(steps) => steps.has(at)
+  }
+}
+
+// The steps that a correction undoes and runs again.
+pub fn to_redo(board: Board, named: [Size]) -> Set<Size> {
+  board.plan.covered_by(named).filter(at => board.states[at] is :done)
+}
+
 // For each step, whether one that depends on it may be in effect. Asking the board about each step
 // in turn would take a pass for each.
 fn held_steps(board: Board) -> List<Bool> {
