@@ -79,7 +79,7 @@ pub fn preview(desk: Desk) -> u8 {
   claim never uses journal.Pen.write
   claim never uses shell.settle
 
-  io.write_stdout(display.preview(look(open_unchanged(desk))))
+  io.write_stdout(display.preview(look(open_unchanged(desk), :whole_edition)))
   0
 }
 
@@ -189,6 +189,22 @@ pub fn correct(desk: Desk, corrected: Corrected, options: runner.Options) -> u8 
 
   // The marks made all of these stale, so one that's sound has been undone and done again.
   if steps.all(at => log.edition.board.is_sound(at)) { 0 } else { 1 }
+}
+
+pub fn preview_correction(desk: Desk, steps: [Text]) -> u8 {
+  claim never uses journal.Pen.write
+  claim never uses shell.settle
+
+  log = open_unchanged(desk)
+  named = steps.map(name => position_of(log.edition.board.plan, name))
+  seen = look(log, :examine(log.edition.board.plan.covered_by(named)))
+  check_correction(seen.board, log.edition.direction, named)
+
+  var marked = copy seen.board
+  if not marked.mark(named) { panic("nothing was in the way") }
+  forecast = schedule.forecast(marked, :finish, :redo(schedule.to_redo(seen.board, named)))
+  io.write_stdout(display.preview_of_correction(seen, forecast))
+  0
 }
 
 const sample_plan: [u8] = embed "../sample/plan"

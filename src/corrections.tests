@@ -1,5 +1,5 @@
 // Makes late corrections, with the real main on a simulated machine.
-import server/scenarios { read_file, run_command, start_command, wait, write_file }
+import server/scenarios { CommandResult, read_file, run_command, start_command, wait, write_file }
 import ./helpers
 import ./main
 import ./pressroom { FakeShell, Pressroom, Room }
@@ -120,9 +120,11 @@ test "it first settles and probes the covered steps that are in doubt, and no ot
   })
 }
 
+// A preview afterward has the same findings, so it refuses in the same words.
 fn refusal_of(steps: Str) -> Text {
   result = run_command(correction(steps))
   expect result.exit_code == 2 and not journal().contains("corrected")
+  expect run_command("preview night {steps}") == CommandResult { ..result, stdout: "" }
   result.stderr.trim().trim_prefix("edition: ")
 }
 
@@ -171,5 +173,78 @@ test "it needs a step, a name, a reason, the lock and an unchanged plan" with sc
 
     write_file("night/plan", helpers.courier_plan())
     expect refusal_of("pages").starts_with("the plan has changed")
+  })
+}
+
+test "a correction's preview probes just what's covered, and records nothing" with scenarios {
+  at_desk(() => {
+    crash_after(15s, "run night")
+    before = journal()
+    expect run_command("preview night pages").stderr.contains("layout is in doubt")
+    for step in ["layout", "web"] { _ = Pressroom.finish(step) }
+    expect run_command("preview night pages").stdout == """
+      layout: probe found_done
+
+      STEP                   FOUND     IF YOU CORRECT
+      pages                  done      redo it
+      ads                    done      -
+      layout                 done      redo it
+      web                    IN DOUBT  -
+      plates (irreversible)  not done  -
+      trucks                 not done  -
+
+      This is a preview. Nothing was stopped or recorded.
+
+      """
+    expect journal() == before and Pressroom.started[4..] == ["probe layout"]
+  })
+}
+
+test "a step that needs approval is undone and left waiting, as its preview says" with scenarios {
+  at_desk(() => {
+    write_file("night/plan", helpers.with_approvals(helpers.courier_plan(), ["web", "plates"]))
+    expect code_of("run night") == 1 and code_of("approve night web --by Ann") == 0
+    expect code_of("continue night") == 1
+    shown = run_command("preview night ads").stdout
+    expect shown.contains("web                    done      undo it")
+      and shown.count("redo it") == 2
+    expect outcome_of(correction("ads"))
+      == (1, "undo web, undo layout, undo ads, do ads, do layout")
+    expect run_command("status night").stdout.contains("edition approve FOLDER web --by NAME")
+  })
+}
+
+test "status and preview show a correction that has stopped halfway" with scenarios {
+  at_desk(() => {
+    expect code_of("run night") == 1 and code_of("approve night plates --by Ann") == 0
+    for step in ["layout", "web"] { Pressroom.quirks["undo {step}"] = :fails_early }
+    Pressroom.quirks["probe web"] = :fails_early
+    expect code_of(correction("pages ads")) == 1
+    expect run_command("status night").stdout.lines()[2..8] == [
+      "STEP                   STATE         SINCE     DETAIL",
+      "pages                  done          09:00:10  do succeeded; marked for correction; kept for layout",
+      "ads                    done          09:00:10  do succeeded; marked for correction; kept for layout",
+      "layout                 done          09:00:40  undo failed; probe found_done; built on work that's being corrected",
+      "web                    NEEDS RULING  09:00:40  undo failed; probe failed; built on work that's being corrected",
+      "plates (irreversible)  not done                waits for layout",
+    ]
+    expect run_command("preview night").stdout.lines()[2..8] == [
+      "STEP                   FOUND         IF YOU CONTINUE     IF YOU UNWIND",
+      "pages                  done          redo it             undo it",
+      "ads                    done          kept for web        kept for web",
+      "layout                 done          undo it             undo it",
+      "web                    NEEDS RULING  waits for a ruling  waits for a ruling",
+      "plates (irreversible)  not done      waits for layout    -",
+    ]
+  })
+}
+
+test "an edition with a mark isn't finished, though every step is done" with scenarios {
+  at_desk(() => {
+    write_file("night/plan", helpers.courier_plan())
+    Pressroom.quirks["undo web"] = :fails_early
+    expect code_of("run night") == 0 and code_of(correction("web")) == 1
+    result = run_command("continue night")
+    expect result.exit_code == 1 and result.stdout.contains("6 of 6 done. No runner is at work.")
   })
 }

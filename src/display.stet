@@ -9,7 +9,7 @@ import ./edition { Edition }
 import ./entries { Direction, Entry, Event }
 import ./plan { Plan, Step }
 import ./preview { Preview }
-import ./schedule
+import ./schedule { Forecast }
 
 fn names(plan: Plan, steps: [Size]) -> Text { steps.map(at => plan.steps[at].name).join(", ") }
 
@@ -74,6 +74,7 @@ fn obstacle(board: Board, at: Size, direction: Direction) -> Text? {
   match (direction, board.states[at]) {
     (:finish, :not_done) if board.awaits_approval(at) => "waits for approval"
     (:finish, :not_done) => "waits for {steps[try board.unmet_need(at)].name}"
+    (:finish, :done) if board.is_stale(at) => "kept for {steps[try board.holder(at)].name}"
     (:unwind, :done) if steps[at].is_irreversible() => "can't be undone"
     (:unwind, :done) => "kept for {steps[try board.holder(at)].name}"
     else => none
@@ -87,6 +88,12 @@ fn detail(edition: Edition, at: Size) -> Text {
   for index, entry in trail {
     is_superseded = entry.event is :began(_) and index + 1 < trail.size
     if not is_superseded { parts.push(describe(entry.event)) }
+  }
+
+  match edition.board.freshness[at] {
+    :fresh => {}
+    :marked => parts.push("marked for correction")
+    :rests_on_marked => parts.push("built on work that's being corrected")
   }
 
   if edition.board.is_approved[at] { parts.push("approved by {edition.trails[at].approver}") }
@@ -156,29 +163,46 @@ pub fn status(edition: Edition, is_attended: Bool, local: Zone) -> Text {
     """
 }
 
-// What going in a direction would do with a step, given the board before and after.
-fn prospect(before: Board, after: Board, at: Size, direction: Direction) -> Text {
-  match (before.states[at], after.states[at]) {
+// What would become of a step, if it would be undone.
+fn undoing(forecast: Forecast, at: Size) -> Text? {
+  if not forecast.undone.has(at) { return none }
+  if forecast.board.states[at] is :done { "redo it" } else { "undo it" }
+}
+
+// What going in a direction would do with each step.
+fn prospects(before: Board, direction: Direction) -> List<Text> {
+  forecast = schedule.forecast(before, direction, :whole_edition)
+  List.filled_by(before.states.size, at => match (before.states[at], forecast.board.states[at]) {
     (:busy(_) | :unprobed, _) => "settle and probe it first"
     (:undecided, _) => "waits for a ruling"
     (:not_done, :done) => "run it"
-    (:done, :not_done) => "undo it"
-    else => obstacle(after, at, direction) else "-"
-  }
+    else => undoing(forecast, at) else obstacle(forecast.board, at, direction) else "-"
+  })
 }
 
 pub fn preview(seen: Preview) -> Text {
+  findings_with(seen, [
+    ("IF YOU CONTINUE", prospects(seen.board, :finish)),
+    ("IF YOU UNWIND", prospects(seen.board, :unwind)),
+  ])
+}
+
+pub fn preview_of_correction(seen: Preview, forecast: Forecast) -> Text {
+  cells = List.filled_by(seen.board.states.size, at => undoing(forecast, at) else "-")
+  findings_with(seen, [("IF YOU CORRECT", cells)])
+}
+
+// Each of `columns` has a heading, and a cell for each step.
+fn findings_with(seen: Preview, columns: [(Text, List<Text>)]) -> Text {
   board = seen.board
-  finished = schedule.forecast(board, :finish)
-  unwound = schedule.forecast(board, :unwind)
-  var rows: List<List<Text>> = [["STEP", "FOUND", "IF YOU CONTINUE", "IF YOU UNWIND"]]
+  var rows: List<List<Text>> = [["STEP", "FOUND"]]
   for at, step in board.plan.steps {
-    rows.push([
-      label(step),
-      state_name(board.states[at], false),
-      prospect(board, finished, at, :finish),
-      prospect(board, unwound, at, :unwind),
-    ])
+    rows.push([label(step), state_name(board.states[at], false)])
+  }
+
+  for (heading, cells) in columns {
+    rows[0].push(heading)
+    for at, cell in cells { rows[at + 1].push(cell) }
   }
 
   var text = ""

@@ -85,11 +85,12 @@ data Options {
 }
 
 type Command =
-  | check(folder: cli.File)           // read FOLDER/plan, and list its steps
-  | run(folder: cli.File, Run)        // begin the edition in FOLDER
-  | status(folder: cli.File)          // show each step's state, even while a runner is at work
-  | history(folder: cli.File)         // list the journal's entries
-  | preview(folder: cli.File)         // show what a recovery would find and do
+  | check(folder: cli.File)     // read FOLDER/plan, and list its steps
+  | run(folder: cli.File, Run)  // begin the edition in FOLDER
+  | status(folder: cli.File)    // show each step's state, even while a runner is at work
+  | history(folder: cli.File)   // list the journal's entries
+  // show what a recovery would find and do, or a correction of each STEP
+  | preview(folder: cli.File, step: List<Text>)
   | resume(folder: cli.File, Resume)  // recover, and finish the edition
   | unwind(folder: cli.File, Unwind)  // recover, and undo all that can be undone
   // say whether STEP is in effect (done) or not (not-done)
@@ -172,7 +173,8 @@ fn carry_out(options: Options) -> u8 {
     :run(folder, run) => commands.run(options.desk(folder), pace(run.jobs, false))
     :status(folder) => commands.status(options.desk(folder))
     :history(folder) => commands.history(options.desk(folder))
-    :preview(folder) => commands.preview(options.desk(folder))
+    :preview(folder, steps) if steps.is_empty() => commands.preview(options.desk(folder))
+    :preview(folder, steps) => commands.preview_correction(options.desk(folder), steps)
     :resume(folder, how) =>
       commands.resume(options.desk(folder), pace(how.jobs, how.stop), how.redo)
     :unwind(folder, how) => commands.unwind(options.desk(folder), pace(how.jobs, how.stop))

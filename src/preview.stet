@@ -2,6 +2,7 @@
 import tasks
 import ./board { Board, Move }
 import ./journal { Journal }
+import ./schedule { Errand }
 import ./shell
 
 // What was learned about a step whose state isn't known. `moves` are those that a recovery would
@@ -42,10 +43,10 @@ fn look_at(journal: Journal, at: Size) -> Finding {
   }
 }
 
-pub fn look(journal: Journal) -> Preview {
+pub fn look(journal: Journal, errand: Errand) -> Preview {
   var board = copy journal.edition.board, in_doubt = List<Size>()
   for at, state in board.states {
-    if state is :busy(_) | :unprobed { in_doubt.push(at) }
+    if state is :busy(_) | :unprobed and errand.covers(at, :probe) { in_doubt.push(at) }
   }
 
   findings = tasks.map(in_doubt, at => look_at(journal, at))

@@ -77,14 +77,26 @@ pub fn has_arrived(board: Board, direction: Direction) -> Bool {
   }
 }
 
-// How the board would end up in that direction, if every command succeeded and no step in doubt
-// were cleared up. A step only depends on earlier ones, so one pass is enough.
-pub fn forecast(take board: Board, direction: Direction) -> Board {
-  last = board.states.size - 1
-  for index in 0..=last {
-    (at, work) = if direction is :finish { (index, Work.do) } else { (last - index, Work.undo) }
-    if board.apply(at, :begin(work)) { _ = board.apply(at, :end(:succeeded)) }
+// `board` is how things would end up, and `undone` has the steps that would be undone on the way.
+pub data Forecast { board: Board, undone: Set<Size> }
+
+// Returns whether the work could begin.
+fn suppose_success(edit board: Board, at: Size, work: Work) -> Bool {
+  board.apply(at, :begin(work)) and board.apply(at, :end(:succeeded))
+}
+
+// What that errand would come to, if every command succeeded and no step in doubt were cleared up.
+// A step only depends on earlier ones, so one pass each way is enough.
+pub fn forecast(take board: Board, direction: Direction, errand: Errand) -> Forecast {
+  var undone = Set<Size>()
+  for at in reverse 0..board.states.size {
+    is_due = errand.covers(at, :undo) and is_unwanted(board, at, direction)
+    if is_due and suppose_success(edit board, at, :undo) { undone.add(at) }
   }
 
-  board
+  for at in 0..board.states.size {
+    if direction is :finish and errand.covers(at, :do) { _ = suppose_success(edit board, at, :do) }
+  }
+
+  Forecast { board, undone }
 }
