@@ -1,8 +1,9 @@
 // Runs drawn plans through drawn nights of trouble. The pressroom fails the test if a command ever
 // does harm, and whatever has happened, the edition has to end up just where the spec says.
+import tasks
 import server/scenarios { power_loss, run_command, start_command, wait }
 import ./board { Work }
-import ./helpers { Sketch, needs_in, plan_text }
+import ./helpers { Sketch, needs_in, plan_text, with_approvals }
 import ./main
 import ./pressroom { FakeShell, Pressroom, Quirk, Room }
 import ./shell { Shell }
@@ -18,7 +19,8 @@ fn at_desk(sketches: [Sketch], scene: fn()) {
     if sketch.is_irreversible { Pressroom.irreversible.add("s{at}") }
   }
 
-  scenarios.run(main.main, autostart: false, files: [("night/plan", plan_text(sketches))], scene)
+  plan = with_approvals(plan_text(sketches), Pressroom.needs_approval.keys())
+  scenarios.run(main.main, autostart: false, files: [("night/plan", plan)], scene)
 }
 
 fn code_of(arguments: Str) -> Int { run_command(arguments).exit_code }
@@ -42,8 +44,11 @@ fn crash_during(arguments: Str, ticks: Ticks, crash: Crash) {
     :power_cut => power_loss()
   }
 
-  // It may have got as far as it could by then.
-  expect process.wait_for_exit(5s) is some(code) and (code is 0 | 1 or code == crash.exit_code)
+  // It may have got as far as it could by then. Only a correction may have been refused.
+  code = process.wait_for_exit(5s) else panic("it has been stopped")
+  expect code is 0 | 1
+    or code == crash.exit_code
+    or (code == 2 and arguments.starts_with("correct"))
 }
 
 table Recovery   | arguments: Str {
@@ -193,5 +198,187 @@ test "whatever fails while the second of two is in doubt, neither is passed" wit
     command = each("unwind night", "unwind night --stop")
     _ = simulate(() => code_of(command))
     expect_to_recover(each(true, false))
+  })
+}
+
+// The steps that a number's bits choose.
+fn chosen(steps: [Text], bits: u8) -> List<Text> {
+  List.filled_by(steps.size, at => at).filter(at => ((bits >> at) & 1) == 1).map(at => steps[at])
+}
+
+// Only the last step stays irreversible, or most corrections would come too late.
+fn at_proof_desk(sketches: [Sketch], held: u8, scene: fn()) {
+  var tamed = copy sketches
+  for edit sketch in tamed[..tamed.size - 1] { sketch.is_irreversible = false }
+  Pressroom.needs_approval = Set.of(chosen(List.filled_by(sketches.size, at => "s{at}"), held))
+  at_desk(tamed, scene)
+}
+
+// The editor gives each approval that status asks for. Returns whether it asked for any.
+fn give_approvals() -> Bool {
+  asked = run_command("status night").stdout.lines().filter(row => row.contains("edition approve"))
+  for row in asked {
+    [_, _, _, step, ..] = row.words().list() else panic("it names a step")
+    expect code_of("approve night {step} --by Ann") == 0
+    Pressroom.approved.add(step)
+  }
+
+  not asked.is_empty()
+}
+
+// Some of the steps that are in effect, or the first of the plan if the bits choose none.
+fn to_correct(bits: u8) -> List<Text> {
+  steps = chosen(Pressroom.in_effect.keys(), bits)
+  if steps.is_empty() { ["s0"] } else { steps }
+}
+
+fn is_covered(step: Str, named: [Text]) -> Bool {
+  named.any(name => name == step or Pressroom.rests_on[step].has(name))
+}
+
+fn corrections_recorded() -> Int { run_command("history night").stdout.count("Ann corrected") }
+
+// `attempt` gives the command, which may be refused, fail or crash.
+fn correct(named: [Text], attempt: fn(Str)) {
+  already_wrong = copy Pressroom.wrong
+  recorded = corrections_recorded()
+  before = Pressroom.started.size
+  Pressroom.wrong.extend(named)
+  attempt("correct night {named.join(" ")} --by Ann --why typo")
+
+  started = Pressroom.started[before..]
+  expect started.all(command => is_covered(command.cut(' ').1 else "", named))
+  if corrections_recorded() == recorded {
+    expect started.all(command => command.starts_with("probe"))
+    Pressroom.wrong = Pressroom.wrong.intersection(already_wrong)
+  }
+}
+
+fn expect_to_recover_with_approvals(is_finishing: Bool) {
+  Pressroom.quirks.clear()
+  _ = give_rulings()
+  while is_finishing and code_of("continue night --redo") != 0 { expect give_approvals() }
+  expect_to_recover(is_finishing)
+  expect Pressroom.wrong.is_empty()
+}
+
+type Act = recover(Recovery) | correct(named: u8, stops: Bool)
+type Acts = List<(Act, Turn)> where it.size <= 4
+
+test "approvals and corrections hold on any plan, through any crashes and failures" (
+  sketches: [Sketch; 5],
+  held: u8,
+  first: Turn,
+  acts: Acts,
+) with scenarios {
+  set_time_limit(120s)
+  at_proof_desk(sketches, held, () => {
+    take_turn("run night", first)
+    for (act, turn) in acts {
+      _ = give_approvals()
+      match act {
+        :recover(recovery) => take_turn(recovery.arguments, turn)
+        :correct(named, stops) => correct(to_correct(named), command => {
+          take_turn(if stops { "{command} --stop" } else { command }, turn)
+        })
+      }
+    }
+
+    expect_to_recover_with_approvals(each(true, false))
+  })
+}
+
+fn starts_since(before: Size, command: Str) -> Int {
+  Pressroom.started[before..].count(started => started == command)
+}
+
+test "with no trouble, a correction and its preview do just what a plain model says" (
+  sketches: [Sketch; 6],
+  held: u8,
+  rounds: u8,
+  bits: u8,
+) with scenarios {
+  at_proof_desk(sketches, held, () => {
+    _ = code_of("run night")
+    for _ in 0..Int(rounds) % 4 {
+      if give_approvals() { _ = code_of("continue night") }
+    }
+
+    named = to_correct(bits)
+    undone = Pressroom.in_effect.filter(step => is_covered(step, named))
+    waiting = undone.intersection(Pressroom.needs_approval).keys()
+    redone = undone.filter(step => not is_covered(step, waiting))
+    is_refused = not undone.has_all(Set.of(named)) or undone.has_any(Pressroom.irreversible)
+    expected_code = if is_refused { 2 } else if waiting.is_empty() { 0 } else { 1 }
+
+    before = Pressroom.started.size
+    shown = run_command("preview night {named.join(" ")}")
+    correct(named, command => { expect code_of(command) == expected_code })
+    expect shown.exit_code == if is_refused { 2 } else { 0 }
+    if is_refused { return }
+    for at, step in Pressroom.rests_on.keys() {
+      (cell, undos, dos) = if redone.has(step) {
+        ("redo it", 1, 1)
+      } else if undone.has(step) {
+        ("undo it", 1, 0)
+      } else {
+        ("-", 0, 0)
+      }
+
+      expect shown.stdout.lines()[3 + at].ends_with(cell)
+      expect starts_since(before, "undo {step}") == undos
+        and starts_since(before, "do {step}") == dos
+    }
+  })
+}
+
+// s4 is irreversible, and needs approval.
+//
+//   s0 ─┬─ s2 ── s4
+//   s1 ─┴─ s3 (after s1 alone)
+fn at_held_plates(scene: fn()) {
+  sketches = [0, 0, 3, 2, 4].map(needs => Sketch { needs: u8(needs), is_irreversible: true })
+  at_proof_desk(sketches, 1 << 4, scene)
+}
+
+test "whatever fails in a correction, nothing is built on the old work" with scenarios {
+  set_time_limit(120s)
+  at_held_plates(() => {
+    expect code_of("run night") == 1 and give_approvals()
+    correct(["s0", "s1"], command => {
+      if simulate(() => code_of(command)) is 0 | 1 { expect corrections_recorded() == 1 }
+      power_loss()
+    })
+
+    expect_to_recover_with_approvals(each(true, false))
+  })
+}
+
+test "whatever fails in an approval, it's recorded or is asked for again" with scenarios {
+  set_time_limit(120s)
+  at_held_plates(() => {
+    expect code_of("run night") == 1
+    Pressroom.approved.add("s4")
+    was_accepted = simulate(() => code_of("approve night s4 --by Ann")) == 0
+    power_loss()
+    if give_approvals() { expect not was_accepted }
+    expect_to_recover(true)
+  })
+}
+
+test "a correction, an approval and a continue that come together take turns" with scenarios {
+  at_held_plates(() => {
+    expect code_of("run night") == 1
+    commands = [
+      "approve night s4 --by Ann",
+      "continue night",
+      "correct night s0 --by Ann --why typo",
+    ]
+    Pressroom.approved.add("s4")
+    codes = simulate(only: [], () => tasks.map(commands, command => code_of(command)))
+    expect codes[0] is 0 | 3 and codes[1] is 0 | 1 | 3 and codes[2] is 0 | 3
+    expect corrections_recorded() == if codes[2] == 0 { 1 } else { 0 }
+    expect Pressroom.in_effect.has("s4") == (codes[1] == 0)
+    expect_to_recover_with_approvals(true)
   })
 }

@@ -15,6 +15,11 @@ pub shared type Room {
   // All that each step depends on, however indirectly.
   pub rests_on: Map<Text, List<Text>> = courier_footings(),
   pub irreversible: Set<Text> = Set.of(["plates"]),
+  pub needs_approval: Set<Text> = Set(),
+  // The steps that the editor has approved, with no undo at or beneath them since.
+  pub approved: Set<Text> = Set(),
+  // The steps that the editor has corrected, and whose old work is still in effect.
+  pub wrong: Set<Text> = Set(),
   pub quirks: Map<Text, Quirk> = Map(),
   pub in_effect: Set<Text> = Set(),
   // Every command that has been started.
@@ -51,10 +56,13 @@ pub Room is Pressroom {
       :do => {
         expect not @in_effect.has(step)
         expect @rests_on[step].all(need => @in_effect.has(need) and not @live.has(need))
+        expect @approved.has(step) or not @needs_approval.has(step)
+        expect not @rests_on[step].any(need => @wrong.has(need))
       }
       :undo => {
         expect @in_effect.has(step) and not @irreversible.has(step)
         for other in @in_effect.keys() + @live.keys() { expect not @rests_on[other].has(step) }
+        @approved = @approved.filter(other => other != step and not @rests_on[other].has(step))
       }
       :probe => {}
     }
@@ -70,7 +78,10 @@ pub Room is Pressroom {
     if quirk is some(:fails_early) { return :failed }
     match attempt.work {
       :do => _ = @in_effect.add(step)
-      :undo => _ = @in_effect.swap_remove(step)
+      :undo => {
+        _ = @in_effect.swap_remove(step)
+        _ = @wrong.swap_remove(step)
+      }
       :probe => return if @in_effect.has(step) { :found_done } else { :found_not_done }
     }
 
