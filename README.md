@@ -1,7 +1,8 @@
 # edition
 
 Runs a newspaper edition's production steps on Linux. After a crash it settles what's still running,
-probes what's uncertain, and lets the editor finish the edition or undo it.
+probes what's uncertain, and lets the editor finish the edition or undo it. It can also hold a step
+for the editor's approval, and redo just the steps that a late correction touches.
 
 Build it with `stet build`, which writes `tmp/main`, and put that on your PATH as `edition`.
 
@@ -25,12 +26,23 @@ And one that needs a ruling:
     edition rule late fill-plate-room not-done --by Ann --why "I emptied the folder"
     edition continue late
 
+## Rehearse a late correction
+
+    edition sample proofs
+    sed -i '/^step: release-plates/a\  approval: yes' proofs/plan
+    edition run proofs                                # stops short of the plates
+    sed -i 's/\[ad\]/[ad] Sale at/' proofs/desk.sh    # fix the ad at its source
+    edition preview proofs place-ads                  # the billing and the web edition stay
+    edition correct proofs place-ads --by Ann --why "The ad left out the sale"
+    edition approve proofs release-plates --by Ann
+    edition continue proofs                           # releases the plates
+
 `edition --help` lists the commands, and the top of `desk.sh` has more ways to cause trouble.
 
 | Exit code | Meaning |
 |-|-|
 | 0 | Done: the edition is finished or wholly unwound, or the command did its job |
-| 1 | It stopped short, at a failed step, a ruling that's needed or an irreversible step |
+| 1 | It stopped short, at a failed step, a needed ruling or approval, or an irreversible step |
 | 2 | A mistake in the command line or the plan, or the command doesn't suit the edition |
 | 3 | Another runner has the lock |
 | 4 | A file couldn't be read or written, or the journal is damaged |
@@ -50,12 +62,14 @@ An edition is a folder with a file named `plan`, which `edition check FOLDER` re
 
     step: plates
       after: pages
+      approval: yes
       do: touch released
       irreversible: yes
       probe: if test -e released; then echo done; else echo not-done; fi
       limit: 90s
 
 - `after` names steps above this one, with spaces between them.
+- `approval: yes` holds a step's `do` until you `approve` it. `amend` can't add or remove that.
 - A command is one line for `/bin/sh`. It runs in the folder, with its step's name in
   `$EDITION_STEP` and no input. What it leaves in the background is stopped.
 - All that a command prints is kept, in order, even after its runner has died. It goes through a
@@ -71,6 +85,21 @@ The runner keeps its files in `FOLDER/.edition`. `journal` has a line for each e
 then JSON. `output/` has each command's output, and an empty receipt for each of your decisions.
 Recovery checks the journal against those, so leave them there. Use a new folder for each night.
 Any account that can read the journal and list `output/` gets the same `status` and `history`.
+
+## Approvals and corrections
+
+- `approve` runs nothing, so `continue` afterward. It takes a step that's known not to be done, once
+  all that the step rests on is done and unmarked. The approval outlasts crashes and failed
+  attempts, and lapses once an undo begins on the step or on anything that it rests on.
+- `correct` covers the steps that you name and all that rests on them. It settles and probes those
+  that are in doubt, marks the named ones, and then undoes and runs again those that were done. It
+  exits with 0 if it redid them all, and with 1 if one failed or now waits for approval.
+- It refuses if a named step isn't done, a covered one is still in doubt or needs a ruling, a
+  covered irreversible step is done, or the edition is being unwound. **A plain `correct` lets a
+  release of the plates that outlived its runner go through,** so use `--stop` to cut it off.
+- A mark lasts until its step is known not to be done, and nothing that rests on it begins until
+  then. After a failure or a crash, `continue` takes up the correction and finishes the edition. If
+  `history` doesn't show the correction, it wasn't recorded, so give it again.
 
 ## After a crash
 
