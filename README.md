@@ -124,10 +124,18 @@ Any account that can read the journal and list `output/` gets the same `status` 
 ## What's proved, and what's tested
 
 Proved, for any plan, of the rules that the runner consults:
-- A step may begin exactly when it's known not to be done and all that it depends on is done. It may
-  be undone exactly when it's done, is reversible, and all that depends on it is known not to be.
+- A step may begin exactly when it's known not to be done, all that it depends on is done and isn't
+  waiting to be corrected, and it has any approval that it needs. It may be undone exactly when it's
+  done, is reversible, and all that depends on it is known not to be.
+- An approval is taken exactly when the step needs one and could otherwise begin. It stands only
+  while all that the step rests on, however indirectly, is done. It ends when an undo begins on any
+  of that or on the step, and at no other time.
+- Steps can be marked exactly when they're all done, and each covered step is either known not to be
+  done, or done and reversible. A mark lasts until its step is known not to be done. Until then,
+  nothing that rests on it, however indirectly, may begin or be approved.
 - Once an irreversible step may be in effect, neither it nor anything that it rests on, however
-  indirectly, can be undone. Amending the plan can't change dependencies or what's irreversible.
+  indirectly, can be undone. Amending the plan can't change dependencies, what's irreversible or
+  what needs approval.
 - A step becomes known only by its command's success, a probe's answer or a ruling. After a probe
   that can't tell, only a ruling moves it on.
 - A command that fails, times out or leaves processes behind never counts as a success or an answer.
@@ -141,8 +149,11 @@ Proved of the journal:
   most.
 - What a runner has written reads back as the state that the runner had. Half a line after it can't
   turn that into another state. This takes it that the file holds what was written to it.
-- The only ruling that's recorded is the one on the command line. After an `unwind`, `continue`
-  records nothing without `--redo`.
+- The only ruling, approval or correction that's recorded is the one on the command line. After an
+  `unwind`, `continue` records nothing without `--redo`.
+- A correction's entry marks just the steps that it names, and isn't taken during an unwind.
+  `correct` begins no command for a step that it doesn't cover, and only probes until that entry is
+  on disk. `approve` runs nothing and stops nothing.
 - `status` and `history` only read files. They change none, and take no lock.
 
 Proved of processes:
@@ -169,9 +180,11 @@ nothing is written to the journal after a write has failed.
 Only tested: reading the plan and the command line; that a half-written entry is dropped and not
 refused; that damage is noticed, and can't lose a decision; the runner's lock, and that `status`
 sees it, even when it's denied other files (on a simulated disk); picking the next work, so that an
-unwind only undoes; passing each ticket to `/bin/sh` once; time limits; finding and stopping
-processes, with their marks or without; that all output is kept; reading a probe's last line; what
-the preview and the displays show. Recovery as a whole is tested by simulated kills, power cuts and
-disk errors, and by killing the real program after and inside journal entries. Both try each such
-point on a fixed plan, and some of them on drawn plans, which may have several irreversible steps.
-That a probe or a ruling tells the truth is up to you.
+unwind only undoes, `continue` undoes only what a correction covers, and `correct` redoes just what
+was done; that `correct` settles only covered steps, and its exit code; passing each ticket to
+`/bin/sh` once; time limits; finding and stopping processes, with their marks or without; that all
+output is kept; reading a probe's last line; what the previews and the displays show. Recovery as a
+whole is tested by simulated kills, power cuts and disk errors, and by killing the real program
+after and inside journal entries. Both try each such point on a fixed plan, and some of them on
+drawn plans, which may have several irreversible steps. Corrections get the same, but only the
+simulation draws plans for them. That a probe or a ruling tells the truth is up to you.

@@ -309,6 +309,28 @@ spec fn Board.is_chain(self, chain: [Size]) -> Bool {
     and every link in 1..chain.size { @plan.steps[chain[link - 1]].needs.has(chain[link]) }
 }
 
+// An approval only stands while all that its step rests on, however indirectly, is done. None of
+// that can be done again without an undo, and none can begin its undo without ending the approval.
+pub proof fn approvals_are_of_the_work_in_effect(board: Board, chain: [Size], link: Size) {
+  require board.is_chain(chain), 0 < link < chain.size
+  require board.is_approved[chain[0]]
+  claim board.states[chain[link]] is :done
+  claim every move: Move {
+    if board.after(chain[link], move) is some(next) { not next.is_approved[chain[0]] }
+  }
+
+  if link > 1 { approvals_are_of_the_work_in_effect(board, chain, link - 1) }
+}
+
+// If a step may begin or be approved, nothing that it rests on, however indirectly, is marked.
+pub proof fn nothing_is_built_on_a_mark(board: Board, chain: [Size], link: Size) {
+  require board.is_chain(chain), 0 < link < chain.size
+  require board.is_ready(chain[0])
+  claim board.states[chain[link]] is :done and board.freshness[chain[link]] is :fresh
+
+  if link > 1 { nothing_is_built_on_a_mark(board, chain, link - 1) }
+}
+
 // Once an irreversible step may be in effect, neither it nor anything that it rests on, however
 // indirectly, is free to be undone.
 pub proof fn plates_are_never_passed(board: Board, chain: [Size], link: Size) {

@@ -159,6 +159,14 @@ pub fn approve(desk: Desk, approved: Approved) -> u8 {
   0
 }
 
+fn positions_of(plan: Plan, names: [Text]) -> List<Size> {
+  claim if succeeds {
+    every at, step in plan.steps { result.has(at) == names.has(step.name) }
+  }
+
+  names.map(name => position_of(plan, name))
+}
+
 fn check_correction(board: Board, direction: Direction, named: [Size]) {
   if board.obstruction(named) is some(at) {
     problem = match board.states[at] {
@@ -177,12 +185,29 @@ fn check_correction(board: Board, direction: Direction, named: [Size]) {
 }
 
 pub fn correct(desk: Desk, corrected: Corrected, options: runner.Options) -> u8 {
+  // It begins no command for a step that it doesn't cover.
+  claim before Journal.begin(_, at, _) {
+    any positions_of(plan, names) returned named {
+      names == corrected.steps and plan.covered_by(named).has(at)
+    }
+  }
+
+  claim before positions_of(plan, _) {
+    any open_unchanged(_) returned opened { plan == opened.edition.board.plan }
+  }
+
+  // Until its marks are on disk, it only probes.
+  claim before Journal.begin(_, _, work) {
+    work is :probe or Journal.record(_, :corrected(corrected)) returned _
+  }
+
   var log = open_unchanged(desk)
-  named = corrected.steps.map(name => position_of(log.edition.board.plan, name))
-  runner.drive(edit log, :examine(log.edition.board.plan.covered_by(named)), options)
+  named = positions_of(log.edition.board.plan, corrected.steps)
+  covered = log.edition.board.plan.covered_by(named)
+  runner.drive(edit log, :examine(covered), options)
   check_correction(log.edition.board, log.edition.direction, named)
 
-  steps = schedule.to_redo(log.edition.board, named)
+  steps = schedule.to_redo(log.edition.board, covered)
   log.record(:corrected(corrected))
   runner.drive(edit log, :redo(steps), options)
   io.write_stdout("\n" + display.status(log.edition, false, display.local_zone()))
@@ -196,13 +221,14 @@ pub fn preview_correction(desk: Desk, steps: [Text]) -> u8 {
   claim never uses shell.settle
 
   log = open_unchanged(desk)
-  named = steps.map(name => position_of(log.edition.board.plan, name))
-  seen = look(log, :examine(log.edition.board.plan.covered_by(named)))
+  named = positions_of(log.edition.board.plan, steps)
+  covered = log.edition.board.plan.covered_by(named)
+  seen = look(log, :examine(covered))
   check_correction(seen.board, log.edition.direction, named)
 
   var marked = copy seen.board
   if not marked.mark(named) { panic("nothing was in the way") }
-  forecast = schedule.forecast(marked, :finish, :redo(schedule.to_redo(seen.board, named)))
+  forecast = schedule.forecast(marked, :finish, :redo(schedule.to_redo(seen.board, covered)))
   io.write_stdout(display.preview_of_correction(seen, forecast))
   0
 }

@@ -136,6 +136,16 @@ fn Edition.position_of(self, entry: Entry, name: Str) -> Size {
     else fail Damage { entry: entry.number, problem: "the plan has no step named {name}" }
 }
 
+fn Edition.positions_of(self, entry: Entry, names: [Text]) -> List<Size> {
+  claim if succeeds {
+    every at, step in @board.plan.steps { result.has(at) == names.has(step.name) }
+  }
+
+  var positions = List<Size>()
+  for name in names { positions.push(@position_of(entry, name)) }
+  positions
+}
+
 fn out_of_turn(entry: Entry) -> Damage {
   Damage { entry: entry.number, problem: "it doesn't follow from the entries before it" }
 }
@@ -185,6 +195,23 @@ pub fn Edition.apply(edit self, entry: Entry) {
     }
   }
 
+  // Apart from those moves, no entry touches an approval, and only a correction touches a mark.
+  claim if entry.event is :amended(_) | :chose(_) | :settling(_) | :corrected(_) {
+    @board.is_approved == (old self).board.is_approved
+  }
+
+  claim if entry.event is :amended(_) | :chose(_) | :settling(_) {
+    @board.freshness == (old self).board.freshness
+  }
+
+  // A correction marks just the steps that it names.
+  claim if succeeds and entry.event is :corrected(corrected) {
+    @direction is :finish and every at, step in @board.plan.steps {
+      (@board.freshness[at] is :marked)
+        == (corrected.steps.has(step.name) or (old self).board.freshness[at] is :marked)
+    }
+  }
+
   // No entry that the rules allow is refused.
   claim every at, step in (old self).board.plan.steps {
     if move_in(entry.event, step.name) is some(move) {
@@ -220,7 +247,7 @@ pub fn Edition.apply(edit self, entry: Entry) {
     :ruled(ruled) => @move_step(entry, ruled.step, :rule(ruled.ruling))
     :approved(approved) => @move_step(entry, approved.step, :approve)
     :corrected(corrected) => {
-      named = corrected.steps.map(name => @position_of(entry, name))
+      named = @positions_of(entry, corrected.steps)
       if @direction is :unwind or not @board.mark(named) { fail out_of_turn(entry) }
     }
   }

@@ -113,6 +113,9 @@ fn send<T: Owned>(to: fn(take queue.Request<T>) -> queue.Response<T>, take item:
 // Returns when nothing more can be done. If it's canceled, it stops the commands and records
 // nothing more, so they're recovered in the same way as after a crash.
 pub fn drive(edit journal: Journal, errand: Errand, options: Options) {
+  // It begins no command outside its errand.
+  claim before Journal.begin(_, at, work) { errand.covers(at, work) }
+
   desk = copy journal.desk
   step_count = journal.edition.board.states.size
   local = display.local_zone()

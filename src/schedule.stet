@@ -16,9 +16,9 @@ pub fn Errand.covers(self, at: Size, work: Work) -> Bool {
   }
 }
 
-// The steps that a correction undoes and runs again.
-pub fn to_redo(board: Board, named: [Size]) -> Set<Size> {
-  board.plan.covered_by(named).filter(at => board.states[at] is :done)
+// Of the steps that a correction covers, those that it undoes and runs again.
+pub fn to_redo(board: Board, covered: Set<Size>) -> Set<Size> {
+  covered.filter(at => board.states[at] is :done)
 }
 
 // For each step, whether one that depends on it may be in effect. Asking the board about each step
