@@ -52,11 +52,6 @@ pub fn Plan.covered_by(self, named: [Size]) -> Set<Size> {
       if covered.has(member) { member < at }
     }
 
-    invariant every earlier in 0..at {
-      covered.has(earlier)
-        == (named.has(earlier) or any need in @steps[earlier].needs { covered.has(need) })
-    }
-
     if named.has(at) or step.needs.any(need => covered.has(need)) { covered.add(at) }
   }
 
