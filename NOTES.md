@@ -39,7 +39,7 @@
   that rests on such a mark is undone, and waits for `continue`.
 - The preview of a correction refuses while a covered step's command is running, since it can't know
   how that will end. `correct` itself would wait for it.
-- An edition with a mark isn't finished, even if every step is done.
+- An edition isn't finished while a step is marked for correction, even if every step is done.
 - If a command fails and its probe then finds that it took effect, the probe is believed.
 - A probe that couldn't tell isn't asked again. One that couldn't be started is, as is one whose
   output couldn't all be kept, and its step takes no ruling until then.
