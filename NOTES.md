@@ -1,13 +1,15 @@
 # Notes
 
 ## Open questions
-- Should a second `correct` also run again what a failed first one had already undone? It doesn't:
-  "those that were done" is read as done when this correction is recorded. So it can exit with 0
-  while such steps still wait for `continue`.
+- Should `by-hand` take my word even where that would break rule 2, 3 or 11? It doesn't, since those
+  outrank it. It refuses `done` while something that the step rests on isn't done or is being
+  corrected. It refuses `not-done` for an irreversible step, or while something that rests on the
+  step may be in effect. Work that it refuses isn't recorded, so the runner may repeat it.
 
 ## Rules that must always hold
-1. No step is run again, or undone, on a guess. Only a clean exit, a probe's answer or my recorded
-   ruling says whether it took effect, and once a probe can't tell, only my ruling does.
+1. No step is run again, or undone, on a guess. Only a clean exit, a probe's answer, my recorded
+   ruling or my record of work by hand says whether it took effect, and once a probe can't tell,
+   only my ruling does.
 2. A step runs only when all that it depends on is done, and is undone only when nothing that
    depends on it may be in effect.
 3. Once the plates may be out, neither their release nor anything that it rests on is undone.
@@ -25,6 +27,9 @@
 11. Once my correction is recorded, nothing more is built on the old work, whatever crashes or
     fails.
 12. A correction never runs or undoes a step that it doesn't cover.
+13. Once I've recorded doing or undoing a step by hand, the runner doesn't repeat that piece of
+    work, whatever crashes.
+14. History always tells what I did by hand from what the runner did.
 
 ## Other rules
 - A step that fails, or needs a ruling or an approval, holds only its own branch. Its do and its
@@ -32,8 +37,10 @@
 - An approval lapses when the undo begins, even if that undo then fails. A mark alone doesn't end
   it. Approving a step again is allowed, and so is approving during an unwind, though `status`
   doesn't ask for it then.
-- `approve` and `correct` need the lock, so they can't be given mid-run. `approve` doesn't probe, so
-  it refuses a step that's in doubt.
+- `approve`, `correct` and `by-hand` need the lock, so mid-run they exit with 3. `approve` and
+  `by-hand` don't probe, so they refuse a step that's in doubt or needs a ruling.
+- An undo by hand ends approvals and the step's mark, as the runner's would. A step can be recorded
+  as done by hand without the approval that the runner would need to begin it.
 - `correct` settles and probes before it refuses, unless a step is unknown. It leaves an uncovered
   step alone even if that's in doubt or has an earlier mark, and so does its preview. A covered step
   that rests on such a mark is undone, and waits for `continue`.
@@ -54,9 +61,9 @@
   shows each command whose end isn't recorded as running.
 - `run` refuses an edition that has begun. After an `unwind`, `continue` needs `--redo`, so that it
   can't be mistaken for "go on unwinding".
-- The journal keeps the plan as it was begun. If the file has changed, recovery, `approve` and
-  `correct` refuse until `amend` adopts it or it's moved aside. Only the title, commands and limits
-  can be amended.
+- The journal keeps the plan as it was begun. If the file has changed, recovery, `approve`,
+  `correct` and `by-hand` refuse until `amend` adopts it or it's moved aside. Only the title,
+  commands and limits can be amended.
 - A command that's stopped gets SIGTERM, and SIGKILL 3 s later. What a `do` or an `undo` leaves in
   the background gets SIGTERM, and has until the time limit.
 - Ctrl-C and SIGTERM stop the commands that this runner began, and leave them in doubt. An earlier
@@ -76,9 +83,9 @@
 - A torn last entry is dropped. Any other damage makes every command that reads the journal refuse,
   since no crash explains it. That includes a bad line with anything after it, two entries that have
   run together, and a file in `output/` whose name begins with the number of a missing entry and a
-  dot. Each command, choice, ruling, amendment, approval and correction leaves such a file. Other
-  entries can be lost from the end unnoticed, to one bad line or to a cut, and then their steps are
-  probed again.
+  dot. Each command, choice, ruling, amendment, approval, correction and record of work by hand
+  leaves such a file. Other entries can be lost from the end unnoticed, to one bad line or to a cut,
+  and then their steps are probed again.
 - Commands run with no limit on how many at once, unless `--jobs` gives one. Each takes about four
   open files, and those that don't fit are left for the next recovery. None can start under a hard
   `ulimit -n` of about 100 or less.

@@ -100,6 +100,8 @@ Any account that can read the journal and list `output/` gets the same `status` 
 - A mark lasts until its step is known not to be done, and nothing that rests on it begins until
   then. After a failure or a crash, `continue` takes up the correction and finishes the edition. If
   `history` doesn't show the correction, it wasn't recorded, so give it again.
+- A second `correct` redoes only what's done when it's recorded. `continue` runs what a failed first
+  one had already undone, so give that afterward, even if the second exits with 0.
 
 ## After a crash
 
