@@ -18,7 +18,8 @@ pub type Outcome = succeeded | failed | unseen | found_done | found_not_done
 
 pub type Ruling = done | not_done
 
-pub type Move = begin(Work) | end(Outcome) | rule(Ruling) | approve
+// `by_hand` has the state that the editor's own work left the step in.
+pub type Move = begin(Work) | end(Outcome) | rule(Ruling) | approve | by_hand(Ruling)
 
 // What corrections have made of a step's work. Work that isn't fresh is stale, and has to be
 // undone.
@@ -40,6 +41,8 @@ fn state_after(state: State, move: Move) -> State? {
     (:busy(:probe), :end(:failed)) => :undecided
     (:undecided, :rule(:done)) => :done
     (:undecided, :rule(:not_done)) => :not_done
+    (:not_done, :by_hand(:done)) => :done
+    (:done, :by_hand(:not_done)) => :not_done
     else => none
   }
 }
@@ -146,7 +149,9 @@ pub fn Board.allows(self, at: Size, move: Move) -> Bool {
   match move {
     :approve => @plan.steps[at].needs_approval and @unmet_need(at) is none
     :begin(:do) => not @lacks_approval(at) and @unmet_need(at) is none
-    :begin(:undo) => not @plan.steps[at].is_irreversible() and @holder(at) is none
+    :by_hand(:done) => @unmet_need(at) is none
+    :begin(:undo) | :by_hand(:not_done) =>
+      not @plan.steps[at].is_irreversible() and @holder(at) is none
     :begin(:probe) | :end(_) | :rule(_) => true
   }
 }
@@ -166,6 +171,7 @@ pub fn Board.apply(edit self, at: Size, move: Move) -> Bool {
   require at < @states.size
   spec was = old @states[at]
   spec needs_approval = (old @plan).steps[at].needs_approval
+  spec is_undo = move is :begin(:undo) | :by_hand(:not_done)
 
   // Work begins exactly when the step's state is known and its neighbors allow it.
   claim if move is :begin(:do) {
@@ -176,13 +182,20 @@ pub fn Board.apply(edit self, at: Size, move: Move) -> Bool {
   claim if move is :begin(:probe) { result == (was is :unprobed) }
   claim if move is :begin(work) and result { @states[at] == :busy(work) }
 
+  // Work by hand is taken exactly where the runner could begin it, but it needs no approval.
+  claim if move is :by_hand(:done) { result == (old self).is_ready(at) }
+  claim if move is :by_hand(:not_done) { result == (old self).is_free_to_undo(at) }
+  claim if move is :by_hand(state) and result {
+    @states[at] == if state is :done { State.done } else { State.not_done }
+  }
+
   // An approval is taken exactly when it's needed and the step is ready. Only an undo ends it.
   claim if move is :approve { result == (needs_approval and (old self).is_ready(at)) }
   claim every other, step in @plan.steps {
     @is_approved[other]
       == if result and move is :approve and other == at {
         true
-      } else if result and move is :begin(:undo) and (other == at or step.needs.has(at)) {
+      } else if result and is_undo and (other == at or step.needs.has(at)) {
         false
       } else {
         old @is_approved[other]
@@ -199,12 +212,14 @@ pub fn Board.apply(edit self, at: Size, move: Move) -> Bool {
     (was, move) is (:busy(:do), :end(:succeeded))
       | (:busy(:probe), :end(:found_done))
       | (:undecided, :rule(:done))
+      | (:not_done, :by_hand(:done))
   }
 
   claim if @states[at] is :not_done and was is not :not_done {
     (was, move) is (:busy(:undo), :end(:succeeded))
       | (:busy(:probe), :end(:found_not_done))
       | (:undecided, :rule(:not_done))
+      | (:done, :by_hand(:not_done))
   }
 
   // When a probe can't tell, a ruling is the one way on, and it's never taken at any other time.
@@ -227,7 +242,7 @@ pub fn Board.apply(edit self, at: Size, move: Move) -> Bool {
   if not @allows(at, move) { return false }
   @states[at] = state_after(@states[at], move) else panic("an allowed move leads somewhere")
   if move is :approve { @is_approved[at] = true }
-  if move is :begin(:undo) { lapse(edit @is_approved, @plan, at) }
+  if move is :begin(:undo) | :by_hand(:not_done) { lapse(edit @is_approved, @plan, at) }
   if @states[at] is :not_done { @freshness[at] = :fresh }
   true
 }

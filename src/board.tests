@@ -123,3 +123,44 @@ test "nothing beneath plates that are out can be marked" {
   for name in ["pages", "layout", "plates"] { expect not board.mark_steps([name]) }
   expect board.mark_steps(["web", "trucks"])
 }
+
+test "a step that's done or undone by hand is like any other in that state" {
+  var board = board_with_done(["pages"])
+  expect board.play("ads", [:by_hand(:done)])
+  expect board == board_with_done(["pages", "ads"])
+  expect board.play("pages", [:by_hand(:not_done)])
+  expect board == board_with_done(["ads"])
+}
+
+test "work by hand is only taken for a step that's known to be in the other state" {
+  var board = board_with_done(["pages"])
+  expect not board.play("pages", [:by_hand(:done)]) and not board.play("ads", [:by_hand(:not_done)])
+  for move in [Move.begin(:do), :end(:failed), :begin(:probe), :end(:failed)] {
+    expect board.play("ads", [move])
+    for state in Ruling.all { expect not board.play("ads", [:by_hand(state)]) }
+  }
+}
+
+test "work by hand keeps to the dependencies, and never passes the plates" {
+  var board = board_with_done(["pages"])
+  expect not board.play("layout", [:by_hand(:done)])
+  for name in ["ads", "layout", "plates"] { expect board.play(name, [:by_hand(:done)]) }
+  for name in ["plates", "layout", "ads"] { expect not board.play(name, [:by_hand(:not_done)]) }
+}
+
+test "an undo by hand ends the approvals on and above its step" {
+  var board = board_with_done(["pages", "ads"], held: ["layout", "web", "plates"])
+  expect board.play("layout", [:approve, :by_hand(:done)])
+  for name in ["plates", "web"] { expect board.play(name, [:approve]) }
+  expect board.play("layout", [:by_hand(:not_done)]) and not board.play("layout", [:begin(:do)])
+  expect board.play("layout", [:by_hand(:done)]) and not board.play("plates", [:begin(:do)])
+  expect board.play("web", [:begin(:do)])
+}
+
+test "nothing is done by hand on marked work, and an undo by hand ends a mark" {
+  var board = board_with_done(["pages", "ads", "layout"])
+  expect board.mark_steps(["pages"]) and not board.play("plates", [:by_hand(:done)])
+  expect board.play("layout", [:by_hand(:not_done)]) and not board.play("layout", [:by_hand(:done)])
+  expect board.play("pages", [:by_hand(:not_done), :by_hand(:done)])
+  expect board == board_with_done(["pages", "ads"])
+}
