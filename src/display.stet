@@ -65,6 +65,8 @@ fn describe(event: Event) -> Text {
     :approved(approved) => "{approved.editor} approved it"
     :corrected(corrected) =>
       "{corrected.editor} corrected {corrected.steps.join(", ")}: {corrected.reason}"
+    :by_hand(work) if work.state is :done => "done by hand by {work.editor}"
+    :by_hand(work) => "undone by hand by {work.editor}"
   }
 }
 
@@ -222,6 +224,7 @@ fn step_of(event: Event) -> Str {
     :ended(ended) => ended.step
     :ruled(ruled) => ruled.step
     :approved(approved) => approved.step
+    :by_hand(work) => work.step
   }
 }
 
@@ -229,7 +232,9 @@ pub fn history(journal: [Entry], local: Zone) -> Text {
   var rows: List<List<Text>> = [["ENTRY", "TIME", "STEP", "EVENT"]]
   for entry in journal {
     when = local.format("%F %T", entry.at)
-    rows.push([entry.number.zero_pad(4), when, step_of(entry.event), describe(entry.event)])
+    var what = describe(entry.event)
+    if entry.event is :by_hand(work) { what.add(": {work.reason}") }
+    rows.push([entry.number.zero_pad(4), when, step_of(entry.event), what])
   }
 
   unicode.format_table(rows, [])

@@ -160,7 +160,7 @@ fn Edition.move_step(edit self, entry: Entry, name: Text, move: Move) {
     return
   }
 
-  if move is :begin(:do | :undo) { @trails[at].entries.clear() }
+  if move is :begin(:do | :undo) | :by_hand(_) { @trails[at].entries.clear() }
   @trails[at].entries.push(entry)
   if entry.event is :began(began) {
     @trails[at].attempt = Attempt.of(
@@ -181,6 +181,7 @@ pub spec fn move_in(event: Event, name: Text) -> Move? {
     :ended(ended) if ended.step == name => :end(ended.outcome)
     :ruled(ruled) if ruled.step == name => :rule(ruled.ruling)
     :approved(approved) if approved.step == name => :approve
+    :by_hand(work) if work.step == name => :by_hand(work.state)
     else => none
   }
 }
@@ -246,6 +247,7 @@ pub fn Edition.apply(edit self, entry: Entry) {
     :ended(ended) => @move_step(entry, ended.step, :end(ended.outcome))
     :ruled(ruled) => @move_step(entry, ruled.step, :rule(ruled.ruling))
     :approved(approved) => @move_step(entry, approved.step, :approve)
+    :by_hand(work) => @move_step(entry, work.step, :by_hand(work.state))
     :corrected(corrected) => {
       named = @positions_of(entry, corrected.steps)
       if @direction is :unwind or not @board.mark(named) { fail out_of_turn(entry) }

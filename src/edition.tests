@@ -1,4 +1,4 @@
-import ./entries { Began, Chose, Corrected, Ended, Event, PlanText }
+import ./entries { Began, ByHand, Chose, Corrected, Ended, Event, PlanText }
 import ./helpers
 
 fn replayed(events: [Event]) -> Edition {
@@ -51,6 +51,20 @@ test "a correction's entry marks its steps, and is damage where it would have be
   expect replayed(
     ads_done + [:chose(Chose { direction: :unwind }), corrected(["ads"])]
   ) fails Damage { entry: 5, .. }
+}
+
+fn by_hand(step: Str, state: board.Ruling) -> Event {
+  :by_hand(ByHand { step, state, editor: "Ann", reason: "deadline" })
+}
+
+test "work by hand moves its step, and is damage where it would have been refused" {
+  ads_done = [by_hand("ads", :done)]
+  expect replayed(ads_done).board.states[1] is :done
+  expect replayed(ads_done + [by_hand("ads", :not_done)]).board.states[1] is :not_done
+  expect replayed(ads_done + [by_hand(each("ads", "layout", "sports"), :done)]) fails Damage {
+    entry: 3,
+    ..,
+  }
 }
 
 test "a survivor gets the rest of its time limit, however the clock has been set" {

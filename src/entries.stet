@@ -22,6 +22,7 @@ pub type Event =
   | ruled(Ruled)
   | approved(Approved)
   | corrected(Corrected)
+  | by_hand(ByHand)
 
 pub Event is Json { tag = :member("type") }
 
@@ -46,6 +47,9 @@ pub data Approved { step: Text, editor: Text }
 
 // One entry has all the steps that were named, so that a crash can't leave only some marked.
 pub data Corrected { steps: List<Text>, editor: Text, reason: Text }
+
+// The editor did or undid a step, and left it in that state.
+pub data ByHand { step: Text, state: Ruling, editor: Text, reason: Text }
 
 // The journal has something wrong with it that a crash can't explain.
 pub data Damage { entry: Int, problem: Text }

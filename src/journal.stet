@@ -185,6 +185,7 @@ pub fn Journal.record(edit self, event: Event) {
     | :ruled(_)
     | :approved(_)
     | :corrected(_)
+    | :by_hand(_)
   claim if succeeds {
     any Pen.write(_, entry, _) returned _ { entry.event == event }
   }

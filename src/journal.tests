@@ -85,7 +85,7 @@ test "each runner starts from the state that the last one had" (direction: Direc
   expect peek(night()) == second.edition
 }
 
-type Decision = choose(Direction) | amend | rule(board.Ruling) | approve | correct
+type Decision = choose(Direction) | amend | rule(board.Ruling) | approve | correct | by_hand
 type Decisions = List<Decision> where 1 <= it.size <= 4
 
 // A ruling needs a step whose probe couldn't tell.
@@ -119,6 +119,10 @@ fn Journal.decide(edit self, decision: Decision) {
     :approve => :approved(entries.Approved { step: "held", editor: "Ann" })
     :correct => :corrected(entries.Corrected { steps: ["wrong"], editor: "Ann", reason: "typo" })
     :rule(ruling) => :ruled(Ruled { step: "ads", ruling, editor: "Ann", reason: "looked" })
+    :by_hand => {
+      state: board.Ruling = if @edition.board.states[7] is :done { :not_done } else { :done }
+      :by_hand(entries.ByHand { step: "wrong", state, editor: "Ann", reason: "deadline" })
+    }
   })
 }
 
