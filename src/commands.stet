@@ -1,9 +1,9 @@
 // What each command does. Each returns its exit code.
 import io
-import ./board { Board }
+import ./board { Board, Ruling }
 import ./desk { Desk }
 import ./display
-import ./entries { Approved, Chose, Corrected, Direction, PlanText, Ruled }
+import ./entries { Approved, ByHand, Chose, Corrected, Direction, PlanText, Ruled }
 import ./journal { Journal }
 import ./plan { Plan }
 import ./preview { look }
@@ -155,6 +155,50 @@ pub fn approve(desk: Desk, approved: Approved) -> u8 {
   at = position_of(log.edition.board.plan, approved.step)
   if not log.edition.board.allows(at, :approve) { fail approval_refusal(log.edition.board, at) }
   log.record(:approved(approved))
+  io.write_stdout(display.status(log.edition, false, display.local_zone()))
+  0
+}
+
+// Why the board won't take the editor's word that they left the step in that state.
+fn by_hand_refusal(board: Board, at: Size, state: Ruling) -> Refusal {
+  steps = board.plan.steps
+  problem = match (board.states[at], state) {
+    (:busy(_) | :unprobed, _) => "is in doubt, so use `rule`, which settles and probes it first"
+    (:undecided, _) => "needs a ruling, so use `rule` to say whether it's in effect"
+    (:done, :done) => "is already done"
+    (:not_done, :not_done) => "is already known not to be done"
+    (:not_done, :done) => {
+      need = board.unmet_need(at) else panic("nothing else holds a step that's not done")
+      why = if board.is_stale(need) {
+        "is waiting to be corrected"
+      } else {
+        "isn't known to be done"
+      }
+
+      "can't be recorded as done, since it rests on {steps[need].name}, which {why}"
+    }
+    (:done, :not_done) if steps[at].is_irreversible() =>
+      "is irreversible, so it can't be recorded as undone"
+    (:done, :not_done) => {
+      holder = board.holder(at) else panic("nothing else holds a reversible step that's done")
+      "can't be recorded as undone, since {steps[holder].name} rests on it and may be in effect"
+    }
+  }
+
+  Refusal { reason: "{steps[at].name} {problem}" }
+}
+
+pub fn by_hand(desk: Desk, work: ByHand) -> u8 {
+  // It runs nothing, not even a probe, and stops nothing.
+  claim never uses shell.Shell
+
+  var log = open_unchanged(desk)
+  at = position_of(log.edition.board.plan, work.step)
+  if not log.edition.board.allows(at, :by_hand(work.state)) {
+    fail by_hand_refusal(log.edition.board, at, work.state)
+  }
+
+  log.record(:by_hand(work))
   io.write_stdout(display.status(log.edition, false, display.local_zone()))
   0
 }

@@ -95,6 +95,8 @@ type Command =
   | unwind(folder: cli.File, Unwind)  // recover, and undo all that can be undone
   // say whether STEP is in effect (done) or not (not-done)
   | rule(folder: cli.File, step: Text, ruling: board.Ruling, Rule)
+  // record that you did STEP yourself (done), or undid it (not-done)
+  | by_hand(folder: cli.File, step: Text, state: board.Ruling, ByHand)
   // let STEP begin at the next `continue`
   | approve(folder: cli.File, step: Text, Approve)
   // undo each STEP and all that rests on it, and run them again
@@ -126,6 +128,11 @@ data Rule {
   why: Words,  // what they saw
 }
 
+data ByHand {
+  by: Words,   // who did the work
+  why: Words,  // why it was done by hand
+}
+
 data Approve {
   by: Words,  // who is approving
 }
@@ -150,6 +157,7 @@ Run is cli.Cli { jobs as "-j --jobs N" }
 Resume is cli.Cli { jobs as "-j --jobs N" }
 Unwind is cli.Cli { jobs as "-j --jobs N" }
 Rule is cli.Cli { by as "--by NAME", why as "--why REASON" }
+ByHand is cli.Cli { by as "--by NAME", why as "--why REASON" }
 Approve is cli.Cli { by as "--by NAME" }
 
 Correct is cli.Cli {
@@ -185,6 +193,10 @@ fn carry_out(options: Options) -> u8 {
     :correct(folder, steps, how) => {
       corrected = entries.Corrected { steps, editor: how.by, reason: how.why }
       commands.correct(options.desk(folder), corrected, pace(how.jobs, how.stop))
+    }
+    :by_hand(folder, step, state, how) => {
+      work = entries.ByHand { step, state, editor: how.by, reason: how.why }
+      commands.by_hand(options.desk(folder), work)
     }
     :rule(folder, step, ruling, rule) => {
       commands.rule(options.desk(folder), entries.Ruled {
