@@ -265,6 +265,15 @@ fn expect_to_recover_with_approvals(is_finishing: Bool) {
 type Act = recover(Recovery) | correct(named: u8, stops: Bool)
 type Acts = List<(Act, Turn)> where it.size <= 4
 
+fn act_out(act: Act, turn: Turn) {
+  match act {
+    :recover(recovery) => take_turn(recovery.arguments, turn)
+    :correct(named, stops) => correct(to_correct(named), command => {
+      take_turn(if stops { "{command} --stop" } else { command }, turn)
+    })
+  }
+}
+
 test "approvals and corrections hold on any plan, through any crashes and failures" (
   sketches: [Sketch; 5],
   held: u8,
@@ -276,12 +285,7 @@ test "approvals and corrections hold on any plan, through any crashes and failur
     take_turn("run night", first)
     for (act, turn) in acts {
       _ = give_approvals()
-      match act {
-        :recover(recovery) => take_turn(recovery.arguments, turn)
-        :correct(named, stops) => correct(to_correct(named), command => {
-          take_turn(if stops { "{command} --stop" } else { command }, turn)
-        })
-      }
+      act_out(act, turn)
     }
 
     expect_to_recover_with_approvals(each(true, false))
@@ -380,5 +384,81 @@ test "a correction, an approval and a continue that come together take turns" wi
     expect corrections_recorded() == if codes[2] == 0 { 1 } else { 0 }
     expect Pressroom.in_effect.has("s4") == (codes[1] == 0)
     expect_to_recover_with_approvals(true)
+  })
+}
+
+// The record of undoing a step that's in effect, or of doing one that isn't.
+fn by_hand(step: Str) -> Text {
+  state = if Pressroom.in_effect.has(step) { "not-done" } else { "done" }
+  "by-hand night {step} {state} --by Ann --why deadline"
+}
+
+fn hand_work_recorded() -> Int { run_command("history night").stdout.count("by hand by Ann") }
+
+// Work that does harm must be refused, and any other must be taken unless a step is in doubt.
+fn try_by_hand(step: Str) {
+  status = run_command("status night").stdout
+  is_all_known = not status.contains("IN DOUBT") and not status.contains("NEEDS RULING")
+  is_harmless = Pressroom.may_work_by_hand(step)
+  recorded = hand_work_recorded()
+  started = Pressroom.started.size
+  code = code_of(by_hand(step))
+  expect Pressroom.started.size == started
+  if code == 0 {
+    expect is_harmless and hand_work_recorded() == recorded + 1
+    Pressroom.work_by_hand(step)
+  } else {
+    expect code == 2 and not (is_harmless and is_all_known) and hand_work_recorded() == recorded
+  }
+}
+
+type ActsWithHandWork = List<(Act, Turn, [u8; 3])> where it.size <= 3
+
+test "work by hand is never repeated on any plan, through any crashes and failures" (
+  sketches: [Sketch; 5],
+  held: u8,
+  first: Turn,
+  acts: ActsWithHandWork,
+) with scenarios {
+  set_time_limit(120s)
+  at_proof_desk(sketches, held, () => {
+    take_turn("run night", first)
+    for (act, turn, steps) in acts {
+      _ = give_approvals()
+      for step in steps { try_by_hand("s{Int(step) % sketches.size}") }
+      act_out(act, turn)
+    }
+
+    expect_to_recover_with_approvals(each(true, false))
+  })
+}
+
+test "whatever fails as work by hand is recorded, it's kept or can be given again" with scenarios {
+  set_time_limit(120s)
+  at_held_plates(() => {
+    expect code_of("run night") == 1
+    step = each("s3", "s4")
+    command = by_hand(step)
+    Pressroom.work_by_hand(step)
+    was_accepted = simulate(() => code_of(command)) == 0
+    power_loss()
+    was_kept = hand_work_recorded() == 1
+    expect was_kept or not was_accepted
+    expect code_of(command) == if was_kept { 2 } else { 0 }
+    expect_to_recover_with_approvals(each(true, false))
+  })
+}
+
+test "of editors who record the same work together, just one is taken" with scenarios {
+  at_held_plates(() => {
+    expect code_of("run night") == 1
+    command = by_hand("s4")
+    Pressroom.work_by_hand("s4")
+    commands = [command, "continue night", command]
+    codes = simulate(only: [], () => tasks.map(commands, given => code_of(given)))
+    expect (codes[0], codes[2]) is (0, 2 | 3) | (2 | 3, 0) | (3, 3) and codes[1] is 0 | 1 | 3
+    if (codes[0], codes[2]) is (3, 3) { expect code_of(command) == 0 }  // Neither got the lock.
+    expect hand_work_recorded() == 1
+    expect_to_recover(true)
   })
 }

@@ -34,6 +34,8 @@ pub port Pressroom {
   finish(step: Str) -> Outcome
   is_live(step: Str) -> Bool
   settle(step: Str, may_finish: Bool) -> Bool
+  may_work_by_hand(step: Str) -> Bool
+  work_by_hand(step: Str)
 }
 
 // The same dependencies as in helpers.courier_plan.
@@ -95,6 +97,26 @@ pub Room is Pressroom {
     if @quirks.get(attempt.command) is some(:wont_stop) { return false }
     if may_finish { _ = @finish(step) } else { _ = @live.swap_remove(step) }
     true
+  }
+
+  // Whether undoing a step that's in effect, or doing one that isn't, would do no harm.
+  fn may_work_by_hand(self, step: Str) -> Bool {
+    if @live.has(step) { return false }
+    if @in_effect.has(step) {
+      others = @in_effect.keys() + @live.keys()
+      return not @irreversible.has(step) and not others.any(other => @rests_on[other].has(step))
+    }
+
+    @rests_on[step].all(
+      need => @in_effect.has(need) and not @live.has(need) and not @wrong.has(need)
+    )
+  }
+
+  fn work_by_hand(edit self, step: Str) {
+    if @in_effect.add(step) { return }
+    _ = @in_effect.swap_remove(step)
+    _ = @wrong.swap_remove(step)
+    @approved = @approved.filter(other => other != step and not @rests_on[other].has(step))
   }
 }
 
