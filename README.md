@@ -2,7 +2,8 @@
 
 Runs a newspaper edition's production steps on Linux. After a crash it settles what's still running,
 probes what's uncertain, and lets the editor finish the edition or undo it. It can also hold a step
-for the editor's approval, and redo just the steps that a late correction touches.
+for the editor's approval, redo just the steps that a late correction touches, and record a step
+that the desk did or undid by hand.
 
 Build it with `stet build`, which writes `tmp/main`, and put that on your PATH as `edition`.
 
@@ -36,6 +37,15 @@ And one that needs a ruling:
     edition correct proofs place-ads --by Ann --why "The ad left out the sale"
     edition approve proofs release-plates --by Ann
     edition continue proofs                           # releases the plates
+
+## Rehearse work by hand
+
+    edition sample rush
+    touch rush/fail-bill-advertisers
+    edition run rush                                  # the billing fails
+    echo "charge Hartley's Hardware 400" >> rush/billing
+    edition by-hand rush bill-advertisers done --by Ann --why "I entered the charge"
+    edition continue rush                             # goes on, and doesn't charge again
 
 `edition --help` lists the commands, and the top of `desk.sh` has more ways to cause trouble.
 
@@ -103,6 +113,19 @@ Any account that can read the journal and list `output/` gets the same `status` 
 - A second `correct` redoes only what's done when it's recorded. `continue` runs what a failed first
   one had already undone, so give that afterward, even if the second exits with 0.
 
+## Work by hand
+
+- `by-hand` takes your word, and runs no command or probe. `done` says that you did a step that was
+  known not to be done, and `not-done` that you undid one that was done. The step is then like any
+  other in that state, and the edition is still being finished or unwound, as it was before.
+- Record steps in the order that the runner would take them. `done` is refused until all that the
+  step rests on is done and unmarked. `not-done` is refused while anything that rests on the step
+  may be in effect, and always for an irreversible step.
+- A step that's in doubt or needs a ruling is refused too, so use `rule` on it. If you redid a
+  marked step yourself, record `not-done` and then `done`.
+- **Work that isn't recorded may be repeated.** After a refusal or a crash, see that `history` shows
+  it before you `continue` or `unwind`.
+
 ## After a crash
 
 - A command that outlived its runner may finish, unless you give `--stop`. **So a plain `unwind`
@@ -129,6 +152,8 @@ Proved, for any plan, of the rules that the runner consults:
 - A step may begin exactly when it's known not to be done, all that it depends on is done and isn't
   waiting to be corrected, and it has any approval that it needs. It may be undone exactly when it's
   done, is reversible, and all that depends on it is known not to be.
+- A step can be recorded as done by hand exactly when it could begin, approval aside, and as undone
+  by hand exactly when it could be undone. An undo by hand counts as an undo in all that follows.
 - An approval is taken exactly when the step needs one and could otherwise begin. It stands only
   while all that the step rests on, however indirectly, is done. It ends when an undo begins on any
   of that or on the step, and at no other time.
@@ -138,8 +163,8 @@ Proved, for any plan, of the rules that the runner consults:
 - Once an irreversible step may be in effect, neither it nor anything that it rests on, however
   indirectly, can be undone. Amending the plan can't change dependencies, what's irreversible or
   what needs approval.
-- A step becomes known only by its command's success, a probe's answer or a ruling. After a probe
-  that can't tell, only a ruling moves it on.
+- A step becomes known only by its command's success, a probe's answer, a ruling or a record of work
+  by hand. After a probe that can't tell, only a ruling moves it on.
 - A command that fails, times out or leaves processes behind never counts as a success or an answer.
 
 Proved of the journal:
@@ -151,8 +176,12 @@ Proved of the journal:
   most.
 - What a runner has written reads back as the state that the runner had. Half a line after it can't
   turn that into another state. This takes it that the file holds what was written to it.
-- The only ruling, approval or correction that's recorded is the one on the command line. After an
-  `unwind`, `continue` records nothing without `--redo`.
+- The only ruling, approval, correction or work by hand that's recorded is the one on the command
+  line. After an `unwind`, `continue` records nothing without `--redo`.
+- `by-hand` runs nothing and stops nothing. It writes no entry but its own, has flushed that if it
+  succeeds, and writes none if it refuses. That entry doesn't change the edition's direction.
+- Once the journal says that a step was done by hand, no later entry begins its do until one has
+  begun to undo it, or says that it was undone by hand. The same holds the other way around.
 - A correction's entry marks just the steps that it names, and isn't taken during an unwind.
   `correct` begins no command for a step that it doesn't cover, and only probes until that entry is
   on disk. `approve` runs nothing and stops nothing.
@@ -185,8 +214,9 @@ sees it, even when it's denied other files (on a simulated disk); picking the ne
 unwind only undoes, `continue` undoes only what a correction covers, and `correct` redoes just what
 was done; that `correct` settles only covered steps, and its exit code; passing each ticket to
 `/bin/sh` once; time limits; finding and stopping processes, with their marks or without; that all
-output is kept; reading a probe's last line; what the previews and the displays show. Recovery as a
-whole is tested by simulated kills, power cuts and disk errors, and by killing the real program
-after and inside journal entries. Both try each such point on a fixed plan, and some of them on
-drawn plans, which may have several irreversible steps. Corrections get the same, but only the
-simulation draws plans for them. That a probe or a ruling tells the truth is up to you.
+output is kept; reading a probe's last line; what the previews and the displays show, such as
+how `history` words work by hand. Recovery as a whole is tested by simulated kills, power cuts and
+disk errors, and by killing the real program after and inside journal entries. Both try each such
+point on a fixed plan, and some of them on drawn plans, which may have several irreversible steps.
+Corrections and work by hand get the same, but only the simulation draws plans for them. That a
+probe, a ruling or a record of work by hand tells the truth is up to you.

@@ -192,6 +192,11 @@ pub fn by_hand(desk: Desk, work: ByHand) -> u8 {
   // It runs nothing, not even a probe, and stops nothing.
   claim never uses shell.Shell
 
+  // All that it writes is the editor's word, which is on disk if it succeeds.
+  claim before journal.Pen.write(_, entry, _) { entry.event == :by_hand(work) }
+  claim if succeeds { journal.Pen.write returned _ }
+  claim if fails Refusal(_) { journal.Pen.write never called }
+
   var log = open_unchanged(desk)
   at = position_of(log.edition.board.plan, work.step)
   if not log.edition.board.allows(at, :by_hand(work.state)) {

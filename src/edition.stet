@@ -1,6 +1,6 @@
 // An edition's state, as its journal's entries add up to it.
 import ./board { Board, Move, Work }
-import ./entries { Damage, Direction, Entry, Event, Mark }
+import ./entries { ByHand, Damage, Direction, Entry, Event, Mark }
 import ./folders { FolderId }
 import ./plan { Plan, Step }
 
@@ -255,4 +255,39 @@ pub fn Edition.apply(edit self, entry: Entry) {
   }
 
   @entry_count += 1
+}
+
+// Whether the event does a step (or undoes it, for `not_done`), by a command or by hand.
+spec fn works_toward(event: Event, name: Text, is_done: Bool) -> Bool {
+  if is_done {
+    move_in(event, name) is some(:begin(:do) | :by_hand(:done))
+  } else {
+    move_in(event, name) is some(:begin(:undo) | :by_hand(:not_done))
+  }
+}
+
+// Once work by hand is in the journal, its step stays as the editor left it, and no entry repeats
+// that work, until one begins to reverse it. That holds however many runners wrote the entries.
+pub proof fn work_by_hand_is_never_repeated(journal: [Entry], recorded: Size, work: ByHand) {
+  spec is_done = work.state is :done
+
+  require state_of(journal) is not none
+  require recorded < journal.size and journal[recorded].event == :by_hand(work)
+  require every later in recorded + 1..journal.size {
+    not works_toward(journal[later].event, work.step, not is_done)
+  }
+
+  claim every later in recorded + 1..journal.size {
+    not works_toward(journal[later].event, work.step, is_done)
+  }
+
+  claim state_of(journal) is some(edition)
+    and edition.board.plan.position_of(work.step) is some(at)
+    and edition.board.states[at] == if is_done { board.State.done } else { board.State.not_done }
+
+  decreases journal.size
+
+  if recorded < journal.size - 1 {
+    work_by_hand_is_never_repeated(journal[..journal.size - 1], recorded, work)
+  }
 }

@@ -70,6 +70,16 @@ claim before journal.Journal.record(_, event) {
   }
 }
 
+// And so is the only work by hand, so the runner's own work is never put down to the editor.
+claim before journal.Journal.record(_, event) {
+  if event is :by_hand(work) {
+    any cli.read<Options>(_, _, _, _, _) returned options {
+      options.command is :by_hand(_, step, state, how)
+        and work == entries.ByHand { step, state, editor: how.by, reason: how.why }
+    }
+  }
+}
+
 // Leave to turn an unwind around only comes from --redo.
 claim before commands.resume(_, _, is_redo) {
   any cli.read<Options>(_, _, _, _, _) returned options {
