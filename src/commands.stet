@@ -195,7 +195,7 @@ pub fn by_hand(desk: Desk, work: ByHand) -> u8 {
   // All that it writes is the editor's word, which is on disk if it succeeds.
   claim before journal.Pen.write(_, entry, _) { entry.event == :by_hand(work) }
   claim if succeeds { journal.Pen.write returned _ }
-  claim if fails Refusal(_) { journal.Pen.write never called }
+  claim if fails Refusal(_) or fails journal.Unavailable(_) { journal.Pen.write never called }
 
   var log = open_unchanged(desk)
   at = position_of(log.edition.board.plan, work.step)
