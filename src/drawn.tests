@@ -125,15 +125,23 @@ data Turn {
   rules: Bool,
 }
 
-fn take_turn(arguments: Str, turn: Turn) {
+fn run_into_trouble(arguments: Str, turn: Turn) {
   cause(turn.faults)
   if turn.is_blind {
     for step in Pressroom.rests_on.keys() { Pressroom.quirks["probe {step}"] = :fails_early }
   }
 
   crash_during(arguments, turn.ticks, turn.crash)
+}
+
+fn look_it_over(turn: Turn) {
   if turn.previews { expect code_of("preview night") == 0 }
   if turn.rules { _ = give_rulings() }
+}
+
+fn take_turn(arguments: Str, turn: Turn) {
+  run_into_trouble(arguments, turn)
+  look_it_over(turn)
 }
 
 type Recoveries = List<(Recovery, Turn)> where it.size <= 4
@@ -268,9 +276,13 @@ type Acts = List<(Act, Turn)> where it.size <= 4
 fn act_out(act: Act, turn: Turn) {
   match act {
     :recover(recovery) => take_turn(recovery.arguments, turn)
-    :correct(named, stops) => correct(to_correct(named), command => {
-      take_turn(if stops { "{command} --stop" } else { command }, turn)
-    })
+    :correct(named, stops) => {
+      correct(to_correct(named), command => {
+        run_into_trouble(if stops { "{command} --stop" } else { command }, turn)
+      })
+
+      look_it_over(turn)  // A preview's probes aren't the correction's.
+    }
   }
 }
 
@@ -288,6 +300,25 @@ test "approvals and corrections hold on any plan, through any crashes and failur
       act_out(act, turn)
     }
 
+    expect_to_recover_with_approvals(each(true, false))
+  })
+}
+
+test "a preview after an interrupted correction may probe what that didn't cover" with scenarios {
+  at_proof_desk(List.filled(5, Sketch { needs: 0, is_irreversible: false }), 0, () => {
+    turn = Turn {
+      faults: [],
+      is_blind: false,
+      ticks: 1,
+      crash: :kill,
+      previews: false,
+      rules: false,
+    }
+
+    take_turn("run night", turn)
+    act_out(:recover(:finish), Turn { ..turn, ticks: 2, crash: :interrupt })
+    act_out(:recover(:unwind_singly), Turn { ..turn, crash: :power_cut })
+    act_out(:correct(0, false), Turn { ..turn, crash: :interrupt, previews: true })
     expect_to_recover_with_approvals(each(true, false))
   })
 }
