@@ -142,24 +142,29 @@ Any account that can read the journal and list `output/` gets the same `status` 
   one by a mark in its resource limits, or by the lock on its output file. It's missed only if it
   has lost both, as `sudo` with its output redirected may (that hasn't been tried).
   - The mark is lost if both `ulimit -f` and `ulimit -d` are set, by the operator or the step.
+    A step that runs another edition does that to the inner edition's commands.
   - The lock is lost if the output file is removed. It's also lost if the process has closed both
     its output and file 100, and its tracker (stet-exec) has been killed or has given up on it.
     Killing its `tee` counts as closing its output.
 
 ## What's proved, and what's tested
 
+The proofs say what may be done and recorded. That a command then does all that you asked is only
+tested: for example, that `unwind` and `approve` record your decision, and that `by-hand` refuses no
+more than these rules do. REVIEWS.md has the known bugs.
+
 Proved, for any plan, of the rules that the runner consults:
 - A step may begin exactly when it's known not to be done, all that it depends on is done and isn't
   waiting to be corrected, and it has any approval that it needs. It may be undone exactly when it's
   done, is reversible, and all that depends on it is known not to be.
 - A step can be recorded as done by hand exactly when it could begin, approval aside, and as undone
-  by hand exactly when it could be undone. An undo by hand counts as an undo in all that follows.
+  by hand exactly when it could be undone. Like any undo, that ends approvals and its mark.
 - An approval is taken exactly when the step needs one and could otherwise begin. It stands only
   while all that the step rests on, however indirectly, is done. It ends when an undo begins on any
   of that or on the step, and at no other time.
-- Steps can be marked exactly when they're all done, and each covered step is either known not to be
-  done, or done and reversible. A mark lasts until its step is known not to be done. Until then,
-  nothing that rests on it, however indirectly, may begin or be approved.
+- Steps can be marked for correction exactly when they're all done and reversible, and each step
+  that rests on them is too, or is known not to be done. A mark lasts until its step is known not to
+  be done. Until then, nothing that rests on it, however indirectly, may be run or approved.
 - Once an irreversible step may be in effect, neither it nor anything that it rests on, however
   indirectly, can be undone. Amending the plan can't change dependencies, what's irreversible or
   what needs approval.
@@ -168,55 +173,67 @@ Proved, for any plan, of the rules that the runner consults:
 - A command that fails, times out or leaves processes behind never counts as a success or an answer.
 
 Proved of the journal:
-- A command only starts on a ticket, which is only given once the rules have allowed the move and
-  its entry has been written and flushed. The ticket, the entry and the move are for the same step
-  and the same do, undo or probe, and the ticket has the plan's command and limit for it. The one
-  ticket without an entry is for a preview's probe. A preview records nothing.
+- A step's do, undo or probe starts only once the rules have allowed it and its own entry has been
+  written and flushed. The one exception is a preview's probe, since a preview records nothing.
 - Reading gives just the entries that the lines hold, in order, and leaves out one last line at
   most.
 - What a runner has written reads back as the state that the runner had. Half a line after it can't
   turn that into another state. This takes it that the file holds what was written to it.
 - The only ruling, approval, correction or work by hand that's recorded is the one on the command
-  line. After an `unwind`, `continue` records nothing without `--redo`.
+  line. While the journal says that the edition is being unwound, `continue` records nothing without
+  `--redo`.
 - `by-hand` runs nothing and stops nothing. It writes no entry but its own, has flushed that if it
   succeeds, and writes none if it refuses. That entry doesn't change the edition's direction.
 - Once the journal says that a step was done by hand, no later entry begins its do until one has
   begun to undo it, or says that it was undone by hand. The same holds the other way around.
 - A correction's entry marks just the steps that it names, and isn't taken during an unwind.
-  `correct` begins no command for a step that it doesn't cover, and only probes until that entry is
-  on disk. `approve` runs nothing and stops nothing.
+  `correct` begins no command for a step that it doesn't cover, and no do or undo until that entry
+  is on disk. It may stop a command that outlived its runner before then, even if it then refuses.
+- `approve` runs nothing and stops nothing.
 - `status` and `history` only read files. They change none, and take no lock.
 
 Proved of processes:
-- Once a command has begun, nothing else begins for its step until its end is recorded. That takes a
-  report on that attempt, and the outcome that's recorded is the report's.
-- An attempt is only reported ended if it exited with 0 and its tracker had nothing left to kill, or
-  if the latest search found its output unlocked or missing, and no process with its mark. A search
-  that fails doesn't count, and a survivor that's found gone is never taken for a success.
+- Once a command has begun, the runner begins nothing else for its step until it has recorded how
+  that command ended.
+- A command only counts as ended if it exited with 0 and left nothing to kill, or if the latest
+  search found it gone: no lock on its output file, and no process with its mark (see "After a
+  crash"). A search that fails doesn't count. A command that outlived its runner is never taken for
+  a success just because it has gone.
 - Recovery only signals a command if the device, inode and creation time that were recorded for its
   folder are this folder's. That they tell a copy from a renamed folder is only tested, as is what
   happens with an older version's journal, which doesn't have them.
-- A probe that couldn't be started is never recorded as one that can't tell.
+- If the system couldn't start a probe's shell, that's never recorded as a probe that can't tell.
+  A probe whose own script is missing is recorded so, and needs a ruling.
 - A probe's answer is only believed once the process that writes its output file has exited with 0.
-- A preview doesn't probe a step until such a search has found its last attempt gone, and no probe
+  That the answer is then read from that same file isn't proved. **If another edition takes the
+  folder's name during a probe, its answer may be recorded instead.**
+- A preview doesn't probe a step until its last command has ended or been found gone, and no probe
   begins while an earlier preview's probe of that step still has its lock.
 
 These proofs stop at the operating system. That the tracker, the lock and the mark between them show
 every live process, and that what has gone is in fact reported so, is only tested. "After a crash"
 has the case in which a process is missed.
 
-Checked on every call: that an end is for the very attempt that its step is busy with, and that
-nothing is written to the journal after a write has failed.
+Checked on every call: that an end is recorded for the very command that its step is busy with, and
+that nothing is written to the journal after a write has failed.
 
-Only tested: reading the plan and the command line; that a half-written entry is dropped and not
-refused; that damage is noticed, and can't lose a decision; the runner's lock, and that `status`
-sees it, even when it's denied other files (on a simulated disk); picking the next work, so that an
-unwind only undoes, `continue` undoes only what a correction covers, and `correct` redoes just what
-was done; that `correct` settles only covered steps, and its exit code; passing each ticket to
-`/bin/sh` once; time limits; finding and stopping processes, with their marks or without; that all
-output is kept; reading a probe's last line; what the previews and the displays show, such as
-how `history` words work by hand. Recovery as a whole is tested by simulated kills, power cuts and
-disk errors, and by killing the real program after and inside journal entries. Both try each such
-point on a fixed plan, and some of them on drawn plans, which may have several irreversible steps.
-Corrections and work by hand get the same, but only the simulation draws plans for them. That a
-probe, a ruling or a record of work by hand tells the truth is up to you.
+Only tested:
+- Reading the plan, the command line and a probe's last line.
+- That a half-written entry is dropped and not refused, and that damage is noticed. The loss of a
+  decision can go unnoticed if the command that recorded it crashed before it left its receipt.
+- The runner's lock, and that `status` sees it, even when it's denied other files (on a simulated
+  disk).
+- Picking the next work, so that an unwind only undoes, `continue` undoes only what a correction
+  covers, and `correct` redoes just what was done. That `correct` settles only covered steps, and
+  its exit code.
+- That `/bin/sh` gets the plan's command, once. Time limits, and finding and stopping processes,
+  with their marks or without.
+- That output is kept. A script that prints through a background process, as after
+  `exec > >(tee log)`, can lose its last lines.
+- What the previews and the displays show, such as how `history` words work by hand.
+
+Recovery as a whole is tested by simulated kills, power cuts and disk errors, and by killing the
+real program after and inside journal entries. Both try each such point on a fixed plan, and some of
+them on drawn plans, which may have several irreversible steps. Corrections and work by hand get the
+same, but only the simulation draws plans for them. That a probe, a ruling or a record of work by
+hand tells the truth is up to you.
