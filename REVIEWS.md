@@ -105,3 +105,121 @@ I tried each of these, and each could hurt.
   or suspend themselves.
 - A chain of 3,000 steps: `run` and `unwind` took 10 s each, `correct` 21 s and `by-hand` 0.1 s.
   400 steps at once under `ulimit -n 1024` stopped with 4, and `continue` finished with no repeat.
+
+## 2027-01-06, a second review, at 0a2b88c
+
+Four more bugs, each seen in the built program. None is fixed, and none made it repeat a step.
+
+### Bugs, worst first
+
+**1. A step that searches its folder, or gathers the logs, reads its own output without end, and
+writes gigabytes.** Keep the short limit when you try this.
+
+    mkdir night
+    cat > night/plan <<'END'
+    edition: Courier
+    limit: 1s
+    step: pages
+      do: seq -f 'warning: line %g is overset' 20000
+      undo: true
+      probe: echo not-done
+    step: report
+      after: pages
+      do: grep -h warning .edition/output/*.log
+      undo: true
+      probe: echo not-done
+    END
+    edition run night; ls -lh night/.edition/output; rm -r night
+
+- Right: the step ends at once, with about 600 KB of output, as that command does at a prompt. The
+  plan doesn't send its output anywhere. Even `grep warning *.log > report.log` ends, since grep
+  then sees that it's reading its own output.
+- Seen: it runs until its time limit and fails, and its log grows by hundreds of megabytes a second.
+  At that rate, the default limit of 10m is enough to fill the disk that the journal is on.
+- The step needn't name `.edition`. `do: grep -rn TK .`, with 1,000 matching lines in
+  `web/front.txt`, wrote over 800 MB in 1 s, in 10 runs of 10. With 200 lines it did so in 3 of 10.
+  That form depends on the order in which the disk lists the folder: with `pages/`, it ended well.
+
+**2. Once the runner has died, what a `do` leaves in the background isn't stopped, and the recovery
+waits out the whole time limit for it.**
+
+    mkdir night
+    cat > night/plan <<'END'
+    edition: Courier
+    limit: 2m
+    step: send
+      do: eval "$(ssh-agent)"; sleep 2; touch sent
+      undo: rm sent
+      probe: if test -e sent; then echo done; else echo not-done; fi
+    END
+    edition run night & sleep 1; kill -9 $!
+    time edition continue night
+
+- Right: a second or two. The command has ended by then, and README.md and NOTES.md both say that
+  what it leaves in the background is stopped. With no crash, the whole run takes 2 s.
+- Seen: 119 s, which would be ten minutes at the default limit. `--stop` would avoid the wait, but
+  it also cuts off every other surviving command.
+- The leftover also goes on working. With `do: (sleep 3; echo charge >> ledger) & sleep 1; exit 1`,
+  there's no charge while the runner lives, and there is one if it's killed.
+
+**3. With no runner watching, a command that's out of time is killed with no SIGTERM, so it can't
+clean up.**
+
+    mkdir night
+    cat > night/plan <<'END'
+    edition: Courier
+    limit: 2s
+    step: fill
+      do: trap 'rm half; exit 1' TERM; touch half; sleep 60; mv half whole
+      undo: rm whole
+      probe: if test -e whole; then echo done; elif ! test -e half; then echo not-done; fi
+    END
+    edition run night & sleep 1; kill -9 $!
+    sleep 7; ls night; edition unwind night
+
+- Right: `half` is removed and the edition unwinds, as when the runner lives. NOTES.md says "A command
+  that's stopped gets SIGTERM, and SIGKILL 3 s later". README.md only adds that it may get more time.
+- Seen: the trap never runs, `half` stays, and the step needs a ruling. Nothing tells the editor that
+  it ran out of time: `status` says "do wasn't seen to end".
+
+**4. `status` can report a crash when a run has just finished well.**
+
+    mkdir night
+    step() { printf 'step: %s\ndo: %s\nundo: true\nprobe: echo not-done\n' "$1" "$2"; }
+    { echo 'edition: Courier'; for n in $(seq 1500); do step p$n true; done
+      step last 'sleep 1'; } > night/plan
+    edition run night -j 4 > /dev/null & sleep 1
+    while edition status night > seen; grep -q 'A runner is at work' seen; do :; done
+    tail -n 3 seen
+
+- Right: "A runner is at work" until "The edition is finished", since nothing went wrong.
+- Seen, in 3 runs of 10: `last` is "IN DOUBT", and "No runner is at work. You can `preview` the
+  recovery". The next `status` is right. It takes a large plan to be likely: 100 runs of the sample
+  never showed it.
+
+### Gaps, for the owner to decide
+I tried each of these, and the first review doesn't list them.
+- **`correct --stop` cuts off work for a correction that it then refuses** (README.md names this).
+  With the sample's plates already out and `call-trucks` surviving a crash, it stopped that call, and
+  then said that it was too late to correct `place-ads`. The journal showed that from the start.
+- A mistaken `by-hand release-plates done` can't be taken back. `by-hand` and `rule` both refuse
+  `not-done`, so the runner will never release those plates, or undo what they rest on.
+- A probe's standard error counts toward its answer, which README.md doesn't say. One that printed
+  `not-done`, and then logged `done` to standard error, had its failed step recorded as done.
+- A probe that's mended by `amend` isn't asked again, so its step still needs a ruling.
+- `.edition/lock` has mode 600 even under `umask 002`, where the journal has 664. That looks as if it
+  shuts a colleague out of `approve` and `rule` in a shared folder. I saw only the modes, since I
+  couldn't use a second account.
+
+### What else I tried, and found right
+- 5,400 previews on 150 drawn plans, after failures, blind probes, approvals, corrections and crashes.
+  Each matched what `continue`, `unwind` or `correct` then ran, undid or refused on a copy.
+- 256 commands that outlived their runner: `preview` took 3 s and `unwind --stop` 7 s, or 15 s if they
+  ignored SIGTERM. Waiting for 200 didn't hold up another branch.
+- `--stop` on a script that keeps forking, after process IDs had wrapped, and on a process with an odd
+  name. Time limits on children that clean up, ignore SIGTERM or have their own process group.
+- `status` on 3,500 copies of the running sample, made by `cp -a` and `tar`. None was damaged.
+- Limits up to the largest allowed, a 200 KB command, plans with CRLF, odd Unicode or Latin-1 (which
+  is refused), odd folder names, time zones, and mistaken options.
+- A runner with its three streams closed, with SIGCHLD ignored, or with its program replaced mid-run.
+  Steps that run `kill 0`, print 50 MB, or run `chmod -R`, `chown -R`, `cp -al` or `tar` on the folder.
