@@ -1,10 +1,7 @@
 # Notes
 
 ## Open questions
-- Should `by-hand` take my word even where that would break rule 2, 3 or 11? It doesn't, since those
-  outrank it. It refuses `done` while something that the step rests on isn't done or is being
-  corrected. It refuses `not-done` for an irreversible step, or while something that rests on the
-  step may be in effect. Work that it refuses isn't recorded, so the runner may repeat it.
+None.
 
 ## Rules that must always hold
 1. No step is run again, or undone, on a guess. Only a clean exit, a probe's answer, my recorded
@@ -39,6 +36,7 @@
   doesn't ask for it then.
 - `approve`, `correct` and `by-hand` need the lock, so mid-run they exit with 3. `approve` and
   `by-hand` don't probe, so they refuse a step that's in doubt or needs a ruling.
+- Rules 2, 3 and 11 outrank my word, so `by-hand` refuses work that would break them.
 - An undo by hand ends approvals and the step's mark, as the runner's would. A step can be recorded
   as done by hand without the approval that the runner would need to begin it.
 - `correct` settles and probes before it refuses, unless a step is unknown. It leaves an uncovered
