@@ -59,3 +59,23 @@ crash_during() {
   kill -KILL $runner
   wait $runner 2> /dev/null || true
 }
+
+# plan_for FOLDER: makes an edition whose plan is the input.
+plan_for() {
+  mkdir "$1"
+  cat > "$1/plan"
+}
+
+expect_exactly() {
+  printf '%s\n' "$2" | cmp -s - "$1" || fail "expected '$2' in $1, but got: $(cat "$1")"
+}
+
+# expect_preview FOLDER TABLE
+expect_preview() {
+  expect_exit 0 preview "$1"
+  expect_exactly out "No step needed a probe.
+
+$2
+
+This is a preview. Nothing was stopped or recorded."
+}
