@@ -79,3 +79,18 @@ $2
 
 This is a preview. Nothing was stopped or recorded."
 }
+
+# aside FUNCTION WORD...: calls it in the background, in a new folder that's named for the call.
+aside() {
+  name=$(echo "$*" | tr ' ' -)
+  mkdir "$name"
+  (cd "$name"; "$@") &
+  asides="${asides:-} $!:$name"
+}
+
+expect_asides_passed() {
+  failed=
+  for case in $asides; do wait "${case%:*}" || failed="$failed ${case#*:}"; done
+  asides=
+  [ -z "$failed" ] || fail "failed:$failed"
+}
