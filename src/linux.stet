@@ -177,18 +177,40 @@ fn finish_relay(relay: exec.ChildId?, patience: Duration) -> Bool {
   tasks.limit_waits(patience, () => exec.wait_for_end(child)) is :exited(0)
 }
 
+// Waits for a command's tree to empty, and stops it if it's out of time or this task is canceled.
+fn wait_for_tree(child: exec.Child, limit: Duration) -> exec.RunResult {
+  claim if result.complete { Exec.killed_leftovers returned false }
+  claim if result.status is :exited(0) and result.complete { Exec.wait returned :exited(0) }
+
+  Exec.defer_reaping(child, true)
+  status: exec.ExitStatus = match tasks.limit_waits(limit, () => Exec.wait(child)) {
+    :exited(code) => :exited(code)
+    :killed(signal) => :killed(signal)
+    :stopped(_) => :needs_terminal  // With reaping deferred, no other pause is reported.
+    else => if tasks.is_canceled() { :canceled } else { :timed_out }
+  }
+
+  if status is :exited(_) | :killed(_) {
+    return exec.RunResult { status, complete: not Exec.killed_leftovers(child) }
+  }
+
+  _ = exec.stop(child, :term, grace)
+  exec.RunResult { status }
+}
+
 // The output file is locked, and the command's tree is handed that lock as a spare file. So the
 // file stays locked for as long as the tree lasts, even if this program doesn't. Many programs
 // close their spare files, but the relay has the lock too, for as long as any of them can print.
 fn run_in_tree(desk: Desk, attempt: Attempt) -> Ran {
-  claim before exec.run(_, start, timeout, _, _, _) {
+  claim before exec.start(_, start) {
     io.File.lock returned _
       and start.group is :tree(_)
-      and timeout == attempt.limit
       and any processes.limits_that_mark(mark) returned limits {
         mark == attempt.mark and limits == start.limits
       }
   }
+
+  claim before wait_for_tree(_, limit) { limit == attempt.limit }
 
   output = open_output(desk.output_file(attempt))
   lock = match Exec.from_file_at_end(output.handle) {
@@ -204,18 +226,18 @@ fn run_in_tree(desk: Desk, attempt: Attempt) -> Ran {
   }
 
   pipe = (Exec.stream(relay, :input) else panic("its input is a pipe")).into_owner()
-  run = exec.run(
-    exec.any_program("/bin/sh", ["-c", "--", attempt.command]),
-    exec.Start {
-      ..start_options(desk, attempt),
-      output: :conn(pipe.id()),
-      extra_fds: [lock.id()],
-      first_extra_fd: lock_fd,
-    },
-    timeout: attempt.limit,
-    stop: exec.StopOptions { grace },
-  ) catch e {
-    e.result
+  started = exec.start(exec.any_program("/bin/sh", ["-c", "--", attempt.command]), exec.Start {
+    ..start_options(desk, attempt),
+    output: :conn(pipe.id()),
+    extra_fds: [lock.id()],
+    first_extra_fd: lock_fd,
+  })
+
+  _ = (take lock, take pipe)  // The command has its own copies.
+  run = match started {
+    :started(child) => wait_for_tree(child, attempt.limit)
+    :not_runnable => exec.RunResult { status: :not_runnable }
+    :failed(reason) => exec.RunResult { status: :failed(reason) }
   }
 
   Ran { run, relay }
