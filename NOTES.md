@@ -27,6 +27,7 @@ None.
 13. Once I've recorded doing or undoing a step by hand, the runner doesn't repeat that piece of
     work, whatever crashes.
 14. History always tells what I did by hand from what the runner did.
+15. A probe's answer comes only from what that very probe printed on its standard output.
 
 ## Other rules
 - A step that fails, or needs a ruling or an approval, holds only its own branch. Its do and its

@@ -86,8 +86,9 @@ An edition is a folder with a file named `plan`, which `edition check FOLDER` re
   pipe to a `tee` process, which writes the file. Killing that with SIGKILL breaks the pipe.
 - A `do` or an `undo` that exits with 0 is believed, so it should `sync` work that has to outlast a
   power cut. After any other end, the step is probed.
-- A probe must change nothing. It answers by exiting with 0 after a last line of `done` or
-  `not-done`. Anything else means that it can't tell, which is the right answer for half-done work.
+- A probe must change nothing. It answers by exiting with 0, with `done` or `not-done` as the last
+  line of its standard output. Anything else means that it can't tell, which is the right answer for
+  half-done work. Its standard error is kept in the same file, and the two may be out of order there.
 - In an answer or a ruling, `done` means that the step is in effect. So after an undo that worked,
   it's `not-done`.
 

@@ -3,7 +3,9 @@ import exec
 import file_details
 import io
 import net
+import system
 import tasks
+import ./answers { Heard }
 import ./desk { Desk }
 import ./edition { Attempt }
 import ./endings
@@ -15,23 +17,30 @@ import ./shell { Ending, Report, Shell }
 // How long a command has to clean up, between SIGTERM and SIGKILL.
 pub const grace = 3s
 
-// Enough of a probe's output to hold its answer, or its reason for having none.
-const tail_bytes = 4096
-
 const poll_interval = 100ms
 
 // Where a command finds the lock on its output file. It's above those that shell scripts use.
 const lock_fd = 100
 
-// Copies its input to its output until the input ends. The command would die of SIGPIPE without it,
-// so it ignores signals, and it's tee because cat would give up on a full disk.
-const relay_script = `trap '' HUP INT QUIT TERM XFSZ; PATH=/usr/bin:/bin:$PATH; exec tee /dev/null`
+// Copies its input to its output and its error stream, until the input ends. The command would die
+// of SIGPIPE without it, so it ignores signals, and tee goes on while it can write to either.
+const relay_script = """
+  trap '' HUP INT QUIT PIPE TERM XFSZ
+  PATH=/usr/bin:/bin:$PATH
+  exec tee /proc/self/fd/3 3>&2 2> /dev/null
+  """
 
 // How long the relay is waited for, once its command has ended.
 const relay_patience = 3s
 
-// How a command ended, and the process that relays its output, which may not have finished.
-data Ran { run: exec.RunResult, relay: exec.ChildId? }
+// A second relay, which a probe's standard output goes through first. It sends a copy down `pipe`.
+data Tap { relay: exec.ChildId, pipe: net.Conn, heard: Heard }
+
+// A command, and the processes that relay its output.
+data Started { command: exec.StartResult, relay: exec.ChildId? = none, tap: Tap? = none }
+
+// How a command ended. Its relays may not have finished.
+data Ran { run: exec.RunResult, relay: exec.ChildId?, tap: Tap? }
 
 // The latest search was for this attempt's processes, and found none.
 spec fn was_found_gone(attempt: Attempt) -> Bool {
@@ -79,12 +88,24 @@ pub Linux is Shell {
       any run_in_tree(_, _) returned ran { ran.run == run }
     }
 
+    // An answer is the last line that was heard on this run's own tap.
+    claim before endings.ending_of(_, _, answer) {
+      answer.is_empty() or any Heard.last_line(_) returned line { answer == line }
+    }
+
+    claim before Heard.last_line(heard) {
+      any finish_tap(_, _) returned whole { whole == heard }
+    }
+
+    claim before finish_tap(tap, _) {
+      any run_in_tree(_, _) returned ran { ran.tap?.relay == tap?.relay }
+    }
+
     // A probe's answer is only believed if all that it printed has reached the file.
     claim if result is :ok(:ended(ending)) and ending.outcome is :found_done | :found_not_done {
       finish_relay returned true
     }
 
-    claim before last_line(_) { finish_relay returned _ }
     claim before finish_relay(relay, _) {
       any run_in_tree(_, _) returned ran { ran.relay == relay }
     }
@@ -120,7 +141,6 @@ fn start_options(desk: Desk, attempt: Attempt) -> exec.Start {
   // that it can finish. The tree still kills it one time limit later, if nobody has settled it.
   outlives_runner = attempt.work is not :probe
   exec.Start {
-    error: :same_as_output,
     folder: desk.folder,
     env: [exec.Variable { name: "EDITION_STEP", value: attempt.step }],
     limits: processes.limits_that_mark(attempt.mark),
@@ -128,17 +148,6 @@ fn start_options(desk: Desk, attempt: Attempt) -> exec.Start {
     group: :tree(0s),
     ends_group: :after(if outlives_runner { attempt.limit } else { grace }),
     parent_death_signal: if outlives_runner { :cont } else { none },
-  }
-}
-
-fn last_line(file: io.File) -> List<u8> {
-  size = file.size()
-  start = max(size - tail_bytes, 0)
-  tail = file.read_exact(start, size - start) else fail file.error(:changed)
-  match tail.trim_end().cut_last('\n') {
-    (_, some(line)) => copy line.trim()
-    // With no line break in sight, a tail may be only the end of a longer line.
-    (line, none) => if start == 0 { copy line.trim() } else { [] }
   }
 }
 
@@ -151,19 +160,31 @@ fn open_output(path: Path) -> io.File {
   }
 
   output.lock(0s)
-  file.resize(0)  // An earlier preview's answer mustn't be taken for this one's.
+  file.resize(0)  // It may have an earlier preview's output.
   output
 }
 
 // A command prints to a pipe, since opening /dev/stderr would empty a file. The relay at the other
 // end has no mark, and is outside the command's tree and this program's session. So whatever stops
 // either of those leaves it to pass on the last of the output.
-fn start_relay(output: net.Conn) -> exec.DetachedResult {
-  exec.start_detached(exec.any_program("/bin/sh", ["-c", relay_script]), exec.Start {
-    input: :pipe,
+fn start_relay(output: net.Conn, second_copy: exec.Stdio) -> (exec.ChildId, net.Conn) {
+  (read_end, write_end) = match Exec.pipe() {
+    :ok(from, to) => (from, to)
+    :failed(reason) => fail reason
+  }
+
+  started = exec.start_detached(exec.any_program("/bin/sh", ["-c", relay_script]), exec.Start {
+    input: :conn(read_end.id()),
     output: :conn(output.id()),
+    error: second_copy,
     group: :new_session,
   })
+
+  match started {
+    :started(child) => (child, write_end)
+    :not_runnable => fail system.FsError.invalid
+    :failed(reason) => fail reason
+  }
 }
 
 // Returns whether the relay has ended, having written all that it was given. A late one is left to
@@ -177,10 +198,27 @@ fn finish_relay(relay: exec.ChildId?, patience: Duration) -> Bool {
   tasks.limit_waits(patience, () => exec.wait_for_end(child)) is :exited(0)
 }
 
-// Waits for a command's tree to empty, and stops it if it's out of time or this task is canceled.
+// Returns all that a probe printed on its standard output, or none if some may be missing.
+fn finish_tap(take tap: Tap?, patience: Duration) -> Heard? {
+  claim before Heard.listen(_, pipe) { tap is some(given) and pipe.id() == given.pipe.id() }
+  claim if result is not none {
+    tap is some(given)
+      and Heard.listen returned true
+      and exec.wait_for_end(given.relay) returned :exited(0)
+  }
+
+  var Tap { relay, pipe, heard } = try tap
+  is_over = tasks.limit_waits(patience, () => heard.listen(pipe))
+  _ = take pipe  // If it filled up, the rest of the output would never reach the file.
+  end = tasks.limit_waits(relay_patience, () => exec.wait_for_end(relay))
+  if is_over and end is :exited(0) { heard } else { none }
+}
+
+// Waits for a command's tree to empty. Any status but `exited` or `killed` means that it hasn't.
 fn wait_for_tree(child: exec.Child, limit: Duration) -> exec.RunResult {
-  claim if result.complete { Exec.killed_leftovers returned false }
-  claim if result.status is :exited(0) and result.complete { Exec.wait returned :exited(0) }
+  claim if result.status is :exited(0) and result.complete {
+    Exec.wait returned :exited(0) and Exec.killed_leftovers returned false
+  }
 
   Exec.defer_reaping(child, true)
   status: exec.ExitStatus = match tasks.limit_waits(limit, () => Exec.wait(child)) {
@@ -190,27 +228,45 @@ fn wait_for_tree(child: exec.Child, limit: Duration) -> exec.RunResult {
     else => if tasks.is_canceled() { :canceled } else { :timed_out }
   }
 
-  if status is :exited(_) | :killed(_) {
-    return exec.RunResult { status, complete: not Exec.killed_leftovers(child) }
+  exec.RunResult { status, complete: status is :exited(_) and not Exec.killed_leftovers(child) }
+}
+
+// Listens to a command until it ends, and stops it if it's out of time or this task is canceled.
+fn watch(child: exec.Child, attempt: Attempt, edit tap: Tap?) -> exec.RunResult {
+  claim before wait_for_tree(_, limit) { limit == attempt.limit }
+  claim if endings.is_clean(result) {
+    any wait_for_tree(_, _) returned run { endings.is_clean(run) }
   }
 
+  run = tasks.cancel_when_with(
+    edit tap,
+    () => wait_for_tree(child, attempt.limit),
+    meanwhile => {
+      if edit meanwhile is some(open) { _ = open.heard.listen(open.pipe) }
+      _ = tasks.sleep(forever)
+    },
+  )
+
+  if run.status is :exited(_) | :killed(_) { return run }
+  if tap is some(open) { Net.close(open.pipe) }  // A full pipe would hold up its last words.
   _ = exec.stop(child, :term, grace)
-  exec.RunResult { status }
+  run
 }
 
 // The output file is locked, and the command's tree is handed that lock as a spare file. So the
 // file stays locked for as long as the tree lasts, even if this program doesn't. Many programs
 // close their spare files, but the relay has the lock too, for as long as any of them can print.
-fn run_in_tree(desk: Desk, attempt: Attempt) -> Ran {
+fn start_in_tree(desk: Desk, attempt: Attempt) -> Started {
+  // Only the relays are detached.
   claim before exec.start(_, start) {
-    io.File.lock returned _
-      and start.group is :tree(_)
-      and any processes.limits_that_mark(mark) returned limits {
-        mark == attempt.mark and limits == start.limits
-      }
+    if not start.is_detached_ {
+      io.File.lock returned _
+        and start.group is :tree(_)
+        and any processes.limits_that_mark(mark) returned limits {
+          mark == attempt.mark and limits == start.limits
+        }
+    }
   }
-
-  claim before wait_for_tree(_, limit) { limit == attempt.limit }
 
   output = open_output(desk.output_file(attempt))
   lock = match Exec.from_file_at_end(output.handle) {
@@ -218,29 +274,41 @@ fn run_in_tree(desk: Desk, attempt: Attempt) -> Ran {
     :failed(reason) => fail output.error(reason)
   }
 
-  _ = take output  // This frees an open file, and `lock` keeps the lock.
-  relay = match start_relay(lock) {
-    :started(child) => child
-    :not_runnable => return Ran { run: exec.RunResult { status: :not_runnable }, relay: none }
-    :failed(reason) => return Ran { run: exec.RunResult { status: :failed(reason) }, relay: none }
+  (relay, pipe) = start_relay(lock, :discard) catch e { return Started { command: :failed(e) } }
+  var tap: Tap? = none, tapped: net.Conn? = none
+  if attempt.work is :probe {
+    (second, input) = start_relay(pipe, :pipe) catch e {
+      return Started { command: :failed(e), relay }
+    }
+
+    echo = Exec.stream(second, :error) else panic("its error stream is a pipe")
+    tap = Tap { relay: second, pipe: echo.into_owner(), heard: Heard.new() }
+    tapped = input
   }
 
-  pipe = (Exec.stream(relay, :input) else panic("its input is a pipe")).into_owner()
-  started = exec.start(exec.any_program("/bin/sh", ["-c", "--", attempt.command]), exec.Start {
+  command = exec.start(exec.any_program("/bin/sh", ["-c", "--", attempt.command]), exec.Start {
     ..start_options(desk, attempt),
-    output: :conn(pipe.id()),
+    output: :conn(tapped?.id() else pipe.id()),
+    error: :conn(pipe.id()),
     extra_fds: [lock.id()],
     first_extra_fd: lock_fd,
   })
 
-  _ = (take lock, take pipe)  // The command has its own copies.
-  run = match started {
-    :started(child) => wait_for_tree(child, attempt.limit)
+  Started { command, relay, tap }
+}
+
+fn run_in_tree(desk: Desk, attempt: Attempt) -> Ran {
+  claim before start_in_tree(_, started) { started == attempt and start_in_tree never called }
+  claim before watch(_, watched, _) { watched == attempt }
+
+  var Started { command, relay, tap } = start_in_tree(desk, attempt)
+  run = match command {
+    :started(child) => watch(child, attempt, edit tap)
     :not_runnable => exec.RunResult { status: :not_runnable }
     :failed(reason) => exec.RunResult { status: :failed(reason) }
   }
 
-  Ran { run, relay }
+  Ran { run, relay, tap }
 }
 
 fn is_output_locked(desk: Desk, attempt: Attempt, patience: Duration = 0s) -> Bool {
@@ -309,7 +377,12 @@ fn run_attempt(desk: Desk, attempt: Attempt) -> Report {
     return unstoppable(desk, previewed)
   }
 
-  Ran { run, relay } = run_in_tree(desk, attempt)
+  Ran { run, relay, tap } = run_in_tree(desk, attempt)
+
+  // An answer is the last of the output, so it's worth the rest of the time limit.
+  has_answer = attempt.work is :probe and endings.is_clean(run)
+  heard =
+    finish_tap(tap, if has_answer { attempt.time_left(Clock.now()) + relay_patience } else { 0s })
   if tasks.is_canceled() {
     _ = as_cleanup(() => finish_relay(relay, relay_patience))
     return shell.interrupted
@@ -318,12 +391,13 @@ fn run_attempt(desk: Desk, attempt: Attempt) -> Report {
   // A tree leaves processes behind if the one that tracks it is killed.
   if not endings.is_clean(run) and not stop(desk, attempt) { return unstoppable(desk, attempt) }
 
-  // An answer is the last of the output, so it's worth the rest of the time limit.
-  has_answer = attempt.work is :probe and endings.is_clean(run)
   patience = if has_answer { attempt.time_left(Clock.now()) } else { 0s }
   is_whole = finish_relay(relay, patience + relay_patience)
-  if has_answer and not is_whole { return :unsettled("the probe's output couldn't all be kept") }
-  answer = if has_answer { last_line(io.open(desk.output_file(attempt))) } else { [] }
+  if has_answer and (heard is none or not is_whole) {
+    return :unsettled("the probe's output couldn't all be kept")
+  }
+
+  answer = heard?.last_line() else []
   ending = endings.ending_of(attempt, run, answer)
 
   // The system may only be short of files or processes, so the next recovery asks again.

@@ -1,6 +1,6 @@
 #!/bin/sh
 # Whichever command prints, in whichever way and whatever becomes of it, its output file holds just
-# what it printed, in order.
+# what it printed, in order. A probe's two streams are only in order each by itself.
 set -e
 . "$(dirname "$0")/lib.sh"
 
@@ -49,7 +49,7 @@ start() {
   limit=60s
   [ $fate != timed_out ] || limit=5s
   new_edition night $limit
-  command="exec sh ../../command $fate"
+  command="exec sh ../../command $fate $merge"
   way=run
   case $work in
     do) set -- "$command" true 'echo not-done' ;;
@@ -79,8 +79,15 @@ expect_all_kept() {
   esac
 
   [ "$(grep -cx 30000 night/said)" = 2 ] || fail "$work, $fate: it didn't get to talk twice"
-  cmp night/said "$(ls night/.edition/output/*.$work.log | tail -n 1)"
+  log=$(ls night/.edition/output/*.$work.log | tail -n 1)
+  if [ $work-$streams = probe-both ]; then
+    [ "$(count_bytes night/said)" = "$(count_bytes "$log")" ] || fail "$fate: $log isn't whole"
+  else
+    cmp night/said "$log"
+  fi
 }
+
+count_bytes() { od -An -v -w1 -tx1 "$1" | LC_ALL=C sort | uniq -c; }
 
 # A probe dies with its runner. A recovery in the other direction doesn't run the command again.
 cases=
@@ -88,9 +95,18 @@ for work in do undo probe; do
   for fate in plain left_behind self_killed timed_out interrupted orphaned stopped stubborn; do
     case $work-$fate in probe-orphaned | probe-stopped | probe-stubborn) continue ;; esac
     if [ $work = do ]; then recovery=unwind; else recovery='continue --redo'; fi
-    mkdir $work-$fate
-    (cd $work-$fate; expect_all_kept) &
-    cases="$cases $!:$work-$fate"
+    for streams in both output error; do
+      case $work-$streams in
+        *-both) merge= ;;
+        probe-output) merge='2>&1' ;;
+        probe-error) merge='>&2' ;;
+        *) continue ;;
+      esac
+
+      mkdir $work-$fate-$streams
+      (cd $work-$fate-$streams; expect_all_kept) &
+      cases="$cases $!:$work-$fate-$streams"
+    done
   done
 done
 
