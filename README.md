@@ -139,6 +139,9 @@ Any account that can read the journal and list `output/` gets the same `status` 
   that step in doubt and exits with 1. Recover again once the command has gone.
 - A folder that's renamed on the same disk is still the same edition. One that's moved to another
   disk may count as a copy, and then its recovery can't stop the commands from before the move.
+- If the folder is renamed mid-run, or its link is pointed elsewhere, the run stops with 4. A step
+  that was being probed or settled stays in doubt, and a preview shows no answer for it. Recover
+  under the folder's new name.
 - Recovery can miss a process, and its step could then be repeated. There's no cgroup, so it finds
   one by a mark in its resource limits, or by the lock on its output file. It's missed only if it
   has lost both, as `sudo` with its output redirected may (that hasn't been tried).
@@ -205,9 +208,11 @@ Proved of processes:
   happens with an older version's journal, which doesn't have them.
 - If the system couldn't start a probe's shell, that's never recorded as a probe that can't tell.
   A probe whose own script is missing is recorded so, and needs a ruling.
-- A probe's answer is only believed once the process that writes its output file has exited with 0.
-  That the answer is then read from that same file isn't proved. **If another edition takes the
-  folder's name during a probe, its answer may be recorded instead.**
+- A probe's answer is taken from a pipe that was made for that run of it, and is only believed once
+  the pipe has ended, and the processes that relay its output have exited with 0. That the pipe
+  carries just its standard output is only tested.
+- A command is only started once its folder has been opened and found to be the edition's own. A
+  probe's answer is only recorded or previewed after another such check.
 - A preview doesn't probe a step until its last command has ended or been found gone, and no probe
   begins while an earlier preview's probe of that step still has its lock.
 

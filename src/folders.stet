@@ -1,4 +1,4 @@
-// Tells an edition's folder from a copy of it.
+// Tells an edition's folder from a copy of it, and from another that has taken its name.
 import io
 import unix
 
@@ -6,8 +6,7 @@ import unix
 pub type FolderId = Text
 
 // The time of creation is there because a new folder may get the inode of one that was removed.
-pub fn id_of(path: Path) -> FolderId {
-  folder = io.open(path)
+fn id_of_open(folder: io.File) -> FolderId {
   stat = folder.stat()
   created = match FileInfo.id_of(folder.handle) {
     :ok(identity) => identity.created.map(nanoseconds => ":{nanoseconds}") else ""
@@ -16,4 +15,17 @@ pub fn id_of(path: Path) -> FolderId {
   }
 
   "{stat.device}:{stat.inode}{created}"
+}
+
+pub fn id_of(path: Path) -> FolderId { id_of_open(io.open(path)) }
+
+// Fails if the path no longer leads to that folder.
+pub fn reopen(path: Path, id: FolderId) -> io.File {
+  claim if succeeds {
+    any id_of_open(folder) returned found { found == id and identical(folder, result) }
+  }
+
+  folder = io.open(path)
+  if id_of_open(folder) != id { fail folder.error(:changed) }
+  folder
 }

@@ -143,12 +143,12 @@ fn Pen.write(edit self, entry: Entry, crash: Crash) {
 // Begins the journal of an edition that has none. `plan` has to be a valid plan's text.
 pub fn create(desk: Desk, plan: Str) -> Journal {
   io.make_folders(desk.output_folder())
+  folder = folders.id_of(desk.folder)
   var (pen, earlier) = take_pen(desk)
   if not earlier.is_empty() { fail Unavailable.already_begun }
 
   first = Entry { number: 1, at: Clock.now(), event: :opened(PlanText { plan }) }
   edition = Edition.open(first)
-  folder = folders.id_of(desk.folder)
   pen.write(first, desk.rehearsed_crash)
   Journal { desk, edition, folder, pen }
 }
@@ -163,11 +163,16 @@ pub fn open(desk: Desk) -> Journal {
     fail Unavailable.not_begun
   }
 
+  folder = folders.id_of(desk.folder)  // This comes first, so that any later swap is noticed.
   (pen, earlier) = take_pen(desk)
   edition = replay(earlier) else fail Unavailable.not_begun
   io.make_folders(desk.output_folder())
-  Journal { desk, edition, folder: folders.id_of(desk.folder), pen }
+  Journal { desk, edition, folder, pen }
 }
+
+// Fails if the edition's folder has lost its name. What a probe or a search has just found by that
+// name may then be another edition's.
+pub fn Journal.check_folder(self) { _ = folders.reopen(@desk.folder, @folder) }
 
 fn Journal.append(edit self, event: Event) {
   claim before Pen.write(_, written, _) { Edition.apply(entry: written) returned _ }

@@ -136,12 +136,11 @@ pub Linux is Shell {
   }
 }
 
-fn start_options(desk: Desk, attempt: Attempt) -> exec.Start {
+fn start_options(attempt: Attempt) -> exec.Start {
   // If the runner dies, work that changes things gets a harmless signal in place of SIGKILL, so
   // that it can finish. The tree still kills it one time limit later, if nobody has settled it.
   outlives_runner = attempt.work is not :probe
   exec.Start {
-    folder: desk.folder,
     env: [exec.Variable { name: "EDITION_STEP", value: attempt.step }],
     limits: processes.limits_that_mark(attempt.mark),
     // A tree ends only when all that the command started has, even what left its process group.
@@ -151,14 +150,34 @@ fn start_options(desk: Desk, attempt: Attempt) -> exec.Start {
   }
 }
 
+fn open_folder(desk: Desk, attempt: Attempt) -> io.File {
+  folders.reopen(desk.folder, attempt.folder else panic("a ticket always has its folder"))
+}
+
+// The command starts in that very folder, whatever has its name by then.
+fn start_in(folder: io.File, command: Str, options: exec.Start) -> exec.StartResult {
+  // `in_folder` holds two open files until its task ends, so it gets a task of its own.
+  (_, started) = tasks.all(
+    () => {},
+    () => {
+      pinned = options.in_folder(folder.handle) catch e { return exec.StartResult.failed(e) }
+      exec.start(exec.any_program("/bin/sh", ["-c", "--", command]), pinned)
+    },
+  )
+
+  started
+}
+
 // Returns the output file empty, locked and open for appending.
-fn open_output(path: Path) -> io.File {
+fn open_output(desk: Desk, attempt: Attempt) -> io.File {
+  path = desk.output_file(attempt)
   file = io.open_to_write(path)  // This makes its name durable.
   output = match FileControl.open_append(:path(path), 0x1b6) {
     :ok(handle) => io.File.of(handle, file.name)
     :failed(reason) => fail file.error(reason)
   }
 
+  _ = open_folder(desk, attempt)  // Another edition's file mustn't be emptied.
   output.lock(0s)
   file.resize(0)  // It may have an earlier preview's output.
   output
@@ -268,7 +287,13 @@ fn start_in_tree(desk: Desk, attempt: Attempt) -> Started {
     }
   }
 
-  output = open_output(desk.output_file(attempt))
+  // It starts in the folder that its ticket names.
+  claim before start_in(place, _, _) {
+    any folders.reopen(_, id) returned opened { attempt.folder == id and identical(opened, place) }
+  }
+
+  folder = open_folder(desk, attempt)
+  output = open_output(desk, attempt)
   lock = match Exec.from_file_at_end(output.handle) {
     :ok(conn) => conn
     :failed(reason) => fail output.error(reason)
@@ -286,8 +311,8 @@ fn start_in_tree(desk: Desk, attempt: Attempt) -> Started {
     tapped = input
   }
 
-  command = exec.start(exec.any_program("/bin/sh", ["-c", "--", attempt.command]), exec.Start {
-    ..start_options(desk, attempt),
+  command = start_in(folder, attempt.command, exec.Start {
+    ..start_options(attempt),
     output: :conn(tapped?.id() else pipe.id()),
     error: :conn(pipe.id()),
     extra_fds: [lock.id()],

@@ -4,6 +4,7 @@ import ./board { Board, Move }
 import ./journal { Journal }
 import ./schedule { Errand }
 import ./shell
+import ./folders
 
 // What was learned about a step whose state isn't known. `moves` are those that a recovery would
 // record for it.
@@ -25,6 +26,11 @@ fn look_at(journal: Journal, at: Size) -> Finding {
     ticket.attempt.is_at(journal.edition.board.plan.steps[at], :probe)
   }
 
+  // It only shows an answer if the folder still has its name afterward.
+  claim if not result.moves.is_empty() {
+    after shell.run(_, _) returned _ { folders.reopen returned _ }
+  }
+
   var moves = List<Move>()
   if journal.edition.open_attempt(at) is some(attempt) {
     if shell.survivors(journal.desk, attempt) is some(which) {
@@ -36,6 +42,7 @@ fn look_at(journal: Journal, at: Size) -> Finding {
 
   match shell.run(journal.desk, journal.unrecorded_probe(at)) {
     :gone(gone) => {
+      journal.check_folder() catch e { return Finding { at, note: "it couldn't be probed: {e}" } }
       ending = gone.ending
       Finding { at, note: ending.note, moves: moves + [:begin(:probe), :end(ending.outcome)] }
     }

@@ -12,6 +12,7 @@ import ./entries { Settling }
 import ./journal { Journal, Ticket }
 import ./schedule { Errand }
 import ./shell { Answer }
+import ./folders
 
 // With `stops_survivors`, what outlived an earlier runner doesn't get the rest of its time limit.
 pub data Options { max_running: Int, stops_survivors: Bool }
@@ -59,6 +60,13 @@ fn Runner.begin_due(edit self, edit journal: Journal, hand_out: fn(take Job), sa
 }
 
 fn Runner.take_report(edit self, edit journal: Journal, finished: Finished, say: fn(Str, Str)) {
+  // Only a command's own success is recorded once its folder has lost its name.
+  claim before Journal.end(_, _, gone) {
+    gone.ending.outcome is :succeeded or folders.reopen returned _
+  }
+
+  has_succeeded = finished.report is :gone(ended) and ended.ending.outcome is :succeeded
+  if not has_succeeded { journal.check_folder() }
   @running -= 1
   attempt = journal.edition.open_attempt(finished.at) else panic("a step with a job is busy")
   step = attempt.step

@@ -80,7 +80,9 @@ END
   ! grep unseen mon/.edition/journal || fail "Monday's command hasn't ended"
   diff -r before tonight/
   touch go
-  expect_exit 0 continue mon
+  rm -r tonight
+  ln -s mon tonight
+  expect_exit 0 continue tonight
   expect_exactly mon/ledger charge
 }
 
