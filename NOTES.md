@@ -16,7 +16,7 @@ None.
 6. A crash at any moment, even during recovery or halfway through a journal entry, leaves an edition
    that I can still finish or unwind.
 7. Nothing that a command has printed is lost because of how it, or something it started, writes to
-   its output.
+   its output, within README.md's limits of 100 MiB and 3 s. No output file grows past 100 MiB.
 8. Working on a copy of my edition never stops a command of the original.
 9. Looking at an edition's status, from any account, never changes it or turns its runner away.
 10. A step that needs approval never begins on work that has been undone or redone since I approved
@@ -48,7 +48,11 @@ None.
 - An edition isn't finished while a step is marked for correction, even if every step is done.
 - If a command fails and its probe then finds that it took effect, the probe is believed.
 - A probe that couldn't tell isn't asked again. One that couldn't be started is, as is one whose
-  output couldn't all be kept, and its step takes no ruling until then.
+  output couldn't all be written, and its step takes no ruling until then.
+- A probe's two streams share its file's 100 MiB. Its answer counts even if its standard error has
+  filled the file.
+- A recovery only has the file to go by, so it also says `output was cut short` of a command that
+  outlived its runner and printed exactly 100 MiB.
 - Once an output file can't be written, as on a full disk, the rest of that output is dropped and
   the command goes on. The output of a `do` or an `undo` is waited for 3 s at most after it ends,
   and what comes later is still kept.

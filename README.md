@@ -82,8 +82,11 @@ An edition is a folder with a file named `plan`, which `edition check FOLDER` re
 - `approval: yes` holds a step's `do` until you `approve` it. `amend` can't add or remove that.
 - A command is one line for `/bin/sh`. It runs in the folder, with its step's name in
   `$EDITION_STEP` and no input. What it leaves in the background is stopped.
-- All that a command prints is kept, in order, even after its runner has died. It goes through a
-  pipe to a `tee` process, which writes the file. Killing that with SIGKILL breaks the pipe.
+- What a command prints is kept, in order, even after its runner has died. It goes through a pipe to
+  a `tee` process, which writes the file. Killing that with SIGKILL breaks the pipe.
+- **An output file keeps the first 100 MiB** (104,857,600 bytes). The rest is dropped, the command
+  goes on, and once it has ended, `status` and `history` add `output was cut short`. A probe whose
+  standard output passes that limit can't tell.
 - A `do` or an `undo` that exits with 0 is believed, so it should `sync` work that has to outlast a
   power cut. After any other end, the step is probed.
 - A probe must change nothing. It answers by exiting with 0, with `done` or `not-done` as the last
@@ -209,8 +212,10 @@ Proved of processes:
 - If the system couldn't start a probe's shell, that's never recorded as a probe that can't tell.
   A probe whose own script is missing is recorded so, and needs a ruling.
 - A probe's answer is taken from a pipe that was made for that run of it, and is only believed once
-  the pipe has ended, and the processes that relay its output have exited with 0. That the pipe
-  carries just its standard output is only tested.
+  the pipe has ended within 100 MiB, and the process that feeds it has exited with 0. So must the
+  one that writes its output file, unless that's full. That the pipe carries just its standard
+  output is only tested.
+- The process that writes an output file is started with a limit on file size of 100 MiB at most.
 - A command is only started once its folder has been opened and found to be the edition's own. A
   probe's answer is only recorded or previewed after another such check.
 - A preview doesn't probe a step until its last command has ended or been found gone, and no probe

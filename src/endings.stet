@@ -4,6 +4,9 @@ import time
 import ./edition { Attempt }
 import ./shell { Ending }
 
+// What's added to the note of a command that printed more than its output file keeps.
+pub const cut_short = "; output was cut short"
+
 // A command that exits with 0 but leaves processes to be killed may not have finished its work.
 pub fn is_clean(run: exec.RunResult) -> Bool { run.status is :exited(0) and run.complete }
 
@@ -21,15 +24,15 @@ fn trouble(attempt: Attempt, status: exec.ExitStatus) -> Text {
 }
 
 // A probe answers in words, because any exit code could also come from a probe that broke.
-// `last_line` is the last of its output.
-pub fn ending_of(attempt: Attempt, run: exec.RunResult, last_line: [u8]) -> Ending {
+// `last_line` is the last of its standard output, or none if it printed too much.
+pub fn ending_of(attempt: Attempt, run: exec.RunResult, last_line: [u8]?) -> Ending {
   // A command that broke, timed out or was killed says nothing about its step, whatever it printed.
   spec went_well = run.status is :exited(0) and run.complete
   claim (result.outcome is :succeeded) == (went_well and attempt.work is :do | :undo)
   claim (result.outcome is :found_done)
-    == (went_well and attempt.work is :probe and last_line == "done")
+    == (went_well and attempt.work is :probe and last_line is some(line) and line == "done")
   claim (result.outcome is :found_not_done)
-    == (went_well and attempt.work is :probe and last_line == "not-done")
+    == (went_well and attempt.work is :probe and last_line is some(line) and line == "not-done")
 
   name = attempt.work.name
   if not is_clean(run) {
@@ -40,15 +43,17 @@ pub fn ending_of(attempt: Attempt, run: exec.RunResult, last_line: [u8]) -> Endi
     return Ending { outcome: :succeeded, note: "{name} succeeded" }
   }
 
-  if last_line == "done" {
+  line = last_line
+    else return Ending { outcome: :failed, note: "probe can't tell: it printed too much" }
+  if line == "done" {
     return Ending { outcome: :found_done, note: "probe found it done" }
   }
 
-  if last_line == "not-done" {
+  if line == "not-done" {
     return Ending { outcome: :found_not_done, note: "probe found it not done" }
   }
 
-  said = last_line.utf8_lossy().first_bytes(200)
+  said = line.utf8_lossy().first_bytes(200)
   note = if said.is_empty() { "probe gave no answer" } else { "probe can't tell: {said}" }
   Ending { outcome: :failed, note }
 }

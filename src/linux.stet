@@ -5,6 +5,7 @@ import io
 import net
 import system
 import tasks
+import unix
 import ./answers { Heard }
 import ./desk { Desk }
 import ./edition { Attempt }
@@ -16,6 +17,9 @@ import ./shell { Ending, Report, Shell }
 
 // How long a command has to clean up, between SIGTERM and SIGKILL.
 pub const grace = 3s
+
+// An output file keeps this much, and a probe that prints more has no answer.
+const max_output_bytes = 100 << 20
 
 const poll_interval = 100ms
 
@@ -36,11 +40,16 @@ const relay_patience = 3s
 // A second relay, which a probe's standard output goes through first. It sends a copy down `pipe`.
 data Tap { relay: exec.ChildId, pipe: net.Conn, heard: Heard }
 
-// A command, and the processes that relay its output.
-data Started { command: exec.StartResult, relay: exec.ChildId? = none, tap: Tap? = none }
+// A command, its output file, and the processes that relay its output there.
+data Started {
+  command: exec.StartResult,
+  output: io.File,
+  relay: exec.ChildId? = none,
+  tap: Tap? = none,
+}
 
 // How a command ended. Its relays may not have finished.
-data Ran { run: exec.RunResult, relay: exec.ChildId?, tap: Tap? }
+data Ran { run: exec.RunResult, output: io.File, relay: exec.ChildId?, tap: Tap? }
 
 // The latest search was for this attempt's processes, and found none.
 spec fn was_found_gone(attempt: Attempt) -> Bool {
@@ -81,7 +90,9 @@ pub Linux is Shell {
 
     // The outcome is the one that this run of it earned.
     claim if result is :ok(:ended(ending)) {
-      any endings.ending_of(of, _, _) returned earned { of == attempt and earned == ending }
+      any endings.ending_of(of, _, _) returned earned {
+        of == attempt and earned.outcome == ending.outcome
+      }
     }
 
     claim before endings.ending_of(_, run, _) {
@@ -90,20 +101,22 @@ pub Linux is Shell {
 
     // An answer is the last line that was heard on this run's own tap.
     claim before endings.ending_of(_, _, answer) {
-      answer.is_empty() or any Heard.last_line(_) returned line { answer == line }
+      if answer is some(given) {
+        any Heard.last_line(_) returned line { given == line }
+      }
     }
 
     claim before Heard.last_line(heard) {
-      any finish_tap(_, _) returned whole { whole == heard }
+      heard.size <= 104_857_600 and any finish_tap(_, _) returned whole { whole == heard }
     }
 
     claim before finish_tap(tap, _) {
       any run_in_tree(_, _) returned ran { ran.tap?.relay == tap?.relay }
     }
 
-    // A probe's answer is only believed if all that it printed has reached the file.
+    // A probe's answer is only believed if all that it printed has reached the file, or filled it.
     claim if result is :ok(:ended(ending)) and ending.outcome is :found_done | :found_not_done {
-      finish_relay returned true
+      finish_relay returned true or any io.File.size(_) returned size { size >= 104_857_600 }
     }
 
     claim before finish_relay(relay, _) {
@@ -168,25 +181,45 @@ fn start_in(folder: io.File, command: Str, options: exec.Start) -> exec.StartRes
   started
 }
 
-// Returns the output file empty, locked and open for appending.
-fn open_output(desk: Desk, attempt: Attempt) -> io.File {
+// Returns the output file empty, and a stream that appends to it and has its lock.
+fn open_output(desk: Desk, attempt: Attempt) -> (io.File, net.Conn) {
   path = desk.output_file(attempt)
   file = io.open_to_write(path)  // This makes its name durable.
-  output = match FileControl.open_append(:path(path), 0x1b6) {
+  appending = match FileControl.open_append(:path(path), 0x1b6) {
     :ok(handle) => io.File.of(handle, file.name)
     :failed(reason) => fail file.error(reason)
   }
 
   _ = open_folder(desk, attempt)  // Another edition's file mustn't be emptied.
-  output.lock(0s)
+  appending.lock(0s)
   file.resize(0)  // It may have an earlier preview's output.
-  output
+  match Exec.from_file_at_end(appending.handle) {
+    :ok(stream) => (file, stream)
+    :failed(reason) => fail file.error(reason)
+  }
+}
+
+// The system refuses a relay's writes past the limit, so that holds with no runner. An operator's
+// lower limit stays.
+fn output_limit() -> exec.ResourceLimit {
+  match unix.Process.resource_limit(:file_size) {
+    :ok(soft, hard) => exec.ResourceLimit {
+      resource: :file_size,
+      soft: min(soft, max_output_bytes),
+      hard,
+    }
+    :failed(reason) => fail reason
+  }
 }
 
 // A command prints to a pipe, since opening /dev/stderr would empty a file. The relay at the other
 // end has no mark, and is outside the command's tree and this program's session. So whatever stops
 // either of those leaves it to pass on the last of the output.
 fn start_relay(output: net.Conn, second_copy: exec.Stdio) -> (exec.ChildId, net.Conn) {
+  claim before exec.start_detached(_, start) {
+    start.limits is [limit] and limit.resource is :file_size and limit.soft <= 104_857_600
+  }
+
   (read_end, write_end) = match Exec.pipe() {
     :ok(from, to) => (from, to)
     :failed(reason) => fail reason
@@ -197,6 +230,7 @@ fn start_relay(output: net.Conn, second_copy: exec.Stdio) -> (exec.ChildId, net.
     output: :conn(output.id()),
     error: second_copy,
     group: :new_session,
+    limits: [output_limit()],
   })
 
   match started {
@@ -293,17 +327,15 @@ fn start_in_tree(desk: Desk, attempt: Attempt) -> Started {
   }
 
   folder = open_folder(desk, attempt)
-  output = open_output(desk, attempt)
-  lock = match Exec.from_file_at_end(output.handle) {
-    :ok(conn) => conn
-    :failed(reason) => fail output.error(reason)
+  (output, lock) = open_output(desk, attempt)
+  (relay, pipe) = start_relay(lock, :discard) catch e {
+    return Started { command: :failed(e), output }
   }
 
-  (relay, pipe) = start_relay(lock, :discard) catch e { return Started { command: :failed(e) } }
   var tap: Tap? = none, tapped: net.Conn? = none
   if attempt.work is :probe {
     (second, input) = start_relay(pipe, :pipe) catch e {
-      return Started { command: :failed(e), relay }
+      return Started { command: :failed(e), output, relay }
     }
 
     echo = Exec.stream(second, :error) else panic("its error stream is a pipe")
@@ -319,21 +351,21 @@ fn start_in_tree(desk: Desk, attempt: Attempt) -> Started {
     first_extra_fd: lock_fd,
   })
 
-  Started { command, relay, tap }
+  Started { command, output, relay, tap }
 }
 
 fn run_in_tree(desk: Desk, attempt: Attempt) -> Ran {
   claim before start_in_tree(_, started) { started == attempt and start_in_tree never called }
   claim before watch(_, watched, _) { watched == attempt }
 
-  var Started { command, relay, tap } = start_in_tree(desk, attempt)
+  var Started { command, output, relay, tap } = start_in_tree(desk, attempt)
   run = match command {
     :started(child) => watch(child, attempt, edit tap)
     :not_runnable => exec.RunResult { status: :not_runnable }
     :failed(reason) => exec.RunResult { status: :failed(reason) }
   }
 
-  Ran { run, relay, tap }
+  Ran { run, output, relay, tap }
 }
 
 fn is_output_locked(desk: Desk, attempt: Attempt, patience: Duration = 0s) -> Bool {
@@ -402,7 +434,7 @@ fn run_attempt(desk: Desk, attempt: Attempt) -> Report {
     return unstoppable(desk, previewed)
   }
 
-  Ran { run, relay, tap } = run_in_tree(desk, attempt)
+  Ran { run, output, relay, tap } = run_in_tree(desk, attempt)
 
   // An answer is the last of the output, so it's worth the rest of the time limit.
   has_answer = attempt.work is :probe and endings.is_clean(run)
@@ -418,12 +450,14 @@ fn run_attempt(desk: Desk, attempt: Attempt) -> Report {
 
   patience = if has_answer { attempt.time_left(Clock.now()) } else { 0s }
   is_whole = finish_relay(relay, patience + relay_patience)
-  if has_answer and (heard is none or not is_whole) {
+  is_cut_short = not is_whole and output.size() >= max_output_bytes
+  if has_answer and (heard is none or not (is_whole or is_cut_short)) {
     return :unsettled("the probe's output couldn't all be kept")
   }
 
-  answer = heard?.last_line() else []
-  ending = endings.ending_of(attempt, run, answer)
+  answer = if heard is some(all) and all.size <= max_output_bytes { all.last_line() } else { none }
+  var ending = endings.ending_of(attempt, run, answer)
+  if is_cut_short { ending.note.add(endings.cut_short) }
 
   // The system may only be short of files or processes, so the next recovery asks again.
   is_unasked = attempt.work is :probe and run.status is :not_runnable | :failed(_)
@@ -443,23 +477,28 @@ fn was_begun_at(desk: Desk, attempt: Attempt) -> Bool {
   output.kind is :file and output.links == 1 and is_output_locked(desk, attempt)
 }
 
-fn unseen(attempt: Attempt, how: Str) -> Report {
-  :ended(Ending { outcome: :unseen, note: "{attempt.work.name} {how}" })
+fn unseen(desk: Desk, attempt: Attempt, how: Str) -> Report {
+  var note = "{attempt.work.name} {how}"
+  if io.stat(desk.output_file(attempt)) is some(output) and output.size >= max_output_bytes {
+    note.add(endings.cut_short)
+  }
+
+  :ended(Ending { outcome: :unseen, note })
 }
 
 fn settle_attempt(desk: Desk, attempt: Attempt, patience: Duration) -> Report {
-  if not is_running(desk, attempt) { return unseen(attempt, "wasn't seen to end") }
+  if not is_running(desk, attempt) { return unseen(desk, attempt, "wasn't seen to end") }
 
   // This comes before the wait, during which another folder could take this one's name.
   is_ours = was_begun_at(desk, attempt)
   if ends_within(desk, attempt, patience) {
-    unseen(attempt, "outlived its runner, and ended")
+    unseen(desk, attempt, "outlived its runner, and ended")
   } else if tasks.is_canceled() {
     shell.interrupted
   } else if not is_ours {
     :unsettled("its {attempt.work.name} belongs to another folder, so it wasn't stopped")
   } else if stop(desk, attempt) {
-    unseen(attempt, "outlived its runner, and was stopped")
+    unseen(desk, attempt, "outlived its runner, and was stopped")
   } else {
     unstoppable(desk, attempt)
   }
