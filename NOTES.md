@@ -68,7 +68,8 @@ None.
   `correct` and `by-hand` refuse until `amend` adopts it or it's moved aside. Only the title,
   commands and limits can be amended.
 - A command that's stopped gets SIGTERM, and SIGKILL 3 s later. What a `do` or an `undo` leaves in
-  the background gets SIGTERM, and has until the time limit.
+  the background gets SIGTERM after its 3 s, and has until the time limit. If it has to be killed
+  then, the command is said to have run past its limit.
 - Ctrl-C and SIGTERM stop the commands that this runner began, and leave them in doubt. An earlier
   runner's that it was waiting for go on. Any other death of the runner leaves a `do` or an `undo`
   running.

@@ -81,7 +81,10 @@ An edition is a folder with a file named `plan`, which `edition check FOLDER` re
 - `after` names steps above this one, with spaces between them.
 - `approval: yes` holds a step's `do` until you `approve` it. `amend` can't add or remove that.
 - A command is one line for `/bin/sh`. It runs in the folder, with its step's name in
-  `$EDITION_STEP` and no input. What it leaves in the background is stopped.
+  `$EDITION_STEP` and no input.
+- **What a command leaves in the background gets 3 s to end by itself,** within the time limit. If it
+  does, as a script's `tee` will, its output is kept and the command counts as having left nothing.
+  Otherwise it's stopped, and the command isn't believed, even if it exited with 0.
 - What a command prints is kept, in order, even after its runner has died. It goes through a pipe to
   a `tee` process, which writes the file. Killing that with SIGKILL breaks the pipe.
 - **An output file keeps the first 100 MiB** (104,857,600 bytes). The rest is dropped, the command
@@ -239,8 +242,7 @@ Only tested:
   its exit code.
 - That `/bin/sh` gets the plan's command, once. Time limits, and finding and stopping processes,
   with their marks or without.
-- That output is kept. A script that prints through a background process, as after
-  `exec > >(tee log)`, can lose its last lines.
+- That output is kept, that its file stops at 100 MiB, and that leftovers get their 3 s.
 - What the previews and the displays show, such as how `history` words work by hand.
 
 Recovery as a whole is tested by simulated kills, power cuts and disk errors, and by killing the

@@ -18,6 +18,9 @@ import ./shell { Ending, Report, Shell }
 // How long a command has to clean up, between SIGTERM and SIGKILL.
 pub const grace = 3s
 
+// How long what a command leaves in the background has to end by itself.
+const leftover_patience = 3s
+
 // An output file keeps this much, and a probe that prints more has no answer.
 const max_output_bytes = 100 << 20
 
@@ -157,7 +160,7 @@ fn start_options(attempt: Attempt) -> exec.Start {
     env: [exec.Variable { name: "EDITION_STEP", value: attempt.step }],
     limits: processes.limits_that_mark(attempt.mark),
     // A tree ends only when all that the command started has, even what left its process group.
-    group: :tree(0s),
+    group: :tree(leftover_patience),
     ends_group: :after(if outlives_runner { attempt.limit } else { grace }),
     parent_death_signal: if outlives_runner { :cont } else { none },
   }
@@ -302,8 +305,17 @@ fn watch(child: exec.Child, attempt: Attempt, edit tap: Tap?) -> exec.RunResult 
 
   if run.status is :exited(_) | :killed(_) { return run }
   if tap is some(open) { Net.close(open.pipe) }  // A full pipe would hold up its last words.
-  _ = exec.stop(child, :term, grace)
-  run
+  has_only_leftovers = run.status is :timed_out and processes.has_exited(Exec.pid(child))
+  deadline = Clock.monotonic() + grace
+  end = exec.stop(child, :term, grace)
+
+  // The command itself was in time, so it only overran if what it left had to be killed.
+  if not has_only_leftovers or Clock.monotonic() >= deadline { return run }
+  match end {
+    :exited(code) => exec.RunResult { status: :exited(code), complete: false }
+    :killed(signal) => exec.RunResult { status: :killed(signal) }
+    :gone | :timed_out => run
+  }
 }
 
 // The output file is locked, and the command's tree is handed that lock as a spare file. So the
@@ -446,7 +458,10 @@ fn run_attempt(desk: Desk, attempt: Attempt) -> Report {
   }
 
   // A tree leaves processes behind if the one that tracks it is killed.
-  if not endings.is_clean(run) and not stop(desk, attempt) { return unstoppable(desk, attempt) }
+  is_gone = endings.is_clean(run)
+    or ends_within(desk, attempt, min(leftover_patience, attempt.time_left(Clock.now())))
+    or stop(desk, attempt)
+  if not is_gone { return unstoppable(desk, attempt) }
 
   patience = if has_answer { attempt.time_left(Clock.now()) } else { 0s }
   is_whole = finish_relay(relay, patience + relay_patience)

@@ -70,6 +70,33 @@ pub fn marked(mark: Mark) -> List<Found> {
   all
 }
 
+// What /proc/PID/stat says of a process. One that has exited is listed until its parent reaps it.
+pub data Status { name: Text, parent: Int, group: Int, start_time: Int, has_exited: Bool }
+
+fn parse_status(stat: Str) -> Status? {
+  (before, after) = stat.cut_last(')')  // The name may have any characters.
+  fields = (try after).words().list()
+  thread_count = try fields.get(17)?.to_int()
+  Status {
+    name: try before.cut('(').1,
+    parent: try fields.get(1)?.to_int(),
+    group: try fields.get(2)?.to_int(),
+    start_time: try fields.get(19)?.to_int(),
+    // It also shows as a zombie if only its first thread has exited.
+    has_exited: fields[0] == "Z" and thread_count == 1,
+  }
+}
+
+// Returns none if it has gone, or can't be examined.
+fn status_of(pid: Int) -> Status? {
+  stat = io.read("/proc/{pid}/stat") catch _ { return none }
+  parse_status(stat.utf8_lossy())
+}
+
+// Whether a command's own process is seen to have exited. Its tracker leaves it unreaped for as
+// long as anything that it started is left.
+pub fn has_exited(pid: Int) -> Bool { status_of(pid) is some(status) and status.has_exited }
+
 // A process may have ended since it was found, or be beyond this user's reach. The caller looks
 // again to see what's left.
 pub fn signal_marked(mark: Mark, signal: unix.SignalKind) {
@@ -85,4 +112,18 @@ test "only the command's own mark matches" {
     """
   expect has_mark(limits, 7) and not has_mark(limits, 0) and not has_mark(limits, 70)
   expect not has_mark(limits.replace("2305843009213693959", each("unlimited", "7")), 7)
+}
+
+test "a process has only exited if it's a zombie with no threads left, whatever its name" {
+  name = each("sh", "a) Z (b")
+  state = each("Z", "S", "T")
+  threads = each(1, 2)
+  stat = "9 ({name}) {state} 7 9 5 0 -1 4194304 80 0 0 0 0 0 0 0 20 0 {threads} 0 1234 0 0\n"
+  expect parse_status(stat) == Status {
+    name,
+    parent: 7,
+    group: 9,
+    start_time: 1234,
+    has_exited: (state, threads) == ("Z", 1),
+  }
 }
