@@ -51,9 +51,9 @@ add_step() {
   [ -z "${3:-}" ] || printf 'after: %s\n' "$3" >> "$plan"
 }
 
-# crash_during FOLDER: kills the runner once its command has written the file pid.
+# crash_during FOLDER [COMMAND]: kills the runner once its command has written the file pid.
 crash_during() {
-  "$PROGRAM" run "$1" > /dev/null &
+  "$PROGRAM" "${2:-run}" "$1" > /dev/null &
   runner=$!
   eventually test -s "$1/pid"
   kill -KILL $runner
