@@ -28,6 +28,8 @@ None.
     work, whatever crashes.
 14. History always tells what I did by hand from what the runner did.
 15. A probe's answer comes only from what that very probe printed on its standard output.
+16. Without `--stop`, recovery never stops a `do` or an `undo` that's itself still running within
+    its time limit.
 
 ## Other rules
 - A step that fails, or needs a ruling or an approval, holds only its own branch. Its do and its

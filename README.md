@@ -138,8 +138,14 @@ Any account that can read the journal and list `output/` gets the same `status` 
 - A command that outlived its runner may finish, unless you give `--stop`. **So a plain `unwind`
   lets a release of the plates that's under way go through.** Use `unwind --stop` to cut it off.
 - An irreversible step holds itself and all that it rests on. Other branches still unwind.
-- With no runner watching, a command may run for up to twice its limit. A runner that's suspended
-  (Ctrl-Z) enforces no limit at all.
+- Once such a command has itself ended, a recovery treats what it left as a live runner would. That
+  gets 3 s from when the recovery sees the end, and is then stopped, and the step is probed. If the
+  command has lost its mark (see below) or its tracker (stet-exec) was killed, there's no telling
+  leftovers from work, so they get the rest of the time limit.
+- **While no runner watches, what a command leaves in the background goes on working,** and the
+  command may run for up to twice its limit. One limit after the runner's death, both are killed by
+  SIGKILL, **with no chance to clean up,** so the step may need a ruling. A probe is stopped when its
+  runner dies. A runner that's suspended (Ctrl-Z) enforces no limit at all.
 - You can rehearse on a copy of an edition, even while it runs. A recovery waits for a command that
   was begun in another folder, but never stops it. With `--stop`, or at the time limit, it leaves
   that step in doubt and exits with 1. Recover again once the command has gone.
@@ -212,6 +218,8 @@ Proved of processes:
 - Recovery only signals a command if the device, inode and creation time that were recorded for its
   folder are this folder's. That they tell a copy from a renamed folder is only tested, as is what
   happens with an older version's journal, which doesn't have them.
+- Recovery signals nothing until it has seen the command itself exit, or a wait for it has run out.
+  That it picks the right process to watch, and how long it waits, are only tested.
 - If the system couldn't start a probe's shell, that's never recorded as a probe that can't tell.
   A probe whose own script is missing is recorded so, and needs a ruling.
 - A probe's answer is taken from a pipe that was made for that run of it, and is only believed once

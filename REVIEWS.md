@@ -1,5 +1,9 @@
 # Reviews
 
+Each review describes the program as it was then. Of their bugs, these are still open: the first
+review's 3, and the second's 3 (which README.md now describes) and 4. Of the gaps, a probe's standard
+error no longer counts toward its answer, and a probe can answer through `tee`.
+
 ## 2027-01-06, at e6252d4
 
 Three bugs, each seen in the built program. None is fixed.

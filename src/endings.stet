@@ -7,12 +7,14 @@ import ./shell { Ending }
 // What's added to the note of a command that printed more than its output file keeps.
 pub const cut_short = "; output was cut short"
 
+pub const left_behind = "left processes behind, which were stopped"
+
 // A command that exits with 0 but leaves processes to be killed may not have finished its work.
 pub fn is_clean(run: exec.RunResult) -> Bool { run.status is :exited(0) and run.complete }
 
 fn trouble(attempt: Attempt, status: exec.ExitStatus) -> Text {
   match status {
-    :exited(0) => "left processes behind, which were stopped"
+    :exited(0) => left_behind
     :exited(code) => "exited with code {code}"
     :killed(signal) => "was killed by signal {signal}"
     :timed_out => "ran past its limit of {time.format_duration(attempt.limit)}"

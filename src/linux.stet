@@ -147,6 +147,11 @@ pub Linux is Shell {
     // Nor is a command that was begun in another folder.
     claim before processes.signal_marked(_, _) { was_begun_at(desk, attempt) returned true }
 
+    // Nor is one that hasn't been seen to exit, until the wait for it has run out.
+    claim before processes.signal_marked(_, _) {
+      exits_by(attempt, _) returned true or last ends_within(_, _, _) returned false
+    }
+
     report = settle_attempt(desk, attempt, patience) catch e { :unsettled("{e}") }
     :ok(report)
   }
@@ -501,13 +506,39 @@ fn unseen(desk: Desk, attempt: Attempt, how: Str) -> Report {
   :ended(Ending { outcome: :unseen, note })
 }
 
+// Returns whether the command itself was seen to exit by then. One that died with its tracker
+// doesn't count, since the script that it was running may still be at work.
+fn exits_by(attempt: Attempt, deadline: MonotonicTime) -> Bool {
+  var command = processes.command_of(attempt.mark) else return false
+  while not command.has_exited {
+    if Clock.monotonic() >= deadline or tasks.sleep(poll_interval) is not :woke { return false }
+    command = command.refreshed() else return false
+  }
+
+  true
+}
+
+// Does for a survivor what its tracker does while the runner lives: once it has exited, what it
+// left gets a while to end, and then SIGTERM. Returns whether it came to that before the deadline.
+fn dismiss_leftovers(desk: Desk, attempt: Attempt, deadline: MonotonicTime) -> Bool {
+  latest = deadline - leftover_patience
+  if Clock.monotonic() >= latest or not exits_by(attempt, latest) { return false }
+  if ends_within(desk, attempt, leftover_patience) or tasks.is_canceled() { return false }
+  processes.signal_marked(attempt.mark, :term)
+  processes.signal_marked(attempt.mark, :cont)  // One that's paused couldn't act on that.
+  true
+}
+
 fn settle_attempt(desk: Desk, attempt: Attempt, patience: Duration) -> Report {
   if not is_running(desk, attempt) { return unseen(desk, attempt, "wasn't seen to end") }
 
   // This comes before the wait, during which another folder could take this one's name.
   is_ours = was_begun_at(desk, attempt)
-  if ends_within(desk, attempt, patience) {
-    unseen(desk, attempt, "outlived its runner, and ended")
+  deadline = Clock.monotonic() + patience
+  had_leftovers = is_ours and dismiss_leftovers(desk, attempt, deadline)
+  if ends_within(desk, attempt, deadline - Clock.monotonic()) {
+    how = if had_leftovers { endings.left_behind } else { "ended" }
+    unseen(desk, attempt, "outlived its runner, and {how}")
   } else if tasks.is_canceled() {
     shell.interrupted
   } else if not is_ours {

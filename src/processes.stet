@@ -71,14 +71,14 @@ pub fn marked(mark: Mark) -> List<Found> {
 }
 
 // What /proc/PID/stat says of a process. One that has exited is listed until its parent reaps it.
-pub data Status { name: Text, parent: Int, group: Int, start_time: Int, has_exited: Bool }
+pub data Status { pid: Int, parent: Int, group: Int, start_time: Int, has_exited: Bool }
 
 fn parse_status(stat: Str) -> Status? {
   (before, after) = stat.cut_last(')')  // The name may have any characters.
   fields = (try after).words().list()
   thread_count = try fields.get(17)?.to_int()
   Status {
-    name: try before.cut('(').1,
+    pid: try before.cut(' ').0.to_int(),
     parent: try fields.get(1)?.to_int(),
     group: try fields.get(2)?.to_int(),
     start_time: try fields.get(19)?.to_int(),
@@ -96,6 +96,36 @@ fn status_of(pid: Int) -> Status? {
 // Whether a command's own process is seen to have exited. Its tracker leaves it unreaped for as
 // long as anything that it started is left.
 pub fn has_exited(pid: Int) -> Bool { status_of(pid) is some(status) and status.has_exited }
+
+// Picks a command's own process from among all that it has started. It leads a group, and is its
+// tracker's first child, since the rest are orphans that the tracker has adopted.
+fn command_among(all: [Status], has_its_mark: fn(Int) -> Bool fails io.Error) -> Status? {
+  leaders = all.filter(one => one.group == one.pid).sorted_by(one => (one.start_time, one.pid))
+  for at, leader in leaders {
+    if not has_its_mark(leader.pid) { continue }
+    return if leaders[..at].any(elder => elder.parent == leader.parent) { none } else { leader }
+  }
+
+  none
+}
+
+fn is_tracker(pid: Int) -> Bool {
+  words = io.read("/proc/{pid}/cmdline") catch _ { return false }
+  words.starts_with("stet-exec")
+}
+
+// Returns none if there's no telling, as when it has lost its mark or its tracker.
+pub fn command_of(mark: Mark) -> Status? {
+  all = io.list_names("/proc").filter_map(name => status_of(try name.to_int()))
+  command = try command_among(all, number => Pid.of(number) is some(pid) and is_marked(pid, mark))
+  if is_tracker(command.parent) { command } else { none }
+}
+
+// Looks at the same process again. Returns none if it has gone, or has lost its parent.
+pub fn Status.refreshed(self) -> Status? {
+  now = try status_of(@pid)
+  if (now.start_time, now.parent) == (@start_time, @parent) { now } else { none }
+}
 
 // A process may have ended since it was found, or be beyond this user's reach. The caller looks
 // again to see what's left.
@@ -120,10 +150,22 @@ test "a process has only exited if it's a zombie with no threads left, whatever 
   threads = each(1, 2)
   stat = "9 ({name}) {state} 7 9 5 0 -1 4194304 80 0 0 0 0 0 0 0 20 0 {threads} 0 1234 0 0\n"
   expect parse_status(stat) == Status {
-    name,
+    pid: 9,
     parent: 7,
     group: 9,
     start_time: 1234,
     has_exited: (state, threads) == ("Z", 1),
   }
+}
+
+test "an orphan is never taken for the command" {
+  tracker = Status { pid: 70, parent: 1, group: 70, start_time: 5, has_exited: false }
+
+  command = Status { ..tracker, pid: 71, parent: 70, group: 71 }
+
+  // Process IDs may have wrapped around.
+  (pid, start_time) = each((72, 5), (9, 6))
+  orphan = Status { ..command, pid, group: pid, start_time, has_exited: each(false, true) }
+  expect command_among([orphan, tracker, command], one => one != 70) == command
+  expect command_among([orphan, tracker, command], one => one == pid) is none
 }

@@ -18,7 +18,8 @@ pub port Shell {
   // Says which of a command's processes may still be running, and leaves them alone.
   survivors(desk: Desk, attempt: Attempt) within forever -> gone | running(Text)
 
-  // Gives what's left of an earlier runner's command that long to end, and then stops it.
+  // Gives an earlier runner's command that long to end, and then stops it. What it leaves behind
+  // is treated as `run` would treat it.
   settle(desk: Desk, attempt: Attempt, patience: Duration) within forever -> ok(Report)
 }
 
