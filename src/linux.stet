@@ -43,16 +43,11 @@ const relay_patience = 3s
 // A second relay, which a probe's standard output goes through first. It sends a copy down `pipe`.
 data Tap { relay: exec.ChildId, pipe: net.Conn, heard: Heard }
 
-// A command, its output file, and the processes that relay its output there.
-data Started {
-  command: exec.StartResult,
-  output: io.File,
-  relay: exec.ChildId? = none,
-  tap: Tap? = none,
-}
+// A command, and the processes that relay its output.
+data Started { command: exec.StartResult, relay: exec.ChildId? = none, tap: Tap? = none }
 
 // How a command ended. Its relays may not have finished.
-data Ran { run: exec.RunResult, output: io.File, relay: exec.ChildId?, tap: Tap? }
+data Ran { run: exec.RunResult, relay: exec.ChildId?, tap: Tap? }
 
 // The latest search was for this attempt's processes, and found none.
 spec fn was_found_gone(attempt: Attempt) -> Bool {
@@ -119,7 +114,7 @@ pub Linux is Shell {
 
     // A probe's answer is only believed if all that it printed has reached the file, or filled it.
     claim if result is :ok(:ended(ending)) and ending.outcome is :found_done | :found_not_done {
-      finish_relay returned true or any io.File.size(_) returned size { size >= 104_857_600 }
+      finish_relay returned true or is_output_full(_, attempt) returned true
     }
 
     claim before finish_relay(relay, _) {
@@ -189,8 +184,8 @@ fn start_in(folder: io.File, command: Str, options: exec.Start) -> exec.StartRes
   started
 }
 
-// Returns the output file empty, and a stream that appends to it and has its lock.
-fn open_output(desk: Desk, attempt: Attempt) -> (io.File, net.Conn) {
+// Empties the output file, and returns a stream that appends to it and has its lock.
+fn open_output(desk: Desk, attempt: Attempt) -> net.Conn {
   path = desk.output_file(attempt)
   file = io.open_to_write(path)  // This makes its name durable.
   appending = match FileControl.open_append(:path(path), 0x1b6) {
@@ -202,7 +197,7 @@ fn open_output(desk: Desk, attempt: Attempt) -> (io.File, net.Conn) {
   appending.lock(0s)
   file.resize(0)  // It may have an earlier preview's output.
   match Exec.from_file_at_end(appending.handle) {
-    :ok(stream) => (file, stream)
+    :ok(stream) => stream
     :failed(reason) => fail file.error(reason)
   }
 }
@@ -344,15 +339,13 @@ fn start_in_tree(desk: Desk, attempt: Attempt) -> Started {
   }
 
   folder = open_folder(desk, attempt)
-  (output, lock) = open_output(desk, attempt)
-  (relay, pipe) = start_relay(lock, :discard) catch e {
-    return Started { command: :failed(e), output }
-  }
+  lock = open_output(desk, attempt)
+  (relay, pipe) = start_relay(lock, :discard) catch e { return Started { command: :failed(e) } }
 
   var tap: Tap? = none, tapped: net.Conn? = none
   if attempt.work is :probe {
     (second, input) = start_relay(pipe, :pipe) catch e {
-      return Started { command: :failed(e), output, relay }
+      return Started { command: :failed(e), relay }
     }
 
     echo = Exec.stream(second, :error) else panic("its error stream is a pipe")
@@ -368,21 +361,29 @@ fn start_in_tree(desk: Desk, attempt: Attempt) -> Started {
     first_extra_fd: lock_fd,
   })
 
-  Started { command, output, relay, tap }
+  Started { command, relay, tap }
 }
 
 fn run_in_tree(desk: Desk, attempt: Attempt) -> Ran {
   claim before start_in_tree(_, started) { started == attempt and start_in_tree never called }
   claim before watch(_, watched, _) { watched == attempt }
 
-  var Started { command, output, relay, tap } = start_in_tree(desk, attempt)
+  var Started { command, relay, tap } = start_in_tree(desk, attempt)
   run = match command {
     :started(child) => watch(child, attempt, edit tap)
     :not_runnable => exec.RunResult { status: :not_runnable }
     :failed(reason) => exec.RunResult { status: :failed(reason) }
   }
 
-  Ran { run, output, relay, tap }
+  Ran { run, relay, tap }
+}
+
+fn is_output_full(desk: Desk, attempt: Attempt) -> Bool {
+  claim if succeeds and result {
+    any io.stat(_) returned some(found) { found.size >= 104_857_600 }
+  }
+
+  io.stat(desk.output_file(attempt)) is some(output) and output.size >= max_output_bytes
 }
 
 fn is_output_locked(desk: Desk, attempt: Attempt, patience: Duration = 0s) -> Bool {
@@ -451,7 +452,7 @@ fn run_attempt(desk: Desk, attempt: Attempt) -> Report {
     return unstoppable(desk, previewed)
   }
 
-  Ran { run, output, relay, tap } = run_in_tree(desk, attempt)
+  Ran { run, relay, tap } = run_in_tree(desk, attempt)
 
   // An answer is the last of the output, so it's worth the rest of the time limit.
   has_answer = attempt.work is :probe and endings.is_clean(run)
@@ -470,7 +471,7 @@ fn run_attempt(desk: Desk, attempt: Attempt) -> Report {
 
   patience = if has_answer { attempt.time_left(Clock.now()) } else { 0s }
   is_whole = finish_relay(relay, patience + relay_patience)
-  is_cut_short = not is_whole and output.size() >= max_output_bytes
+  is_cut_short = not is_whole and is_output_full(desk, attempt)
   if has_answer and (heard is none or not (is_whole or is_cut_short)) {
     return :unsettled("the probe's output couldn't all be kept")
   }
@@ -499,9 +500,7 @@ fn was_begun_at(desk: Desk, attempt: Attempt) -> Bool {
 
 fn unseen(desk: Desk, attempt: Attempt, how: Str) -> Report {
   var note = "{attempt.work.name} {how}"
-  if io.stat(desk.output_file(attempt)) is some(output) and output.size >= max_output_bytes {
-    note.add(endings.cut_short)
-  }
+  if is_output_full(desk, attempt) { note.add(endings.cut_short) }
 
   :ended(Ending { outcome: :unseen, note })
 }
@@ -521,6 +520,8 @@ fn exits_by(attempt: Attempt, deadline: MonotonicTime) -> Bool {
 // Does for a survivor what its tracker does while the runner lives: once it has exited, what it
 // left gets a while to end, and then SIGTERM. Returns whether it came to that before the deadline.
 fn dismiss_leftovers(desk: Desk, attempt: Attempt, deadline: MonotonicTime) -> Bool {
+  claim before processes.signal_marked(_, _) { exits_by(attempt, _) returned true }
+
   latest = deadline - leftover_patience
   if Clock.monotonic() >= latest or not exits_by(attempt, latest) { return false }
   if ends_within(desk, attempt, leftover_patience) or tasks.is_canceled() { return false }

@@ -65,6 +65,13 @@ expect_exit 137 run starved --crash-after 2
 expect_text out "probe couldn't be started"
 expect_exit 0 continue starved
 
+# A probe takes no more than four open files.
+new_edition crowded 60s
+for number in $(seq 55); do
+  printf 'step: s%s\ndo: false\nundo: true\nprobe: sleep 2; echo done\n' $number >> $plan
+done
+(ulimit -n 256; expect_exit 0 run crowded)
+
 # The edition goes on while its output is stuck, as it is after Ctrl-S or behind a pager.
 new_edition paused 20s
 add_step a 'touch a'
