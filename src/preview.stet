@@ -1,10 +1,10 @@
 // Works out what a recovery would find, without recording anything or stopping any process.
 import tasks
 import ./board { Board, Move }
+import ./folders
 import ./journal { Journal }
 import ./schedule { Errand }
 import ./shell
-import ./folders
 
 // What was learned about a step whose state isn't known. `moves` are those that a recovery would
 // record for it.

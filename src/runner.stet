@@ -9,10 +9,10 @@ import ./desk { Desk }
 import ./display
 import ./edition { Attempt }
 import ./entries { Settling }
+import ./folders
 import ./journal { Journal, Ticket }
 import ./schedule { Errand }
 import ./shell { Answer }
-import ./folders
 
 // With `stops_survivors`, what outlived an earlier runner doesn't get the rest of its time limit.
 pub data Options { max_running: Int, stops_survivors: Bool }
