@@ -51,6 +51,8 @@ None.
 - If a command fails and its probe then finds that it took effect, the probe is believed.
 - A probe that couldn't tell isn't asked again. One that couldn't be started is, as is one whose
   output couldn't all be written, and its step takes no ruling until then.
+- The limit of 100 MiB is on what a command prints. It doesn't stop one that writes to an output
+  file itself, by its name or through file 100, which holds its lock.
 - A probe's two streams share its file's 100 MiB. Its answer counts even if its standard error has
   filled the file.
 - A recovery only has the file to go by, so it also says `output was cut short` of a command that
