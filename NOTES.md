@@ -83,8 +83,8 @@ None.
   gone, `rule` refuses with exit code 2.
 - An older version didn't record where a command was begun. One that it began counts as another
   folder's unless it still has the lock on its output file here, and that file has no other name.
-- Commands are marked by huge limits on file size and data size (src/processes.stet). If one has
-  lost its mark, recovery only sees it by the lock on its output, and can wait for it but not stop
+- Commands are tagged by huge limits on file size and data size (src/processes.stet). If one has
+  lost its tag, recovery only sees it by the lock on its output, and can wait for it but not stop
   it. A copy's recovery doesn't see it at all. Its time limit still holds, unless the process that
   tracks it (stet-exec) is killed.
 - If the journal can't be written, nothing more begins, and running commands may finish.

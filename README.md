@@ -140,7 +140,7 @@ Any account that can read the journal and list `output/` gets the same `status` 
 - An irreversible step holds itself and all that it rests on. Other branches still unwind.
 - Once such a command has itself ended, a recovery treats what it left as a live runner would. That
   gets 3 s from when the recovery sees the end, and is then stopped, and the step is probed. If the
-  command has lost its mark (see below) or its tracker (stet-exec) was killed, there's no telling
+  command has lost its tag (see below) or its tracker (stet-exec) was killed, there's no telling
   leftovers from work, so they get the rest of the time limit.
 - **While no runner watches, what a command leaves in the background goes on working,** and the
   command may run for up to twice its limit. One limit after the runner's death, both are killed by
@@ -155,9 +155,9 @@ Any account that can read the journal and list `output/` gets the same `status` 
   that was being probed or settled stays in doubt, and a preview shows no answer for it. Recover
   under the folder's new name.
 - Recovery can miss a process, and its step could then be repeated. There's no cgroup, so it finds
-  one by a mark in its resource limits, or by the lock on its output file. It's missed only if it
+  one by a tag in its resource limits, or by the lock on its output file. It's missed only if it
   has lost both, as `sudo` with its output redirected may (that hasn't been tried).
-  - The mark is lost if both `ulimit -f` and `ulimit -d` are set, by the operator or the step.
+  - The tag is lost if both `ulimit -f` and `ulimit -d` are set, by the operator or the step.
     A step that runs another edition does that to the inner edition's commands.
   - The lock is lost if the output file is removed. It's also lost if the process has closed both
     its output and file 100, and its tracker (stet-exec) has been killed or has given up on it.
@@ -212,7 +212,7 @@ Proved of processes:
 - Once a command has begun, the runner begins nothing else for its step until it has recorded how
   that command ended.
 - A command only counts as ended if it exited with 0 and left nothing to kill, or if the latest
-  search found it gone: no lock on its output file, and no process with its mark (see "After a
+  search found it gone: no lock on its output file, and no process with its tag (see "After a
   crash"). A search that fails doesn't count. A command that outlived its runner is never taken for
   a success just because it has gone.
 - Recovery only signals a command if the device, inode and creation time that were recorded for its
@@ -232,7 +232,7 @@ Proved of processes:
 - A preview doesn't probe a step until its last command has ended or been found gone, and no probe
   begins while an earlier preview's probe of that step still has its lock.
 
-These proofs stop at the operating system. That the tracker, the lock and the mark between them show
+These proofs stop at the operating system. That the tracker, the lock and the tag between them show
 every live process, and that what has gone is in fact reported so, is only tested. "After a crash"
 has the case in which a process is missed.
 
@@ -249,7 +249,7 @@ Only tested:
   covers, and `correct` redoes just what was done. That `correct` settles only covered steps, and
   its exit code.
 - That `/bin/sh` gets the plan's command, once. Time limits, and finding and stopping processes,
-  with their marks or without.
+  with their tags or without.
 - That output is kept, that its file stops at 100 MiB, and that leftovers get their 3 s.
 - What the previews and the displays show, such as how `history` words work by hand.
 

@@ -1,6 +1,6 @@
 // An edition's state, as its journal's entries add up to it.
 import ./board { Board, Move, Work }
-import ./entries { ByHand, Damage, Direction, Entry, Event, Mark }
+import ./entries { ByHand, Damage, Direction, Entry, Event, Tag }
 import ./folders { FolderId }
 import ./plan { Plan, Step }
 
@@ -11,7 +11,7 @@ pub data Attempt {
   step: Text,
   work: Work,
   command: Text,
-  mark: Mark,
+  tag: Tag,
   folder: FolderId?,
   began: Moment,
   limit: Duration,
@@ -33,7 +33,7 @@ pub spec fn Attempt.is_at(self, step: Step, work: Work) -> Bool {
 // Whether `entry` announces this attempt, so that a later runner can find its processes.
 pub spec fn Attempt.is_announced_by(self, entry: Entry) -> Bool {
   entry.event is :began(began)
-    and (began.step, began.work, began.mark, began.folder) == (@step, @work, @mark, @folder)
+    and (began.step, began.work, began.tag, began.folder) == (@step, @work, @tag, @folder)
     and @entry == entry.number
     and @began == entry.at
 }
@@ -50,12 +50,12 @@ pub fn Attempt.of(
   step: Step,
   work: Work,
   entry: Size?,
-  mark: Mark,
+  tag: Tag,
   folder: FolderId?,
   began: Moment,
 ) -> Attempt {
   command = command_for(step, work)
-  Attempt { entry, step: step.name, work, command, mark, folder, began, limit: step.limit }
+  Attempt { entry, step: step.name, work, command, tag, folder, began, limit: step.limit }
 }
 
 // A step's latest attempt, and its entries since it was last begun or undone. An approval outlasts
@@ -163,14 +163,8 @@ fn Edition.move_step(edit self, entry: Entry, name: Text, move: Move) {
   if move is :begin(:do | :undo) | :by_hand(_) { @trails[at].entries.clear() }
   @trails[at].entries.push(entry)
   if entry.event is :began(began) {
-    @trails[at].attempt = Attempt.of(
-      @board.plan.steps[at],
-      began.work,
-      entry.number,
-      began.mark,
-      began.folder,
-      entry.at,
-    )
+    @trails[at].attempt =
+      Attempt.of(@board.plan.steps[at], began.work, entry.number, began.tag, began.folder, entry.at)
   }
 }
 

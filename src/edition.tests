@@ -10,7 +10,7 @@ fn replayed(events: [Event]) -> Edition {
   replay(journal) else panic("there's a first entry")
 }
 
-fn began(step: Str, work: Work) -> Event { :began(Began { step, work, mark: 7, folder: "8:2" }) }
+fn began(step: Str, work: Work) -> Event { :began(Began { step, work, tag: 7, folder: "8:2" }) }
 fn succeeded(step: Str) -> Event { :ended(Ended { step, outcome: :succeeded, note: "" }) }
 
 test "a command with no recorded end is still busy, and its attempt is known" {
@@ -21,7 +21,7 @@ test "a command with no recorded end is still busy, and its attempt is known" {
     step: "ads",
     work: :undo,
     command: "undo ads",
-    mark: 7,
+    tag: 7,
     folder: "8:2",
     began: Moment.epoch(),
     limit: 1m,

@@ -6,7 +6,7 @@ fn note_for(work: Work, status: exec.ExitStatus, complete: Bool, last_line: Str)
     step: "ads",
     work,
     command: "x",
-    mark: 0,
+    tag: 0,
     folder: none,
     began: Moment.epoch(),
     limit: 90s,

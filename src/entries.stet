@@ -34,11 +34,13 @@ pub type Direction = finish | unwind
 pub data Chose { direction: Direction }
 
 // Tells one command's processes from all others. It's small enough for any reader of JSON.
-pub type Mark = Int where 0 <= it < mark_count
-pub const mark_count = 1 << 53
+pub type Tag = Int where 0 <= it < tag_count
+pub const tag_count = 1 << 53
 
 // `folder` is where the command was begun, which older versions didn't record.
-pub data Began { step: Text, work: Work, mark: Mark, folder: FolderId? = none }
+pub data Began { step: Text, work: Work, tag: Tag, folder: FolderId? = none }
+
+pub Began is Json { tag as "mark" }  // That's its name in every journal that has been written.
 
 pub data Settling { step: Text }
 pub data Ended { step: Text, outcome: Outcome, note: Text }

@@ -9,7 +9,7 @@ fn written(entries: [Entry]) -> List<u8> {
 fn three_entries() -> List<Entry> {
   numbered([
     :opened(PlanText { plan: "edition: Courier\n" }),
-    :began(Began { step: "ads", work: :do, mark: 7 }),
+    :began(Began { step: "ads", work: :do, tag: 7 }),
     :ended(Ended { step: "ads", outcome: :failed, note: "exit code 3" }),
   ])
 }

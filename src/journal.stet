@@ -251,8 +251,8 @@ pub fn Journal.begin(edit self, at: Size, work: Work) -> Ticket {
   // Only the disk can stand in the way of a move that the rules allow.
   claim if (old @edition).board.allows(at, :begin(work)) { succeeds or fails io.Error }
 
-  mark = Random.below(entries.mark_count)
-  @append(:began(Began { step: @edition.step(at).name, work, mark, folder: @folder }))
+  tag = Random.below(entries.tag_count)
+  @append(:began(Began { step: @edition.step(at).name, work, tag, folder: @folder }))
   Ticket { attempt: @edition.trails[at].attempt else panic("it was just recorded") }
 }
 
@@ -260,8 +260,8 @@ pub fn Journal.begin(edit self, at: Size, work: Work) -> Ticket {
 pub fn Journal.unrecorded_probe(self, at: Size) -> Ticket {
   claim result.attempt.is_at(@edition.board.plan.steps[at], :probe)
 
-  mark = Random.below(entries.mark_count)
-  Ticket { attempt: Attempt.of(@edition.step(at), :probe, none, mark, @folder, Clock.now()) }
+  tag = Random.below(entries.tag_count)
+  Ticket { attempt: Attempt.of(@edition.step(at), :probe, none, tag, @folder, Clock.now()) }
 }
 
 // Reading back what a runner has written gives that runner's state. With half a line after it, it

@@ -127,7 +127,7 @@ pub Linux is Shell {
 
   fn survivors(self, desk: Desk, attempt: Attempt) -> Shell.survivors {
     claim if result is :gone { was_found_gone(attempt) }
-    claim never uses processes.signal_marked
+    claim never uses processes.signal_tagged
 
     find_survivors(desk, attempt) catch e { :running("the search failed: {e}") }
   }
@@ -137,13 +137,13 @@ pub Linux is Shell {
     claim if result is :ok(:ended(ending)) { was_found_gone(attempt) and ending.outcome is :unseen }
 
     // No other attempt's processes are signaled.
-    claim before processes.signal_marked(mark, _) { mark == attempt.mark }
+    claim before processes.signal_tagged(tag, _) { tag == attempt.tag }
 
     // Nor is a command that was begun in another folder.
-    claim before processes.signal_marked(_, _) { was_begun_at(desk, attempt) returned true }
+    claim before processes.signal_tagged(_, _) { was_begun_at(desk, attempt) returned true }
 
     // Nor is one that hasn't been seen to exit, until the wait for it has run out.
-    claim before processes.signal_marked(_, _) {
+    claim before processes.signal_tagged(_, _) {
       exits_by(attempt, _) returned true or last ends_within(_, _, _) returned false
     }
 
@@ -158,7 +158,7 @@ fn start_options(attempt: Attempt) -> exec.Start {
   outlives_runner = attempt.work is not :probe
   exec.Start {
     env: [exec.Variable { name: "EDITION_STEP", value: attempt.step }],
-    limits: processes.limits_that_mark(attempt.mark),
+    limits: processes.limits_that_tag(attempt.tag),
     // A tree ends only when all that the command started has, even what left its process group.
     group: :tree(leftover_patience),
     ends_group: :after(if outlives_runner { attempt.limit } else { grace }),
@@ -216,7 +216,7 @@ fn output_limit() -> exec.ResourceLimit {
 }
 
 // A command prints to a pipe, since opening /dev/stderr would empty a file. The relay at the other
-// end has no mark, and is outside the command's tree and this program's session. So whatever stops
+// end has no tag, and is outside the command's tree and this program's session. So whatever stops
 // either of those leaves it to pass on the last of the output.
 fn start_relay(output: net.Conn, second_copy: exec.Stdio) -> (exec.ChildId, net.Conn) {
   claim before exec.start_detached(_, start) {
@@ -327,8 +327,8 @@ fn start_in_tree(desk: Desk, attempt: Attempt) -> Started {
     if not start.is_detached_ {
       io.File.lock returned _
         and start.group is :tree(_)
-        and any processes.limits_that_mark(mark) returned limits {
-          mark == attempt.mark and limits == start.limits
+        and any processes.limits_that_tag(tag) returned limits {
+          tag == attempt.tag and limits == start.limits
         }
     }
   }
@@ -400,19 +400,19 @@ fn is_output_locked(desk: Desk, attempt: Attempt, patience: Duration = 0s) -> Bo
   false
 }
 
-// The lock covers a process that can't be seen, and the mark one that has closed its files.
+// The lock covers a process that can't be seen, and the tag one that has closed its files.
 fn is_running(desk: Desk, attempt: Attempt) -> Bool {
   claim if succeeds and not result {
     is_output_locked(_, attempt) returned false
-      and any processes.marked(mark) returned found { mark == attempt.mark and found.is_empty() }
+      and any processes.tagged(tag) returned found { tag == attempt.tag and found.is_empty() }
   }
 
-  is_output_locked(desk, attempt) or not processes.marked(attempt.mark).is_empty()
+  is_output_locked(desk, attempt) or not processes.tagged(attempt.tag).is_empty()
 }
 
 fn find_survivors(desk: Desk, attempt: Attempt) -> Shell.survivors {
   if not is_running(desk, attempt) { return :gone }
-  found = processes.marked(attempt.mark).map(process => "{process.name} (pid {process.pid})")
+  found = processes.tagged(attempt.tag).map(process => "{process.name} (pid {process.pid})")
   :running(if found.is_empty() { "its output file is in use" } else { found.join(", ") })
 }
 
@@ -427,13 +427,13 @@ fn ends_within(desk: Desk, attempt: Attempt, time: Duration) -> Bool {
 
 // Returns whether all of the attempt's processes are gone.
 fn stop(desk: Desk, attempt: Attempt) -> Bool {
-  processes.signal_marked(attempt.mark, :term)
+  processes.signal_tagged(attempt.tag, :term)
   if ends_within(desk, attempt, grace) { return true }
 
   // A process may start another just before it's killed, so this takes several rounds.
   deadline = Clock.monotonic() + grace
   while Clock.monotonic() < deadline and not tasks.is_canceled() {
-    processes.signal_marked(attempt.mark, :kill)
+    processes.signal_tagged(attempt.tag, :kill)
     if ends_within(desk, attempt, poll_interval) { return true }
   }
 
@@ -485,7 +485,7 @@ fn run_attempt(desk: Desk, attempt: Attempt) -> Report {
   if is_unasked { :unsettled(ending.note) } else { :ended(ending) }
 }
 
-// A copy of a folder has the marks of the original's commands, so a mark doesn't show whose one is.
+// A copy of a folder has the tags of the original's commands, so a tag doesn't show whose one is.
 fn was_begun_at(desk: Desk, attempt: Attempt) -> Bool {
   claim if succeeds and attempt.folder is some(begun_in) {
     any folders.id_of(path) returned here { path == desk.folder and result == (here == begun_in) }
@@ -508,7 +508,7 @@ fn unseen(desk: Desk, attempt: Attempt, how: Str) -> Report {
 // Returns whether the command itself was seen to exit by then. One that died with its tracker
 // doesn't count, since the script that it was running may still be at work.
 fn exits_by(attempt: Attempt, deadline: MonotonicTime) -> Bool {
-  var command = processes.command_of(attempt.mark) else return false
+  var command = processes.command_of(attempt.tag) else return false
   while not command.has_exited {
     if Clock.monotonic() >= deadline or tasks.sleep(poll_interval) is not :woke { return false }
     command = command.refreshed() else return false
@@ -520,13 +520,13 @@ fn exits_by(attempt: Attempt, deadline: MonotonicTime) -> Bool {
 // Does for a survivor what its tracker does while the runner lives: once it has exited, what it
 // left gets a while to end, and then SIGTERM. Returns whether it came to that before the deadline.
 fn dismiss_leftovers(desk: Desk, attempt: Attempt, deadline: MonotonicTime) -> Bool {
-  claim before processes.signal_marked(_, _) { exits_by(attempt, _) returned true }
+  claim before processes.signal_tagged(_, _) { exits_by(attempt, _) returned true }
 
   latest = deadline - leftover_patience
   if Clock.monotonic() >= latest or not exits_by(attempt, latest) { return false }
   if ends_within(desk, attempt, leftover_patience) or tasks.is_canceled() { return false }
-  processes.signal_marked(attempt.mark, :term)
-  processes.signal_marked(attempt.mark, :cont)  // One that's paused couldn't act on that.
+  processes.signal_tagged(attempt.tag, :term)
+  processes.signal_tagged(attempt.tag, :cont)  // One that's paused couldn't act on that.
   true
 }
 

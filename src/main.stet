@@ -28,7 +28,7 @@ claim never uses shell.Shell.run except [shell.run]
 claim never uses journal.Journal.unrecorded_probe except [preview.look_at]
 
 // A process is only signaled by the runner that began it, or by one that's settling it.
-claim never uses processes.signal_marked except [shell.Shell.run, shell.Shell.settle]
+claim never uses processes.signal_tagged except [shell.Shell.run, shell.Shell.settle]
 
 // An attempt's end is only recorded on the shell's word.
 claim never uses shell.Report.about except [shell.run, shell.settle]

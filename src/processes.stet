@@ -1,38 +1,38 @@
 // Finds and signals the processes of one command, wherever they've got to.
 //
 // A process ID can be reused, and a process can leave its group or clear its environment. So each
-// command is given limits that are far beyond any machine and have its mark in the low bits.
+// command is given limits that are far beyond any machine and have its tag in the low bits.
 // Everything that it starts inherits them, and anyone can read them in /proc/PID/limits.
 import exec
 import io
 import unix
-import ./entries { Mark }
+import ./entries { Tag }
 
-const marked_limits_start = 1 << 61
+const tagged_limits_start = 1 << 61
 
 pub data Found { pid: Pid, start_time: Int, name: Text }
 
 type Pid = Int where it > 1
 
-// The limits that carry a mark. There are two, since a step or an operator may have a use for one.
+// The limits that carry a tag. There are two, since a step or an operator may have a use for one.
 table Carrier | resource: unix.Resource | heading: Str {
   file_size   | :file_size              | "Max file size"
   data_size   | :heap                   | "Max data size"
 }
 
-// An operator's own limit is left alone, and then it carries no mark.
-pub fn limits_that_mark(mark: Mark) -> List<exec.ResourceLimit> {
+// An operator's own limit is left alone, and then it carries no tag.
+pub fn limits_that_tag(tag: Tag) -> List<exec.ResourceLimit> {
   Carrier.all.filter_map(carrier => {
     :ok(soft, hard) = Process.resource_limit(carrier.resource) else return none
-    if soft < marked_limits_start or hard != unix.unlimited { return none }
-    exec.ResourceLimit { resource: carrier.resource, soft: marked_limits_start + mark, hard }
+    if soft < tagged_limits_start or hard != unix.unlimited { return none }
+    exec.ResourceLimit { resource: carrier.resource, soft: tagged_limits_start + tag, hard }
   })
 }
 
-fn has_mark(limits: Str, mark: Mark) -> Bool {
+fn has_tag(limits: Str, tag: Tag) -> Bool {
   limits.lines().any(line => Carrier.all.any(carrier => {
     soft = line.strip_prefix(carrier.heading)?.words().first() else return false
-    soft.to_int() == marked_limits_start + mark
+    soft.to_int() == tagged_limits_start + tag
   }))
 }
 
@@ -48,23 +48,23 @@ fn look_up(pid: Pid) -> Found? {
   }
 }
 
-fn is_marked(pid: Pid, mark: Mark) -> Bool {
+fn is_tagged(pid: Pid, tag: Tag) -> Bool {
   limits = io.read_text("/proc/{pid}/limits") catch e {
     if e.reason is :missing | :denied or look_up(pid) is none { return false }
     fail e
   }
 
-  has_mark(limits, mark)
+  has_tag(limits, tag)
 }
 
-pub fn marked(mark: Mark) -> List<Found> {
+pub fn tagged(tag: Tag) -> List<Found> {
   var all = List<Found>()
   for name in io.list_names("/proc") {
     pid = Pid.of(name.to_int() else continue) else continue
-    if not is_marked(pid, mark) { continue }
+    if not is_tagged(pid, tag) { continue }
 
-    // The mark is read again after the start time, in case the ID has just been reused.
-    if look_up(pid) is some(found) and is_marked(pid, mark) { all.push(found) }
+    // The tag is read again after the start time, in case the ID has just been reused.
+    if look_up(pid) is some(found) and is_tagged(pid, tag) { all.push(found) }
   }
 
   all
@@ -99,10 +99,10 @@ pub fn has_exited(pid: Int) -> Bool { status_of(pid) is some(status) and status.
 
 // Picks a command's own process from among all that it has started. It leads a group, and is its
 // tracker's first child, since the rest are orphans that the tracker has adopted.
-fn command_among(all: [Status], has_its_mark: fn(Int) -> Bool fails io.Error) -> Status? {
+fn command_among(all: [Status], has_its_tag: fn(Int) -> Bool fails io.Error) -> Status? {
   leaders = all.filter(one => one.group == one.pid).sorted_by(one => (one.start_time, one.pid))
   for at, leader in leaders {
-    if not has_its_mark(leader.pid) { continue }
+    if not has_its_tag(leader.pid) { continue }
     return if leaders[..at].any(elder => elder.parent == leader.parent) { none } else { leader }
   }
 
@@ -114,10 +114,10 @@ fn is_tracker(pid: Int) -> Bool {
   words.starts_with("stet-exec")
 }
 
-// Returns none if there's no telling, as when it has lost its mark or its tracker.
-pub fn command_of(mark: Mark) -> Status? {
+// Returns none if there's no telling, as when it has lost its tag or its tracker.
+pub fn command_of(tag: Tag) -> Status? {
   all = io.list_names("/proc").filter_map(name => status_of(try name.to_int()))
-  command = try command_among(all, number => Pid.of(number) is some(pid) and is_marked(pid, mark))
+  command = try command_among(all, number => Pid.of(number) is some(pid) and is_tagged(pid, tag))
   if is_tracker(command.parent) { command } else { none }
 }
 
@@ -129,19 +129,19 @@ pub fn Status.refreshed(self) -> Status? {
 
 // A process may have ended since it was found, or be beyond this user's reach. The caller looks
 // again to see what's left.
-pub fn signal_marked(mark: Mark, signal: unix.SignalKind) {
-  for found in marked(mark) {
+pub fn signal_tagged(tag: Tag, signal: unix.SignalKind) {
+  for found in tagged(tag) {
     _ = ProcessControl.signal_exact(found.pid, found.start_time, signal)
   }
 }
 
-test "only the command's own mark matches" {
+test "only the command's own tag matches" {
   limits = """
     Max cpu time              unlimited            unlimited            seconds
     Max {each("file", "data")} size             2305843009213693959  unlimited            bytes
     """
-  expect has_mark(limits, 7) and not has_mark(limits, 0) and not has_mark(limits, 70)
-  expect not has_mark(limits.replace("2305843009213693959", each("unlimited", "7")), 7)
+  expect has_tag(limits, 7) and not has_tag(limits, 0) and not has_tag(limits, 70)
+  expect not has_tag(limits.replace("2305843009213693959", each("unlimited", "7")), 7)
 }
 
 test "a process has only exited if it's a zombie with no threads left, whatever its name" {

@@ -42,7 +42,7 @@ expect_text out 'work: do outlived its runner, and was stopped'
 if has_ended bystander/pid; then fail "another edition's process was stopped"; fi
 expect_exit 0 continue bystander --stop
 
-# If the tracker dies too, nothing holds the output's lock, and only the mark finds the process. It
+# If the tracker dies too, nothing holds the output's lock, and only the tag finds the process. It
 # gets the rest of its time limit.
 new_edition untracked 4s
 add_step work 'echo $PPID > tracker; exec sh ../stubborn'

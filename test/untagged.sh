@@ -1,10 +1,10 @@
 #!/bin/sh
-# A command loses its mark under `ulimit -f` and `ulimit -d` together, the operator's or its own.
+# A command loses its tag under `ulimit -f` and `ulimit -d` together, the operator's or its own.
 # Recovery then can't stop it, but still mustn't probe, repeat or undo its step while it runs.
 set -e
 . "$(dirname "$0")/lib.sh"
 
-# edition_that FOLDER LIMIT COMMAND: has a step that loses its mark, and one that comes after it.
+# edition_that FOLDER LIMIT COMMAND: has a step that loses its tag, and one that comes after it.
 edition_that() {
   new_edition "$1" "$2"
   add_step work "$own_limit ulimit -f > limit; $3"
@@ -28,7 +28,7 @@ held() {
   expect_text out 'work: its do may still be running: its output file is in use'
   expect_exit 1 unwind held --stop
   expect_text out "work: left in doubt: a process won't stop"
-  if has_ended held/pid; then fail "it was stopped, so it still had its mark"; fi
+  if has_ended held/pid; then fail "it was stopped, so it still had its tag"; fi
   expect_unprobed held
 
   "$PROGRAM" continue held --redo > recovery &
@@ -60,7 +60,7 @@ untracked() {
   [ "$(cat untracked/work)" = once ]
 }
 
-# Its time limit needs no mark, with a runner or without one.
+# Its time limit needs no tag, with a runner or without one.
 limited() {
   stubborn='trap "" TERM; setsid sleep 60 & echo $! > pid; wait'
   edition_that attended 2s "$stubborn"

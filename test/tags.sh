@@ -1,6 +1,6 @@
 #!/bin/sh
-# A step or an operator may set limits of their own. Recovery still has to find a command by its mark,
-# even when the lock on its output no longer shows it.
+# A step or an operator may set limits of their own. Recovery still has to find a command by its
+# tag, even when the lock on its output no longer shows it.
 set -e
 . "$(dirname "$0")/lib.sh"
 
