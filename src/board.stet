@@ -16,10 +16,13 @@ pub type State =
 // `unseen` is the end of a command whose runner stopped first.
 pub type Outcome = succeeded | failed | unseen | found_done | found_not_done
 
+// What the editor says of a step whose probe couldn't tell.
 pub type Ruling = done | not_done
 
-// `by_hand` has the state that the editor's own work left the step in.
-pub type Move = begin(Work) | end(Outcome) | rule(Ruling) | approve | by_hand(Ruling)
+// The state that the editor's own work left a step in.
+pub type StateLeft = done | not_done
+
+pub type Move = begin(Work) | end(Outcome) | rule(Ruling) | approve | by_hand(StateLeft)
 
 // What corrections have made of a step's work. Work that isn't fresh is stale, and has to be
 // undone.

@@ -137,7 +137,7 @@ test "work by hand is only taken for a step that's known to be in the other stat
   expect not board.play("pages", [:by_hand(:done)]) and not board.play("ads", [:by_hand(:not_done)])
   for move in [Move.begin(:do), :end(:failed), :begin(:probe), :end(:failed)] {
     expect board.play("ads", [move])
-    for state in Ruling.all { expect not board.play("ads", [:by_hand(state)]) }
+    for state in StateLeft.all { expect not board.play("ads", [:by_hand(state)]) }
   }
 }
 

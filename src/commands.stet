@@ -1,6 +1,6 @@
 // What each command does. Each returns its exit code.
 import io
-import ./board { Board, Ruling }
+import ./board { Board, StateLeft }
 import ./desk { Desk }
 import ./display
 import ./entries { Approved, ByHand, Chose, Corrected, Direction, PlanText, Ruled }
@@ -160,7 +160,7 @@ pub fn approve(desk: Desk, approved: Approved) -> u8 {
 }
 
 // Why the board won't take the editor's word that they left the step in that state.
-fn by_hand_refusal(board: Board, at: Size, state: Ruling) -> Refusal {
+fn by_hand_refusal(board: Board, at: Size, state: StateLeft) -> Refusal {
   steps = board.plan.steps
   problem = match (board.states[at], state) {
     (:busy(_) | :unprobed, _) => "is in doubt, so use `rule`, which settles and probes it first"

@@ -53,7 +53,7 @@ test "a correction's entry marks its steps, and is damage where it would have be
   ) fails Damage { entry: 5, .. }
 }
 
-fn by_hand(step: Str, state: board.Ruling) -> Event {
+fn by_hand(step: Str, state: board.StateLeft) -> Event {
   :by_hand(ByHand { step, state, editor: "Ann", reason: "deadline" })
 }
 

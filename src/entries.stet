@@ -4,7 +4,7 @@ part proofs/entries
 import crc
 import json { Json }
 import system
-import ./board { Outcome, Ruling, Work }
+import ./board { Outcome, Ruling, StateLeft, Work }
 import ./folders { FolderId }
 
 // Entries are numbered from 1.
@@ -51,7 +51,7 @@ pub data Approved { step: Text, editor: Text }
 pub data Corrected { steps: List<Text>, editor: Text, reason: Text }
 
 // The editor did or undid a step, and left it in that state.
-pub data ByHand { step: Text, state: Ruling, editor: Text, reason: Text }
+pub data ByHand { step: Text, state: StateLeft, editor: Text, reason: Text }
 
 // The journal has something wrong with it that a crash can't explain.
 pub data Damage { entry: Int, problem: Text }

@@ -120,7 +120,7 @@ fn Journal.decide(edit self, decision: Decision) {
     :correct => :corrected(entries.Corrected { steps: ["wrong"], editor: "Ann", reason: "typo" })
     :rule(ruling) => :ruled(Ruled { step: "ads", ruling, editor: "Ann", reason: "looked" })
     :by_hand => {
-      state: board.Ruling = if @edition.board.states[7] is :done { :not_done } else { :done }
+      state: board.StateLeft = if @edition.board.states[7] is :done { :not_done } else { :done }
       :by_hand(entries.ByHand { step: "wrong", state, editor: "Ann", reason: "deadline" })
     }
   })

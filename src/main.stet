@@ -106,7 +106,7 @@ type Command =
   // say whether STEP is in effect (done) or not (not-done)
   | rule(folder: cli.File, step: Text, ruling: board.Ruling, Rule)
   // record that you did STEP yourself (done), or undid it (not-done)
-  | by_hand(folder: cli.File, step: Text, state: board.Ruling, ByHand)
+  | by_hand(folder: cli.File, step: Text, state: board.StateLeft, ByHand)
   // let STEP begin at the next `continue`
   | approve(folder: cli.File, step: Text, Approve)
   // undo each STEP and all that rests on it, and run them again
