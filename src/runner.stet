@@ -12,14 +12,14 @@ import ./entries { Settling }
 import ./folders
 import ./journal { Journal, Ticket }
 import ./schedule { Errand }
-import ./shell { Answer }
+import ./shell { Fate }
 
 // With `stops_survivors`, what outlived an earlier runner doesn't get the rest of its time limit.
 pub data Options { max_running: Int, stops_survivors: Bool }
 
 type Job = run(Size, Ticket) | settle(Size, Attempt, patience: Duration)
 
-data Finished { at: Size, report: Answer }
+data Finished { at: Size, fate: Fate }
 
 type Runner {
   errand: Errand,
@@ -59,18 +59,18 @@ fn Runner.begin_due(edit self, edit journal: Journal, hand_out: fn(take Job), sa
   }
 }
 
-fn Runner.take_report(edit self, edit journal: Journal, finished: Finished, say: fn(Str, Str)) {
+fn Runner.take_finished(edit self, edit journal: Journal, finished: Finished, say: fn(Str, Str)) {
   // Only a command's own success is recorded once its folder has lost its name.
   claim before Journal.end(_, _, gone) {
     gone.ending.outcome is :succeeded or folders.reopen returned _
   }
 
-  has_succeeded = finished.report is :gone(ended) and ended.ending.outcome is :succeeded
+  has_succeeded = finished.fate is :gone(ended) and ended.ending.outcome is :succeeded
   if not has_succeeded { journal.check_folder() }
   @running -= 1
   attempt = journal.edition.open_attempt(finished.at) else panic("a step with a job is busy")
   step = attempt.step
-  match finished.report {
+  match finished.fate {
     :gone(gone) => {
       journal.end(finished.at, gone)
       ending = gone.ending
@@ -89,7 +89,7 @@ fn Runner.direct(
   edit self,
   edit journal: Journal,
   hand_out: fn(take Job),
-  next_report: fn() -> tasks.Next<Finished>,
+  next_finished: fn() -> tasks.Next<Finished>,
   say: fn(Str, Str),
 ) {
   // It never waits for someone to read the news.
@@ -99,16 +99,16 @@ fn Runner.direct(
   loop {
     @begin_due(edit journal, hand_out, say)
     if @running == 0 { return }
-    :ok(finished) = next_report() else return
+    :ok(finished) = next_finished() else return
     if tasks.is_canceled() { return }
-    @take_report(edit journal, finished, say)
+    @take_finished(edit journal, finished, say)
   }
 }
 
 fn carry_out(desk: Desk, job: Job) -> Finished {
   match job {
-    :run(at, ticket) => Finished { at, report: shell.run(desk, ticket) }
-    :settle(at, attempt, patience) => Finished { at, report: shell.settle(desk, attempt, patience) }
+    :run(at, ticket) => Finished { at, fate: shell.run(desk, ticket) }
+    :settle(at, attempt, patience) => Finished { at, fate: shell.settle(desk, attempt, patience) }
   }
 }
 
@@ -129,7 +129,7 @@ pub fn drive(edit journal: Journal, errand: Errand, options: Options) {
   local = display.local_zone()
   var runner = Runner { errand, options }, disk_error: io.Error? = none
   Queue<Job>.new(step_count).with_handle(jobs => {
-    Queue<Finished>.new(step_count).with_handle(reports => {
+    Queue<Finished>.new(step_count).with_handle(finished_jobs => {
       Queue<Text>.new(Size.largest()).with_handle(news => {
         _ = tasks.all(
           () => {
@@ -137,7 +137,7 @@ pub fn drive(edit journal: Journal, errand: Errand, options: Options) {
             runner.direct(
               edit journal,
               job => send(jobs, job),
-              () => queue.pop(reports),
+              () => queue.pop(finished_jobs),
               (step, text) => send(news, display.news(local, Clock.now(), step, text)),
             ) catch io.Error(e) {
               disk_error = e
@@ -147,7 +147,7 @@ pub fn drive(edit journal: Journal, errand: Errand, options: Options) {
             queue.close(news)
           },
           () => tasks.each_index(step_count, _ => {
-            while queue.pop(jobs) is :ok(job) { send(reports, carry_out(desk, job)) }
+            while queue.pop(jobs) is :ok(job) { send(finished_jobs, carry_out(desk, job)) }
           }),
           // The edition goes on even if nobody is reading, since the journal is the record.
           () => {

@@ -8,7 +8,8 @@ import ./linux
 // `note` says the same as `outcome`, for the editor.
 pub data Ending { outcome: Outcome, note: Text }
 
-// An attempt has only `ended` once all of its processes are known to be gone.
+// What a provider says of an attempt. That has only `ended` once all of its processes are known to
+// be gone.
 pub type Report = ended(Ending) | unsettled(why: Text)
 
 pub port Shell {
@@ -29,18 +30,20 @@ default Shell = linux.Linux {}
 // end. Only this module can make one.
 pub type Gone { pub readonly attempt: Attempt, pub readonly ending: Ending }
 
-pub type Answer = gone(Gone) | unsettled(why: Text)
+// What became of an attempt, as the rest of the program sees it. A provider's `Report` is turned
+// into this here, so that its ending is tied to the attempt that it was asked about.
+pub type Fate = gone(Gone) | unsettled(why: Text)
 
 pub const interrupted: Report = :unsettled("the runner was interrupted")
 
-fn Report.about(self, attempt: Attempt) -> Answer {
+fn Report.about(self, attempt: Attempt) -> Fate {
   match self {
     :ended(ending) => :gone(Gone { attempt, ending })
     :unsettled(why) => :unsettled(why)
   }
 }
 
-pub fn run(desk: Desk, ticket: Ticket) -> Answer {
+pub fn run(desk: Desk, ticket: Ticket) -> Fate {
   claim before Shell.run(_, given) { given.attempt == ticket.attempt and Shell.run never called }
   claim if result is :gone(gone) {
     gone.attempt == ticket.attempt and Shell.run returned :ok(:ended(gone.ending))
@@ -50,7 +53,7 @@ pub fn run(desk: Desk, ticket: Ticket) -> Answer {
   report.about(ticket.attempt)
 }
 
-pub fn settle(desk: Desk, attempt: Attempt, patience: Duration) -> Answer {
+pub fn settle(desk: Desk, attempt: Attempt, patience: Duration) -> Fate {
   claim if result is :gone(gone) {
     gone.attempt == attempt and Shell.settle(_, attempt, _) returned :ok(:ended(gone.ending))
   }
