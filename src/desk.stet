@@ -1,5 +1,7 @@
 // The folder that holds one edition, and where each file is in it.
+import io
 import ./edition { Attempt }
+import ./folders
 import ./rehearsal { Crash }
 
 pub data Desk { folder: Path, rehearsed_crash: Crash = Crash {} }
@@ -21,3 +23,8 @@ pub fn Desk.receipt_file(self, entry: Size) -> Path {
 
 // The number of the journal entry that a receipt's or an output file's name begins with.
 pub fn entry_of_output(file_name: Str) -> Int? { file_name.cut('.').0.to_int() }
+
+// Fails if the path no longer leads to the folder that the attempt was announced in.
+pub fn Desk.open_folder(self, attempt: Attempt) -> io.File {
+  folders.reopen(@folder, attempt.folder else panic("a ticket always has its folder"))
+}

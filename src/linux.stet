@@ -3,9 +3,7 @@ import exec
 import file_details
 import io
 import net
-import system
 import tasks
-import unix
 import ./answers { Heard }
 import ./desk { Desk }
 import ./edition { Attempt }
@@ -14,6 +12,7 @@ import ./folders
 import ./journal { Ticket }
 import ./processes
 import ./shell { Ending, Report, Shell }
+import ./outputs
 
 // How long a command has to clean up, between SIGTERM and SIGKILL.
 pub const grace = 3s
@@ -21,24 +20,10 @@ pub const grace = 3s
 // How long what a command leaves in the background has to end by itself.
 const leftover_patience = 3s
 
-// An output file keeps this much, and a probe that prints more has no answer.
-const max_output_bytes = 100 << 20
-
 const poll_interval = 100ms
 
 // Where a command finds the lock on its output file. It's above those that shell scripts use.
 const lock_fd = 100
-
-// Copies its input to its output and its error stream, until the input ends. The command would die
-// of SIGPIPE without it, so it ignores signals, and tee goes on while it can write to either.
-const relay_script = """
-  trap '' HUP INT QUIT PIPE TERM XFSZ
-  PATH=/usr/bin:/bin:$PATH
-  exec tee /proc/self/fd/3 3>&2 2> /dev/null
-  """
-
-// How long the relay is waited for, once its command has ended.
-const relay_patience = 3s
 
 // A second relay, which a probe's standard output goes through first. It sends a copy down `pipe`.
 data Tap { relay: exec.ChildId, pipe: net.Conn, heard: Heard }
@@ -72,7 +57,7 @@ pub Linux is Shell {
 
     // No probe begins while an earlier preview's still has its lock.
     claim before run_in_tree(_, _) {
-      attempt.work is not :probe or any is_output_locked(_, earlier, _) returned false {
+      attempt.work is not :probe or any outputs.is_output_locked(_, earlier, _) returned false {
         earlier.entry is none and earlier.step == attempt.step and earlier.work is :probe
       }
     }
@@ -114,10 +99,10 @@ pub Linux is Shell {
 
     // A probe's answer is only believed if all that it printed has reached the file, or filled it.
     claim if result is :ok(:ended(ending)) and ending.outcome is :found_done | :found_not_done {
-      finish_relay returned true or is_output_full(_, attempt) returned true
+      outputs.finish_relay returned true or outputs.is_output_full(_, attempt) returned true
     }
 
-    claim before finish_relay(relay, _) {
+    claim before outputs.finish_relay(relay, _) {
       any run_in_tree(_, _) returned ran { ran.relay == relay }
     }
 
@@ -166,10 +151,6 @@ fn start_options(attempt: Attempt) -> exec.Start {
   }
 }
 
-fn open_folder(desk: Desk, attempt: Attempt) -> io.File {
-  folders.reopen(desk.folder, attempt.folder else panic("a ticket always has its folder"))
-}
-
 // The command starts in that very folder, whatever has its name by then.
 fn start_in(folder: io.File, command: Str, options: exec.Start) -> exec.StartResult {
   // `in_folder` holds two open files until its task ends, so it gets a task of its own.
@@ -184,76 +165,6 @@ fn start_in(folder: io.File, command: Str, options: exec.Start) -> exec.StartRes
   started
 }
 
-// Empties the output file, and returns a stream that appends to it and has its lock.
-fn open_output(desk: Desk, attempt: Attempt) -> net.Conn {
-  path = desk.output_file(attempt)
-  file = io.open_to_write(path)  // This makes its name durable.
-  appending = match FileControl.open_append(:path(path), 0x1b6) {
-    :ok(handle) => io.File.of(handle, file.name)
-    :failed(reason) => fail file.error(reason)
-  }
-
-  _ = open_folder(desk, attempt)  // Another edition's file mustn't be emptied.
-  appending.lock(0s)
-  file.resize(0)  // It may have an earlier preview's output.
-  match Exec.from_file_at_end(appending.handle) {
-    :ok(stream) => stream
-    :failed(reason) => fail file.error(reason)
-  }
-}
-
-// The system refuses a relay's writes past the limit, so that holds with no runner. An operator's
-// lower limit stays.
-fn output_limit() -> exec.ResourceLimit {
-  match unix.Process.resource_limit(:file_size) {
-    :ok(soft, hard) => exec.ResourceLimit {
-      resource: :file_size,
-      soft: min(soft, max_output_bytes),
-      hard,
-    }
-    :failed(reason) => fail reason
-  }
-}
-
-// A command prints to a pipe, since opening /dev/stderr would empty a file. The relay at the other
-// end has no tag, and is outside the command's tree and this program's session. So whatever stops
-// either of those leaves it to pass on the last of the output.
-fn start_relay(output: net.Conn, second_copy: exec.Stdio) -> (exec.ChildId, net.Conn) {
-  claim before exec.start_detached(_, start) {
-    start.limits is [limit] and limit.resource is :file_size and limit.soft <= 104_857_600
-  }
-
-  (read_end, write_end) = match Exec.pipe() {
-    :ok(from, to) => (from, to)
-    :failed(reason) => fail reason
-  }
-
-  started = exec.start_detached(exec.any_program("/bin/sh", ["-c", relay_script]), exec.Start {
-    input: :conn(read_end.id()),
-    output: :conn(output.id()),
-    error: second_copy,
-    group: :new_session,
-    limits: [output_limit()],
-  })
-
-  match started {
-    :started(child) => (child, write_end)
-    :not_runnable => fail system.FsError.invalid
-    :failed(reason) => fail reason
-  }
-}
-
-// Returns whether the relay has ended, having written all that it was given. A late one is left to
-// go on, since a process outside the tree may have been handed the command's output.
-fn finish_relay(relay: exec.ChildId?, patience: Duration) -> Bool {
-  claim if result {
-    relay is some(child) and exec.wait_for_end(child) returned :exited(0)
-  }
-
-  child = relay else return false
-  tasks.limit_waits(patience, () => exec.wait_for_end(child)) is :exited(0)
-}
-
 // Returns all that a probe printed on its standard output, or none if some may be missing.
 fn finish_tap(take tap: Tap?, patience: Duration) -> Heard? {
   claim before Heard.listen(_, pipe) { tap is some(given) and pipe.id() == given.pipe.id() }
@@ -266,7 +177,7 @@ fn finish_tap(take tap: Tap?, patience: Duration) -> Heard? {
   var Tap { relay, pipe, heard } = try tap
   is_over = tasks.limit_waits(patience, () => heard.listen(pipe))
   _ = take pipe  // If it filled up, the rest of the output would never reach the file.
-  end = tasks.limit_waits(relay_patience, () => exec.wait_for_end(relay))
+  end = tasks.limit_waits(outputs.relay_patience, () => exec.wait_for_end(relay))
   if is_over and end is :exited(0) { heard } else { none }
 }
 
@@ -338,13 +249,15 @@ fn start_in_tree(desk: Desk, attempt: Attempt) -> Started {
     any folders.reopen(_, id) returned opened { attempt.folder == id and identical(opened, place) }
   }
 
-  folder = open_folder(desk, attempt)
-  lock = open_output(desk, attempt)
-  (relay, pipe) = start_relay(lock, :discard) catch e { return Started { command: :failed(e) } }
+  folder = desk.open_folder(attempt)
+  lock = outputs.open_output(desk, attempt)
+  (relay, pipe) = outputs.start_relay(lock, :discard) catch e {
+    return Started { command: :failed(e) }
+  }
 
   var tap: Tap? = none, tapped: net.Conn? = none
   if attempt.work is :probe {
-    (second, input) = start_relay(pipe, :pipe) catch e {
+    (second, input) = outputs.start_relay(pipe, :pipe) catch e {
       return Started { command: :failed(e), relay }
     }
 
@@ -378,36 +291,14 @@ fn run_in_tree(desk: Desk, attempt: Attempt) -> Ran {
   Ran { run, relay, tap }
 }
 
-fn is_output_full(desk: Desk, attempt: Attempt) -> Bool {
-  claim if succeeds and result {
-    any io.stat(_) returned some(found) { found.size >= 104_857_600 }
-  }
-
-  io.stat(desk.output_file(attempt)) is some(output) and output.size >= max_output_bytes
-}
-
-fn is_output_locked(desk: Desk, attempt: Attempt, patience: Duration = 0s) -> Bool {
-  // A file that can't be examined isn't taken to be free.
-  claim if succeeds and not result {
-    io.File.lock returned _ or io.open failed io.Error { reason: :missing, .. }
-  }
-
-  output = io.open(desk.output_file(attempt)) catch io.Error { reason: :missing, .. } {
-    return false
-  }
-
-  output.lock(patience, shared: true) catch io.Error { reason: :busy, .. } { return true }
-  false
-}
-
 // The lock covers a process that can't be seen, and the tag one that has closed its files.
 fn is_running(desk: Desk, attempt: Attempt) -> Bool {
   claim if succeeds and not result {
-    is_output_locked(_, attempt) returned false
+    outputs.is_output_locked(_, attempt) returned false
       and any processes.tagged(tag) returned found { tag == attempt.tag and found.is_empty() }
   }
 
-  is_output_locked(desk, attempt) or not processes.tagged(attempt.tag).is_empty()
+  outputs.is_output_locked(desk, attempt) or not processes.tagged(attempt.tag).is_empty()
 }
 
 fn find_survivors(desk: Desk, attempt: Attempt) -> Shell.survivors {
@@ -448,7 +339,7 @@ fn run_attempt(desk: Desk, attempt: Attempt) -> Report {
   // A preview's probe has no entry to find it by, and only its lock shows that it has outlived the
   // preview. Its step was in doubt, so the next command for that step is always a probe.
   previewed = Attempt { ..attempt, entry: none }
-  if attempt.work is :probe and is_output_locked(desk, previewed, grace) {
+  if attempt.work is :probe and outputs.is_output_locked(desk, previewed, grace) {
     return unstoppable(desk, previewed)
   }
 
@@ -456,10 +347,12 @@ fn run_attempt(desk: Desk, attempt: Attempt) -> Report {
 
   // An answer is the last of the output, so it's worth the rest of the time limit.
   has_answer = attempt.work is :probe and endings.is_clean(run)
-  heard =
-    finish_tap(tap, if has_answer { attempt.time_left(Clock.now()) + relay_patience } else { 0s })
+  heard = finish_tap(
+    tap,
+    if has_answer { attempt.time_left(Clock.now()) + outputs.relay_patience } else { 0s },
+  )
   if tasks.is_canceled() {
-    _ = as_cleanup(() => finish_relay(relay, relay_patience))
+    _ = as_cleanup(() => outputs.finish_relay(relay, outputs.relay_patience))
     return shell.interrupted
   }
 
@@ -470,13 +363,18 @@ fn run_attempt(desk: Desk, attempt: Attempt) -> Report {
   if not is_gone { return unstoppable(desk, attempt) }
 
   patience = if has_answer { attempt.time_left(Clock.now()) } else { 0s }
-  is_whole = finish_relay(relay, patience + relay_patience)
-  is_cut_short = not is_whole and is_output_full(desk, attempt)
+  is_whole = outputs.finish_relay(relay, patience + outputs.relay_patience)
+  is_cut_short = not is_whole and outputs.is_output_full(desk, attempt)
   if has_answer and (heard is none or not (is_whole or is_cut_short)) {
     return :unsettled("the probe's output couldn't all be kept")
   }
 
-  answer = if heard is some(all) and all.size <= max_output_bytes { all.last_line() } else { none }
+  answer = if heard is some(all) and all.size <= outputs.max_output_bytes {
+    all.last_line()
+  } else {
+    none
+  }
+
   var ending = endings.ending_of(attempt, run, answer)
   if is_cut_short { ending.note.add(endings.cut_short) }
 
@@ -495,12 +393,12 @@ fn was_begun_at(desk: Desk, attempt: Attempt) -> Bool {
 
   // With an older journal, it has to have the lock on an output file that's in no other folder.
   output = file_details.metadata(desk.output_file(attempt), follow: false) else return false
-  output.kind is :file and output.links == 1 and is_output_locked(desk, attempt)
+  output.kind is :file and output.links == 1 and outputs.is_output_locked(desk, attempt)
 }
 
 fn unseen(desk: Desk, attempt: Attempt, how: Str) -> Report {
   var note = "{attempt.work.name} {how}"
-  if is_output_full(desk, attempt) { note.add(endings.cut_short) }
+  if outputs.is_output_full(desk, attempt) { note.add(endings.cut_short) }
 
   :ended(Ending { outcome: :unseen, note })
 }
