@@ -4,7 +4,7 @@ import file_details
 import io
 import net
 import tasks
-import ./answers { Heard }
+import ./answers { Heard, Tap }
 import ./desk { Desk }
 import ./edition { Attempt }
 import ./endings
@@ -24,9 +24,6 @@ const poll_interval = 100ms
 
 // Where a command finds the lock on its output file. It's above those that shell scripts use.
 const lock_fd = 100
-
-// A second relay, which a probe's standard output goes through first. It sends a copy down `pipe`.
-data Tap { relay: exec.ChildId, pipe: net.Conn, heard: Heard }
 
 // A command, and the processes that relay its output.
 data Started { command: exec.StartResult, relay: exec.ChildId? = none, tap: Tap? = none }
@@ -89,11 +86,12 @@ pub Linux is Shell {
       }
     }
 
+    claim never uses Heard.add except [Heard.listen]
     claim before Heard.last_line(heard) {
-      heard.size <= 104_857_600 and any finish_tap(_, _) returned whole { whole == heard }
+      heard.size <= 104_857_600 and any answers.finish_tap(_, _) returned whole { whole == heard }
     }
 
-    claim before finish_tap(tap, _) {
+    claim before answers.finish_tap(tap, _) {
       any run_in_tree(_, _) returned ran { ran.tap?.relay == tap?.relay }
     }
 
@@ -165,22 +163,6 @@ fn start_in(folder: io.File, command: Str, options: exec.Start) -> exec.StartRes
   started
 }
 
-// Returns all that a probe printed on its standard output, or none if some may be missing.
-fn finish_tap(take tap: Tap?, patience: Duration) -> Heard? {
-  claim before Heard.listen(_, pipe) { tap is some(given) and pipe.id() == given.pipe.id() }
-  claim if result is not none {
-    tap is some(given)
-      and Heard.listen returned true
-      and exec.wait_for_end(given.relay) returned :exited(0)
-  }
-
-  var Tap { relay, pipe, heard } = try tap
-  is_over = tasks.limit_waits(patience, () => heard.listen(pipe))
-  _ = take pipe  // If it filled up, the rest of the output would never reach the file.
-  end = tasks.limit_waits(outputs.relay_patience, () => exec.wait_for_end(relay))
-  if is_over and end is :exited(0) { heard } else { none }
-}
-
 // Waits for a command's tree to empty. Any status but `exited` or `killed` means that it hasn't.
 fn wait_for_tree(child: exec.Child, limit: Duration) -> exec.RunResult {
   claim if result.status is :exited(0) and result.complete {
@@ -209,13 +191,13 @@ fn watch(child: exec.Child, attempt: Attempt, edit tap: Tap?) -> exec.RunResult 
     edit tap,
     () => wait_for_tree(child, attempt.limit),
     meanwhile => {
-      if edit meanwhile is some(open) { _ = open.heard.listen(open.pipe) }
+      if edit meanwhile is some(open) { open.listen() }
       _ = tasks.sleep(forever)
     },
   )
 
   if run.status is :exited(_) | :killed(_) { return run }
-  if tap is some(open) { Net.close(open.pipe) }  // A full pipe would hold up its last words.
+  if tap is some(open) { open.hang_up() }  // A full pipe would hold up its last words.
   has_only_leftovers = run.status is :timed_out and processes.has_exited(Exec.pid(child))
   deadline = Clock.monotonic() + grace
   end = exec.stop(child, :term, grace)
@@ -257,12 +239,11 @@ fn start_in_tree(desk: Desk, attempt: Attempt) -> Started {
 
   var tap: Tap? = none, tapped: net.Conn? = none
   if attempt.work is :probe {
-    (second, input) = outputs.start_relay(pipe, :pipe) catch e {
+    (started, input) = answers.start_tap(pipe) catch e {
       return Started { command: :failed(e), relay }
     }
 
-    echo = Exec.stream(second, :error) else panic("its error stream is a pipe")
-    tap = Tap { relay: second, pipe: echo.into_owner(), heard: Heard.new() }
+    tap = started
     tapped = input
   }
 
@@ -347,7 +328,7 @@ fn run_attempt(desk: Desk, attempt: Attempt) -> Report {
 
   // An answer is the last of the output, so it's worth the rest of the time limit.
   has_answer = attempt.work is :probe and endings.is_clean(run)
-  heard = finish_tap(
+  heard = answers.finish_tap(
     tap,
     if has_answer { attempt.time_left(Clock.now()) + outputs.relay_patience } else { 0s },
   )
@@ -369,12 +350,7 @@ fn run_attempt(desk: Desk, attempt: Attempt) -> Report {
     return :unsettled("the probe's output couldn't all be kept")
   }
 
-  answer = if heard is some(all) and all.size <= outputs.max_output_bytes {
-    all.last_line()
-  } else {
-    none
-  }
-
+  answer = heard?.answer()
   var ending = endings.ending_of(attempt, run, answer)
   if is_cut_short { ending.note.add(endings.cut_short) }
 
