@@ -5,5 +5,5 @@ limits src/main.stet
   may read /proc, /etc/localtime, /usr/share/zoneinfo
   may edit args
   may run /bin/sh -c *
-  only src/linux, src/outputs may use exec.any_program
+  only src/outputs, src/trees may use exec.any_program
   only src/processes, src/rehearsal may use ProcessControl.signal

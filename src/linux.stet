@@ -1,35 +1,18 @@
 // Runs a step's commands as real processes.
-import exec
 import file_details
-import io
-import net
 import tasks
-import ./answers { Heard, Tap }
+import ./answers { Heard }
 import ./desk { Desk }
 import ./edition { Attempt }
 import ./endings
 import ./folders
 import ./journal { Ticket }
+import ./outputs
 import ./processes
 import ./shell { Ending, Report, Shell }
-import ./outputs
-
-// How long a command has to clean up, between SIGTERM and SIGKILL.
-pub const grace = 3s
-
-// How long what a command leaves in the background has to end by itself.
-const leftover_patience = 3s
+import ./trees { Ran, Relays, grace, leftover_patience }
 
 const poll_interval = 100ms
-
-// Where a command finds the lock on its output file. It's above those that shell scripts use.
-const lock_fd = 100
-
-// A command, and the processes that relay its output.
-data Started { command: exec.StartResult, relay: exec.ChildId? = none, tap: Tap? = none }
-
-// How a command ended. Its relays may not have finished.
-data Ran { run: exec.RunResult, relay: exec.ChildId?, tap: Tap? }
 
 // The latest search was for this attempt's processes, and found none.
 spec fn was_found_gone(attempt: Attempt) -> Bool {
@@ -38,7 +21,7 @@ spec fn was_found_gone(attempt: Attempt) -> Bool {
 
 // The command exited with 0, and the process that tracks its tree had nothing left to kill.
 spec fn emptied_its_tree(attempt: Attempt) -> Bool {
-  any run_in_tree(_, started) returned ran {
+  any trees.run_in_tree(_, started) returned ran {
     started == attempt and ran.run.status is :exited(0) and ran.run.complete
   }
 }
@@ -50,10 +33,12 @@ pub Linux is Shell {
     spec attempt = ticket.attempt
 
     // It runs the ticket's command, once.
-    claim before run_in_tree(_, started) { started == attempt and run_in_tree never called }
+    claim before trees.run_in_tree(_, started) {
+      started == attempt and trees.run_in_tree never called
+    }
 
     // No probe begins while an earlier preview's still has its lock.
-    claim before run_in_tree(_, _) {
+    claim before trees.run_in_tree(_, _) {
       attempt.work is not :probe or any outputs.is_output_locked(_, earlier, _) returned false {
         earlier.entry is none and earlier.step == attempt.step and earlier.work is :probe
       }
@@ -61,11 +46,11 @@ pub Linux is Shell {
 
     // It has only ended if its tree was seen to empty, or a search afterward found it gone.
     claim if result is :ok(:ended(_)) { emptied_its_tree(attempt) or was_found_gone(attempt) }
-    claim before is_running(_, _) { run_in_tree returned _ }
+    claim before is_running(_, _) { trees.run_in_tree returned _ }
 
     // A probe's end is final, so one that was never asked doesn't end.
     claim if result is :ok(:ended(_)) and attempt.work is :probe {
-      any run_in_tree(_, _) returned ran { ran.run.status is not :not_runnable | :failed(_) }
+      any trees.run_in_tree(_, _) returned ran { ran.run.status is not :not_runnable | :failed(_) }
     }
 
     // The outcome is the one that this run of it earned.
@@ -76,7 +61,7 @@ pub Linux is Shell {
     }
 
     claim before endings.ending_of(_, run, _) {
-      any run_in_tree(_, _) returned ran { ran.run == run }
+      any trees.run_in_tree(_, _) returned ran { ran.run == run }
     }
 
     // An answer is the last line that was heard on this run's own tap.
@@ -92,7 +77,7 @@ pub Linux is Shell {
     }
 
     claim before answers.finish_tap(tap, _) {
-      any run_in_tree(_, _) returned ran { ran.tap?.relay == tap?.relay }
+      any trees.run_in_tree(_, _) returned ran { ran.relays.tap?.relay == tap?.relay }
     }
 
     // A probe's answer is only believed if all that it printed has reached the file, or filled it.
@@ -101,7 +86,7 @@ pub Linux is Shell {
     }
 
     claim before outputs.finish_relay(relay, _) {
-      any run_in_tree(_, _) returned ran { ran.relay == relay }
+      any trees.run_in_tree(_, _) returned ran { ran.relays.writer == relay }
     }
 
     report = run_attempt(desk, ticket.attempt) catch e { :unsettled("{e}") }
@@ -133,143 +118,6 @@ pub Linux is Shell {
     report = settle_attempt(desk, attempt, patience) catch e { :unsettled("{e}") }
     :ok(report)
   }
-}
-
-fn start_options(attempt: Attempt) -> exec.Start {
-  // If the runner dies, work that changes things gets a harmless signal in place of SIGKILL, so
-  // that it can finish. The tree still kills it one time limit later, if nobody has settled it.
-  outlives_runner = attempt.work is not :probe
-  exec.Start {
-    env: [exec.Variable { name: "EDITION_STEP", value: attempt.step }],
-    limits: processes.limits_that_tag(attempt.tag),
-    // A tree ends only when all that the command started has, even what left its process group.
-    group: :tree(leftover_patience),
-    ends_group: :after(if outlives_runner { attempt.limit } else { grace }),
-    parent_death_signal: if outlives_runner { :cont } else { none },
-  }
-}
-
-// The command starts in that very folder, whatever has its name by then.
-fn start_in(folder: io.File, command: Str, options: exec.Start) -> exec.StartResult {
-  // `in_folder` holds two open files until its task ends, so it gets a task of its own.
-  (_, started) = tasks.all(
-    () => {},
-    () => {
-      pinned = options.in_folder(folder.handle) catch e { return exec.StartResult.failed(e) }
-      exec.start(exec.any_program("/bin/sh", ["-c", "--", command]), pinned)
-    },
-  )
-
-  started
-}
-
-// Waits for a command's tree to empty. Any status but `exited` or `killed` means that it hasn't.
-fn wait_for_tree(child: exec.Child, limit: Duration) -> exec.RunResult {
-  claim if result.status is :exited(0) and result.complete {
-    Exec.wait returned :exited(0) and Exec.killed_leftovers returned false
-  }
-
-  Exec.defer_reaping(child, true)
-  status: exec.ExitStatus = match tasks.limit_waits(limit, () => Exec.wait(child)) {
-    :exited(code) => :exited(code)
-    :killed(signal) => :killed(signal)
-    :stopped(_) => :needs_terminal  // With reaping deferred, no other pause is reported.
-    else => if tasks.is_canceled() { :canceled } else { :timed_out }
-  }
-
-  exec.RunResult { status, complete: status is :exited(_) and not Exec.killed_leftovers(child) }
-}
-
-// Listens to a command until it ends, and stops it if it's out of time or this task is canceled.
-fn watch(child: exec.Child, attempt: Attempt, edit tap: Tap?) -> exec.RunResult {
-  claim before wait_for_tree(_, limit) { limit == attempt.limit }
-  claim if endings.is_clean(result) {
-    any wait_for_tree(_, _) returned run { endings.is_clean(run) }
-  }
-
-  run = tasks.cancel_when_with(
-    edit tap,
-    () => wait_for_tree(child, attempt.limit),
-    meanwhile => {
-      if edit meanwhile is some(open) { open.listen() }
-      _ = tasks.sleep(forever)
-    },
-  )
-
-  if run.status is :exited(_) | :killed(_) { return run }
-  if tap is some(open) { open.hang_up() }  // A full pipe would hold up its last words.
-  has_only_leftovers = run.status is :timed_out and processes.has_exited(Exec.pid(child))
-  deadline = Clock.monotonic() + grace
-  end = exec.stop(child, :term, grace)
-
-  // The command itself was in time, so it only overran if what it left had to be killed.
-  if not has_only_leftovers or Clock.monotonic() >= deadline { return run }
-  match end {
-    :exited(code) => exec.RunResult { status: :exited(code), complete: false }
-    :killed(signal) => exec.RunResult { status: :killed(signal) }
-    :gone | :timed_out => run
-  }
-}
-
-// The output file is locked, and the command's tree is handed that lock as a spare file. So the
-// file stays locked for as long as the tree lasts, even if this program doesn't. Many programs
-// close their spare files, but the relay has the lock too, for as long as any of them can print.
-fn start_in_tree(desk: Desk, attempt: Attempt) -> Started {
-  // Only the relays are detached.
-  claim before exec.start(_, start) {
-    if not start.is_detached_ {
-      io.File.lock returned _
-        and start.group is :tree(_)
-        and any processes.limits_that_tag(tag) returned limits {
-          tag == attempt.tag and limits == start.limits
-        }
-    }
-  }
-
-  // It starts in the folder that its ticket names.
-  claim before start_in(place, _, _) {
-    any folders.reopen(_, id) returned opened { attempt.folder == id and identical(opened, place) }
-  }
-
-  folder = desk.open_folder(attempt)
-  lock = outputs.open_output(desk, attempt)
-  (relay, pipe) = outputs.start_relay(lock, :discard) catch e {
-    return Started { command: :failed(e) }
-  }
-
-  var tap: Tap? = none, tapped: net.Conn? = none
-  if attempt.work is :probe {
-    (started, input) = answers.start_tap(pipe) catch e {
-      return Started { command: :failed(e), relay }
-    }
-
-    tap = started
-    tapped = input
-  }
-
-  command = start_in(folder, attempt.command, exec.Start {
-    ..start_options(attempt),
-    output: :conn(tapped?.id() else pipe.id()),
-    error: :conn(pipe.id()),
-    extra_fds: [lock.id()],
-    first_extra_fd: lock_fd,
-  })
-
-  Started { command, relay, tap }
-}
-
-fn run_in_tree(desk: Desk, attempt: Attempt) -> Ran {
-  claim before start_in_tree(_, started) { started == attempt and start_in_tree never called }
-  claim before watch(_, watched, _) { watched == attempt }
-
-  var Started { command, relay, tap } = start_in_tree(desk, attempt)
-  run = match command {
-    :started(child) => watch(child, attempt, edit tap)
-    :not_runnable => exec.RunResult { status: :not_runnable }
-    :failed(reason) => exec.RunResult { status: :failed(reason) }
-  }
-
-  Ran { run, relay, tap }
 }
 
 // The lock covers a process that can't be seen, and the tag one that has closed its files.
@@ -324,7 +172,8 @@ fn run_attempt(desk: Desk, attempt: Attempt) -> Report {
     return unstoppable(desk, previewed)
   }
 
-  Ran { run, relay, tap } = run_in_tree(desk, attempt)
+  Ran { run, relays } = trees.run_in_tree(desk, attempt)
+  Relays { writer, tap } = take relays
 
   // An answer is the last of the output, so it's worth the rest of the time limit.
   has_answer = attempt.work is :probe and endings.is_clean(run)
@@ -333,7 +182,7 @@ fn run_attempt(desk: Desk, attempt: Attempt) -> Report {
     if has_answer { attempt.time_left(Clock.now()) + outputs.relay_patience } else { 0s },
   )
   if tasks.is_canceled() {
-    _ = as_cleanup(() => outputs.finish_relay(relay, outputs.relay_patience))
+    _ = as_cleanup(() => outputs.finish_relay(writer, outputs.relay_patience))
     return shell.interrupted
   }
 
@@ -344,7 +193,7 @@ fn run_attempt(desk: Desk, attempt: Attempt) -> Report {
   if not is_gone { return unstoppable(desk, attempt) }
 
   patience = if has_answer { attempt.time_left(Clock.now()) } else { 0s }
-  is_whole = outputs.finish_relay(relay, patience + outputs.relay_patience)
+  is_whole = outputs.finish_relay(writer, patience + outputs.relay_patience)
   is_cut_short = not is_whole and outputs.is_output_full(desk, attempt)
   if has_answer and (heard is none or not (is_whole or is_cut_short)) {
     return :unsettled("the probe's output couldn't all be kept")

@@ -12,18 +12,18 @@ import ./commands
 import ./desk { Desk }
 import ./entries
 import ./journal
-import ./linux
 import ./plan
 import ./rehearsal { Crash }
 import ./runner
 import ./preview
 import ./processes
 import ./shell
+import ./trees
 
 // There's no way around the functions whose claims keep the rules in NOTES.md. A command only runs
 // on a ticket, and the only ticket without an entry is for a preview's probe.
-claim never uses programs except [linux.run_in_tree, exec.wait_for_end, ProcessControl]
-claim never uses linux.run_in_tree except [shell.Shell.run]
+claim never uses programs except [trees.run_in_tree, exec.wait_for_end, ProcessControl]
+claim never uses trees.run_in_tree except [shell.Shell.run]
 claim never uses shell.Shell.run except [shell.run]
 claim never uses journal.Journal.unrecorded_probe except [preview.look_at]
 
@@ -245,7 +245,7 @@ fn carry_out_and_report(options: Options) -> u8 {
 fn main() -> u8 {
   options = cli.read<Options>("edition") catch e { return cli.report(e) }
   (exit_code, received) =
-    sockets.until_signal([:int, :term], linux.grace * 3, () => { carry_out_and_report(options) })
+    sockets.until_signal([:int, :term], trees.grace * 3, () => { carry_out_and_report(options) })
 
   if received is some(signal) {
     Log.line("edition: interrupted, and `status` shows what's in doubt")
