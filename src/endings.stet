@@ -2,10 +2,8 @@
 import exec
 import time
 import ./edition { Attempt }
+import ./outputs { Kept }
 import ./shell { Ending }
-
-// What's added to the note of a command that printed more than its output file keeps.
-pub const cut_short = "; output was cut short"
 
 pub const left_behind = "left processes behind, which were stopped"
 
@@ -58,4 +56,10 @@ pub fn ending_of(attempt: Attempt, run: exec.RunResult, last_line: [u8]?) -> End
   said = line.utf8_lossy().first_bytes(200)
   note = if said.is_empty() { "probe gave no answer" } else { "probe can't tell: {said}" }
   Ending { outcome: :failed, note }
+}
+
+// The same ending, whose note also says so if the output didn't all fit in its file.
+pub fn noting(take ending: Ending, kept: Kept) -> Ending {
+  if kept is :cut_short { ending.note.add("; output was cut short") }
+  ending
 }

@@ -1,11 +1,17 @@
-// Runs a step's commands as real processes.
+// Runs a step's commands as real processes. This file has the rules for that, and the course of one
+// attempt. Each job on the way has its own module:
+//   trees      starts a command, and watches it to its end
+//   outputs    keeps what it prints
+//   answers    hears a probe's answer
+//   survivors  finds and stops what's still running
+import exec
 import tasks
 import ./answers { Heard }
 import ./desk { Desk }
 import ./edition { Attempt }
 import ./endings
 import ./journal { Ticket }
-import ./outputs
+import ./outputs { relay_patience }
 import ./processes
 import ./shell { Report, Shell }
 import ./survivors
@@ -128,36 +134,51 @@ fn run_attempt(desk: Desk, attempt: Attempt) -> Report {
     return survivors.unstoppable(desk, previewed)
   }
 
-  Ran { run, relays } = trees.run_in_tree(desk, attempt)
-  Relays { writer, tap } = take relays
-
-  // An answer is the last of the output, so it's worth the rest of the time limit.
-  has_answer = attempt.work is :probe and endings.is_clean(run)
-  heard = answers.finish_tap(
-    tap,
-    if has_answer { attempt.time_left(Clock.now()) + outputs.relay_patience } else { 0s },
-  )
-  if tasks.is_canceled() {
-    _ = as_cleanup(() => outputs.finish_relay(writer, outputs.relay_patience))
-    return shell.interrupted
+  ran = trees.run_in_tree(desk, attempt)
+  if attempt.work is :probe and endings.is_clean(ran.run) {
+    end_with_answer(desk, attempt, ran)
+  } else {
+    end_without_answer(desk, attempt, ran)
   }
+}
+
+// An answer is the last of the output, so it's worth the rest of the time limit.
+fn answer_patience(attempt: Attempt) -> Duration { attempt.time_left(Clock.now()) + relay_patience }
+
+// The end of a probe that exited with 0 and left nothing behind.
+fn end_with_answer(desk: Desk, attempt: Attempt, take ran: Ran) -> Report {
+  Relays { writer, tap } = take ran.relays
+  heard = answers.finish_tap(tap, answer_patience(attempt))
+  if tasks.is_canceled() { return end_interrupted(writer) }
+
+  kept = outputs.finish(desk, attempt, writer, answer_patience(attempt))
+  match (heard, kept) {
+    (some(whole), :all | :cut_short) =>
+      :ended(endings.noting(endings.ending_of(attempt, ran.run, whole.answer()), kept))
+    (none, _) | (_, :unknown) => :unsettled("the probe's output couldn't all be kept")
+  }
+}
+
+// The end of a do, an undo or a probe that broke.
+fn end_without_answer(desk: Desk, attempt: Attempt, take ran: Ran) -> Report {
+  Relays { writer, tap } = take ran.relays
+  _ = answers.finish_tap(tap, 0s)
+  if tasks.is_canceled() { return end_interrupted(writer) }
 
   // A tree leaves processes behind if the one that tracks it is killed.
-  is_gone = endings.is_clean(run) or survivors.clear_leftovers(desk, attempt)
+  is_gone = endings.is_clean(ran.run) or survivors.clear_leftovers(desk, attempt)
   if not is_gone { return survivors.unstoppable(desk, attempt) }
 
-  patience = if has_answer { attempt.time_left(Clock.now()) } else { 0s }
-  is_whole = outputs.finish_relay(writer, patience + outputs.relay_patience)
-  is_cut_short = not is_whole and outputs.is_output_full(desk, attempt)
-  if has_answer and (heard is none or not (is_whole or is_cut_short)) {
-    return :unsettled("the probe's output couldn't all be kept")
-  }
-
-  answer = heard?.answer()
-  var ending = endings.ending_of(attempt, run, answer)
-  if is_cut_short { ending.note.add(endings.cut_short) }
+  kept = outputs.finish(desk, attempt, writer, relay_patience)
+  ending = endings.noting(endings.ending_of(attempt, ran.run, none), kept)
 
   // The system may only be short of files or processes, so the next recovery asks again.
-  is_unasked = attempt.work is :probe and run.status is :not_runnable | :failed(_)
+  is_unasked = attempt.work is :probe and ran.run.status is :not_runnable | :failed(_)
   if is_unasked { :unsettled(ending.note) } else { :ended(ending) }
+}
+
+// The runner is about to exit, but a command's last words may still be on their way.
+fn end_interrupted(writer: exec.ChildId?) -> Report {
+  _ = as_cleanup(() => outputs.finish_relay(writer, relay_patience))
+  shell.interrupted
 }

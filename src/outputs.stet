@@ -102,12 +102,25 @@ pub fn finish_relay(relay: exec.ChildId?, patience: Duration) -> Bool {
   tasks.limit_waits(patience, () => exec.wait_for_end(child)) is :exited(0)
 }
 
-pub fn is_output_full(desk: Desk, attempt: Attempt) -> Bool {
+fn is_output_full(desk: Desk, attempt: Attempt) -> Bool {
   claim if succeeds and result {
     any io.stat(_) returned some(found) { found.size >= 104_857_600 }
   }
 
   io.stat(desk.output_file(attempt)) is some(output) and output.size >= max_output_bytes
+}
+
+// How much of what a command printed is known to be in its output file.
+pub type Kept = all | cut_short | unknown
+
+// What the file alone shows, which is all that a recovery has to go by.
+pub fn kept_in_file(desk: Desk, attempt: Attempt) -> Kept {
+  if is_output_full(desk, attempt) { :cut_short } else { :unknown }
+}
+
+// Waits that long for the relay that writes a command's output file.
+pub fn finish(desk: Desk, attempt: Attempt, writer: exec.ChildId?, patience: Duration) -> Kept {
+  if finish_relay(writer, patience) { :all } else { kept_in_file(desk, attempt) }
 }
 
 // Waits that long for the lock to be released.

@@ -77,10 +77,8 @@ fn was_begun_at(desk: Desk, attempt: Attempt) -> Bool {
 }
 
 fn unseen(desk: Desk, attempt: Attempt, how: Str) -> Report {
-  var note = "{attempt.work.name} {how}"
-  if outputs.is_output_full(desk, attempt) { note.add(endings.cut_short) }
-
-  :ended(Ending { outcome: :unseen, note })
+  ending = Ending { outcome: :unseen, note: "{attempt.work.name} {how}" }
+  :ended(endings.noting(ending, outputs.kept_in_file(desk, attempt)))
 }
 
 // Returns whether the command itself was seen to exit by then. One that died with its tracker
