@@ -1,18 +1,15 @@
 // What each command does. Each returns its exit code.
 import io
-import ./board { Board, StateLeft }
 import ./desk { Desk }
 import ./display
-import ./entries { Approved, ByHand, Chose, Corrected, Direction, PlanText, Ruled }
+import ./entries { Approved, ByHand, Chose, Corrected, PlanText, Ruled }
 import ./journal { Journal }
 import ./plan { Plan }
 import ./preview { look }
+import ./refusals { Refusal }
 import ./runner
 import ./schedule
 import ./shell
-
-// The command doesn't suit the edition as it stands.
-pub data Refusal { reason: Text }
 
 pub fn check(desk: Desk) -> u8 {
   io.write_stdout(display.outline(plan.parse(io.read_text(desk.plan_file()))))
@@ -118,33 +115,13 @@ pub fn rule(desk: Desk, ruled: Ruled) -> u8 {
   at = position_of(log.edition.board.plan, ruled.step)
   options = runner.Options { max_running: 1, stops_survivors: false }
   runner.drive(edit log, :examine(Set.of([at])), options)
-  match log.edition.board.states[at] {
-    :undecided => log.record(:ruled(ruled))
-    :done => fail Refusal { reason: "{ruled.step} is known to be done, and takes no ruling" }
-    :not_done => fail Refusal {
-      reason: "{ruled.step} is known not to be done, and takes no ruling",
-    }
-    :busy(_) | :unprobed => fail Refusal {
-      reason: "{ruled.step} may still be running, or couldn't be probed",
-    }
+  if not log.edition.board.allows(at, :rule(ruled.ruling)) {
+    fail refusals.of_ruling(log.edition.board, at)
   }
 
+  log.record(:ruled(ruled))
   io.write_stdout(display.status(log.edition, false, display.local_zone()))
   0
-}
-
-// Why the board won't take an approval of that step.
-fn approval_refusal(board: Board, at: Size) -> Refusal {
-  step = board.plan.steps[at]
-  reason = if not step.needs_approval {
-    "{step.name} needs no approval"
-  } else if board.unmet_need(at) is some(need) {
-    "{step.name} can't be approved while it waits for {board.plan.steps[need].name}"
-  } else {
-    "{step.name} can only be approved while it's known not to be done"
-  }
-
-  Refusal { reason }
 }
 
 pub fn approve(desk: Desk, approved: Approved) -> u8 {
@@ -153,39 +130,10 @@ pub fn approve(desk: Desk, approved: Approved) -> u8 {
 
   var log = open_unchanged(desk)
   at = position_of(log.edition.board.plan, approved.step)
-  if not log.edition.board.allows(at, :approve) { fail approval_refusal(log.edition.board, at) }
+  if not log.edition.board.allows(at, :approve) { fail refusals.of_approval(log.edition.board, at) }
   log.record(:approved(approved))
   io.write_stdout(display.status(log.edition, false, display.local_zone()))
   0
-}
-
-// Why the board won't take the editor's word that they left the step in that state.
-fn by_hand_refusal(board: Board, at: Size, state: StateLeft) -> Refusal {
-  steps = board.plan.steps
-  problem = match (board.states[at], state) {
-    (:busy(_) | :unprobed, _) => "is in doubt, so use `rule`, which settles and probes it first"
-    (:undecided, _) => "needs a ruling, so use `rule` to say whether it's in effect"
-    (:done, :done) => "is already done"
-    (:not_done, :not_done) => "is already known not to be done"
-    (:not_done, :done) => {
-      need = board.unmet_need(at) else panic("nothing else holds a step that's not done")
-      why = if board.is_stale(need) {
-        "is waiting to be corrected"
-      } else {
-        "isn't known to be done"
-      }
-
-      "can't be recorded as done, since it rests on {steps[need].name}, which {why}"
-    }
-    (:done, :not_done) if steps[at].is_irreversible() =>
-      "is irreversible, so it can't be recorded as undone"
-    (:done, :not_done) => {
-      holder = board.holder(at) else panic("nothing else holds a reversible step that's done")
-      "can't be recorded as undone, since {steps[holder].name} rests on it and may be in effect"
-    }
-  }
-
-  Refusal { reason: "{steps[at].name} {problem}" }
 }
 
 pub fn by_hand(desk: Desk, work: ByHand) -> u8 {
@@ -200,7 +148,7 @@ pub fn by_hand(desk: Desk, work: ByHand) -> u8 {
   var log = open_unchanged(desk)
   at = position_of(log.edition.board.plan, work.step)
   if not log.edition.board.allows(at, :by_hand(work.state)) {
-    fail by_hand_refusal(log.edition.board, at, work.state)
+    fail refusals.of_work_by_hand(log.edition.board, at, work.state)
   }
 
   log.record(:by_hand(work))
@@ -214,23 +162,6 @@ fn positions_of(plan: Plan, names: [Text]) -> List<Size> {
   }
 
   names.map(name => position_of(plan, name))
-}
-
-fn check_correction(board: Board, direction: Direction, named: [Size]) {
-  if board.obstruction(named) is some(at) {
-    problem = match board.states[at] {
-      :not_done => "isn't done, so there's nothing to correct"
-      :done => "is done and irreversible, so it's too late for this correction"
-      :busy(_) | :unprobed => "is in doubt: it may still be running, or couldn't be probed"
-      :undecided => "needs a ruling first"
-    }
-
-    fail Refusal { reason: "{board.plan.steps[at].name} {problem}" }
-  }
-
-  if direction is :unwind {
-    fail Refusal { reason: "this edition is being unwound, and takes no correction" }
-  }
 }
 
 pub fn correct(desk: Desk, corrected: Corrected, options: runner.Options) -> u8 {
@@ -254,7 +185,7 @@ pub fn correct(desk: Desk, corrected: Corrected, options: runner.Options) -> u8 
   named = positions_of(log.edition.board.plan, corrected.steps)
   covered = log.edition.board.plan.covered_by(named)
   runner.drive(edit log, :examine(covered), options)
-  check_correction(log.edition.board, log.edition.direction, named)
+  refusals.check_correction(log.edition.board, log.edition.direction, named)
 
   steps = schedule.to_redo(log.edition.board, covered)
   log.record(:corrected(corrected))
@@ -273,7 +204,7 @@ pub fn preview_correction(desk: Desk, steps: [Text]) -> u8 {
   named = positions_of(log.edition.board.plan, steps)
   covered = log.edition.board.plan.covered_by(named)
   seen = look(log, :examine(covered))
-  check_correction(seen.board, log.edition.direction, named)
+  refusals.check_correction(seen.board, log.edition.direction, named)
 
   var marked = copy seen.board
   if not marked.mark(named) { panic("nothing was in the way") }

@@ -13,6 +13,7 @@ import ./desk { Desk }
 import ./entries
 import ./journal
 import ./plan
+import ./refusals
 import ./rehearsal { Crash }
 import ./runner
 import ./preview
@@ -234,7 +235,7 @@ fn carry_out_and_report(options: Options) -> u8 {
     if tasks.is_canceled() { return 1 }
     match e {
       plan.Mistake(mistake) => io.report(2, "edition: plan, {mistake}")
-      commands.Refusal(refusal) => io.report(2, "edition: {system.unquoted_line(refusal.reason)}")
+      refusals.Refusal(refusal) => io.report(2, "edition: {system.unquoted_line(refusal.reason)}")
       journal.Unavailable(why) => report_unavailable(why)
       entries.Damage(damage) => io.report(4, "edition: {damage}")
       io.Error(error) => io.report(4, "edition: {error}")

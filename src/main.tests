@@ -316,6 +316,13 @@ test "a ruling is refused where there's better evidence, or none was asked for" 
     expect rule("pages not-done") == 2
     expect Pressroom.started == ["do pages", "do ads", "probe pages"]
     for step in ["ads", "layout", "sports"] { expect rule("{step} done") == 2 }
+    (step, problem) = each(
+      ("pages", "is known to be done, and takes no ruling"),
+      ("layout", "is known not to be done, and takes no ruling"),
+      ("ads", "may still be running, or couldn't be probed"),
+    )
+    expect run_command("rule night {step} done --by Ann --why looked").stderr
+      == "edition: {step} {problem}\n"
     expect not (read_file("night/.edition/journal") else "ruled").contains("ruled")
   })
 }
