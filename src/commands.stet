@@ -32,9 +32,15 @@ pub fn history(desk: Desk) -> u8 {
   0
 }
 
+// The status that a command ends with. It still has the lock, but its work is over, so the edition
+// is shown as it will be left, with no runner.
+fn closing_status(log: Journal) -> Text {
+  display.status(log.edition, is_attended: false, display.local_zone())
+}
+
 fn drive_and_report(edit log: Journal, options: runner.Options) -> u8 {
   runner.drive(edit log, :whole_edition, options)
-  io.write_stdout("\n" + display.status(log.edition, false, display.local_zone()))
+  io.write_stdout("\n" + closing_status(log))
   if schedule.has_arrived(log.edition.board, log.edition.direction) { 0 } else { 1 }
 }
 
@@ -120,7 +126,7 @@ pub fn rule(desk: Desk, ruled: Ruled) -> u8 {
   }
 
   log.record(:ruled(ruled))
-  io.write_stdout(display.status(log.edition, false, display.local_zone()))
+  io.write_stdout(closing_status(log))
   0
 }
 
@@ -132,7 +138,7 @@ pub fn approve(desk: Desk, approved: Approved) -> u8 {
   at = position_of(log.edition.board.plan, approved.step)
   if not log.edition.board.allows(at, :approve) { fail refusals.of_approval(log.edition.board, at) }
   log.record(:approved(approved))
-  io.write_stdout(display.status(log.edition, false, display.local_zone()))
+  io.write_stdout(closing_status(log))
   0
 }
 
@@ -152,7 +158,7 @@ pub fn by_hand(desk: Desk, work: ByHand) -> u8 {
   }
 
   log.record(:by_hand(work))
-  io.write_stdout(display.status(log.edition, false, display.local_zone()))
+  io.write_stdout(closing_status(log))
   0
 }
 
@@ -162,6 +168,16 @@ fn positions_of(plan: Plan, names: [Text]) -> List<Size> {
   }
 
   names.map(name => position_of(plan, name))
+}
+
+// An open journal, with the steps that a correction names and all those that it covers.
+data Correction { log: Journal, named: List<Size>, covered: Set<Size> }
+
+fn open_correction(desk: Desk, steps: [Text]) -> Correction {
+  log = open_unchanged(desk)
+  named = positions_of(log.edition.board.plan, steps)
+  covered = log.edition.board.plan.covered_by(named)
+  Correction { log, named, covered }
 }
 
 pub fn correct(desk: Desk, corrected: Corrected, options: runner.Options) -> u8 {
@@ -181,16 +197,14 @@ pub fn correct(desk: Desk, corrected: Corrected, options: runner.Options) -> u8 
     work is :probe or Journal.record(_, :corrected(corrected)) returned _
   }
 
-  var log = open_unchanged(desk)
-  named = positions_of(log.edition.board.plan, corrected.steps)
-  covered = log.edition.board.plan.covered_by(named)
+  var Correction { log, named, covered } = open_correction(desk, corrected.steps)
   runner.drive(edit log, :examine(covered), options)
   refusals.check_correction(log.edition.board, log.edition.direction, named)
 
   steps = schedule.to_redo(log.edition.board, covered)
   log.record(:corrected(corrected))
   runner.drive(edit log, :redo(steps), options)
-  io.write_stdout("\n" + display.status(log.edition, false, display.local_zone()))
+  io.write_stdout("\n" + closing_status(log))
 
   // The marks made all of these stale, so one that's sound has been undone and done again.
   if steps.all(at => log.edition.board.is_sound(at)) { 0 } else { 1 }
@@ -200,9 +214,7 @@ pub fn preview_correction(desk: Desk, steps: [Text]) -> u8 {
   claim never uses journal.Pen.write
   claim never uses shell.settle
 
-  log = open_unchanged(desk)
-  named = positions_of(log.edition.board.plan, steps)
-  covered = log.edition.board.plan.covered_by(named)
+  Correction { log, named, covered } = open_correction(desk, steps)
   seen = look(log, :examine(covered))
   refusals.check_correction(seen.board, log.edition.direction, named)
 
