@@ -6,7 +6,7 @@ import unicode
 import zone { Zone }
 import ./board { Board, State, Work }
 import ./edition { Edition }
-import ./entries { Direction, Entry, Event }
+import ./entries { ByHand, Direction, Entry, Event }
 import ./plan { Plan, Step }
 import ./preview { Preview }
 import ./schedule { Forecast }
@@ -53,6 +53,13 @@ fn state_name(state: State, is_attended: Bool) -> Str {
   }
 }
 
+fn who_worked(work: ByHand) -> Text {
+  match work.state {
+    :done => "done by hand by {work.editor}"
+    :not_done => "undone by hand by {work.editor}"
+  }
+}
+
 fn describe(event: Event) -> Text {
   match event {
     :opened(_) => "the edition was begun"
@@ -65,9 +72,14 @@ fn describe(event: Event) -> Text {
     :approved(approved) => "{approved.editor} approved it"
     :corrected(corrected) =>
       "{corrected.editor} corrected {corrected.steps.join(", ")}: {corrected.reason}"
-    :by_hand(work) if work.state is :done => "done by hand by {work.editor}"
-    :by_hand(work) => "undone by hand by {work.editor}"
+    :by_hand(work) => "{who_worked(work)}: {work.reason}"
   }
+}
+
+// The same, for a row of the status. That only says who did work by hand, and leaves the reason to
+// the history, where it stays after the step has moved on.
+fn describe_in_status(event: Event) -> Text {
+  if event is :by_hand(work) { who_worked(work) } else { describe(event) }
 }
 
 // What keeps a step whose state is known from going in that direction.
@@ -89,7 +101,7 @@ fn detail(edition: Edition, at: Size) -> Text {
   var parts = List<Text>()
   for index, entry in trail {
     is_superseded = entry.event is :began(_) and index + 1 < trail.size
-    if not is_superseded { parts.push(describe(entry.event)) }
+    if not is_superseded { parts.push(describe_in_status(entry.event)) }
   }
 
   match edition.board.freshness[at] {
@@ -232,9 +244,7 @@ pub fn history(journal: [Entry], local: Zone) -> Text {
   var rows: List<List<Text>> = [["ENTRY", "TIME", "STEP", "EVENT"]]
   for entry in journal {
     when = local.format("%F %T", entry.at)
-    var what = describe(entry.event)
-    if entry.event is :by_hand(work) { what.add(": {work.reason}") }
-    rows.push([entry.number.zero_pad(4), when, step_of(entry.event), what])
+    rows.push([entry.number.zero_pad(4), when, step_of(entry.event), describe(entry.event)])
   }
 
   unicode.format_table(rows, [])
