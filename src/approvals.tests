@@ -1,32 +1,23 @@
 // Holds steps for the editor's approval, with the real main on a simulated machine.
-import server/scenarios { power_loss, read_file, run_command, start_command, wait, write_file }
-import ./helpers
-import ./main
+import server/scenarios { power_loss, run_command, start_command, wait, write_file }
+import ./helpers { approve, at_desk, code_of, everything, in_effect, journal, refusal_of }
 import ./pressroom { FakeShell, Pressroom, Room }
 import ./shell { Shell }
 
 with Pressroom = Room {}, Shell = FakeShell {}
 
 fn plan_holding(steps: [Text]) -> Text { helpers.with_approvals(helpers.courier_plan(), steps) }
-
-fn at_desk(held: [Text], scene: fn()) {
-  scenarios.run(main.main, autostart: false, files: [("night/plan", plan_holding(held))], scene)
-}
-
-fn code_of(arguments: Str) -> Int { run_command(arguments).exit_code }
-fn in_effect() -> Text { Pressroom.in_effect.keys().sorted().join(" ") }
-fn approve(step: Str) -> Int { code_of("approve night {step} --by Ann") }
 fn status() -> Text { run_command("status night").stdout }
 
 test "check shows which steps need approval" with scenarios {
-  at_desk(["plates"], () => {
+  at_desk(held: ["plates"], () => {
     expect run_command("check night").stdout.lines().filter(row => row.contains("approval"))
       == ["plates (needs approval)  1m0s   irreversible  layout"]
   })
 }
 
 test "a step that needs approval holds its own branch" with scenarios {
-  at_desk(["layout", "plates"], () => {
+  at_desk(held: ["layout", "plates"], () => {
     expect code_of("run night") == 1 and code_of("continue night") == 1
     expect in_effect() == "ads pages web" and Pressroom.started.size == 3
     expect run_command("preview night").stdout == """
@@ -47,7 +38,7 @@ test "a step that needs approval holds its own branch" with scenarios {
 }
 
 test "an amendment can't add or remove the need for approval" with scenarios {
-  at_desk(["plates"], () => {
+  at_desk(held: ["plates"], () => {
     expect code_of("run night") == 1
     write_file(
       "night/plan",
@@ -58,10 +49,10 @@ test "an amendment can't add or remove the need for approval" with scenarios {
 }
 
 test "approve runs nothing, and the next continue lets the step go" with scenarios {
-  at_desk(["plates"], () => {
+  at_desk(held: ["plates"], () => {
     expect approve("plates") == 2 and code_of("run night") == 1
     expect approve("plates") == 0 and approve("plates") == 0 and Pressroom.started.size == 4
-    expect code_of("continue night") == 0 and in_effect() == "ads layout pages plates trucks web"
+    expect code_of("continue night") == 0 and in_effect() == everything
     expect run_command("history night").stdout
       .contains("0010   2027-03-01 09:00:20  plates  Ann approved it\n")
   })
@@ -69,7 +60,7 @@ test "approve runs nothing, and the next continue lets the step go" with scenari
 
 test "status gives the command for each approval that's due, and shows those that stand"
     with scenarios {
-  at_desk(["layout", "web", "plates"], () => {
+  at_desk(held: ["layout", "web", "plates"], () => {
     expect code_of("run night") == 1
     expect status().count("edition approve FOLDER") == 2 and approve("web") == 0
     expect status() == """
@@ -91,44 +82,38 @@ test "status gives the command for each approval that's due, and shows those tha
   })
 }
 
-fn refusal_of(step: Str) -> Text {
-  journal = read_file("night/.edition/journal")
-  started = Pressroom.started.size
-  result = run_command("approve night {step} --by Ann")
-  expect result.exit_code == 2
-  expect read_file("night/.edition/journal") == journal and Pressroom.started.size == started
-  result.stderr.trim().trim_prefix("edition: ")
-}
+fn approval_refusal(step: Str) -> Text { refusal_of("approve night {step} --by Ann") }
 
 test "an approval is refused unless the step needs one and is ready for it" with scenarios {
-  at_desk(["layout", "plates"], () => {
+  at_desk(held: ["layout", "plates"], () => {
     expect code_of("run night") == 1
-    expect refusal_of("sports") == "the plan has no step named sports"
-    expect refusal_of("web") == "web needs no approval"
-    expect refusal_of("plates") == "plates can't be approved while it waits for layout"
+    expect approval_refusal("sports") == "the plan has no step named sports"
+    expect approval_refusal("web") == "web needs no approval"
+    expect approval_refusal("plates") == "plates can't be approved while it waits for layout"
     expect code_of("approve night layout") == 2 and approve("layout") == 0
 
     process = start_command("continue night")
     wait(each(5s, 15s))
     process.signal(:kill)
     _ = process.wait_for_exit(1s)
-    expect refusal_of("layout") == "layout can only be approved while it's known not to be done"
+    expect approval_refusal("layout")
+      == "layout can only be approved while it's known not to be done"
   })
 }
 
 test "approve needs the lock and an unchanged plan" with scenarios {
-  at_desk(["pages"], () => {
+  at_desk(held: ["pages"], () => {
     process = start_command("run night")
     wait(5s)
     expect approve("pages") == 3 and process.wait_for_exit(1m) == 1
     write_file("night/plan", plan_holding(["pages"]).replace("do web", "post web"))
-    expect refusal_of("pages").starts_with("the plan has changed")
+    expect approval_refusal("pages").starts_with("the plan has changed")
     expect code_of("amend night") == 0 and approve("pages") == 0
   })
 }
 
 test "an approval outlasts a failed attempt, an amendment and a power cut" with scenarios {
-  at_desk(["plates"], () => {
+  at_desk(held: ["plates"], () => {
     Pressroom.quirks["do plates"] = :fails_early
     expect code_of("run night") == 1 and approve("plates") == 0 and code_of("continue night") == 1
     expect status().contains("approved by Ann") and code_of("amend night") == 0
@@ -141,7 +126,7 @@ test "an approval outlasts a failed attempt, an amendment and a power cut" with 
 }
 
 test "an approval doesn't outlast an unwind, even one whose undo failed" with scenarios {
-  at_desk(["plates"], () => {
+  at_desk(held: ["plates"], () => {
     expect code_of("run night") == 1 and approve("plates") == 0
     if each(true, false) { Pressroom.quirks["undo layout"] = :fails_early }
     expect not run_command("unwind night").stdout.contains("approv")
@@ -151,9 +136,9 @@ test "an approval doesn't outlast an unwind, even one whose undo failed" with sc
 }
 
 test "a journal that has lost an approval is damaged" with scenarios {
-  at_desk(["plates"], () => {
+  at_desk(held: ["plates"], () => {
     expect code_of("run night") == 1
-    before = read_file("night/.edition/journal") else panic("it has begun")
+    before = journal()
     expect approve("plates") == 0
     write_file("night/.edition/journal", before)
     expect code_of("status night") == 4 and code_of("continue night") == 4

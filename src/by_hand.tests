@@ -1,31 +1,14 @@
-// Records work by hand, with the real main on a simulated machine.
-import server/scenarios { read_file, run_command, start_command, wait, write_file }
-import ./helpers
-import ./main
+// Records work by hand, with the real main on a simulated machine. The plates need approval, so a
+// run with no trouble stops with ads, layout, pages and web done.
+import server/scenarios { run_command, start_command, wait, write_file }
+import ./helpers { approve, at_desk, code_of, crash_after, journal, outcome_of, refusal_of }
 import ./pressroom { FakeShell, Pressroom, Room }
 import ./shell { Shell }
 
 with Pressroom = Room {}, Shell = FakeShell {}
 
-// The plates need approval, so a run with no trouble stops with ads, layout, pages and web done.
-fn at_desk(scene: fn()) {
-  plan = helpers.with_approvals(helpers.courier_plan(), ["plates"])
-  scenarios.run(main.main, autostart: false, files: [("night/plan", plan)], scene)
-}
-
-fn code_of(arguments: Str) -> Int { run_command(arguments).exit_code }
 fn by_hand(step: Str, state: Str) -> Text { "by-hand night {step} {state} --by Ann --why deadline" }
-
-fn journal() -> Text {
-  read_file("night/.edition/journal") else panic("it has begun")
-}
-
-// The exit code, and the commands that were started.
-fn outcome_of(arguments: Str) -> (Int, Text) {
-  before = Pressroom.started.size
-  code = code_of(arguments)
-  (code, Pressroom.started[before..].join(", "))
-}
+fn by_hand_refusal(step: Str, state: Str) -> Text { refusal_of(by_hand(step, state)) }
 
 fn do_by_hand(step: Str) {
   Pressroom.in_effect.add(step)
@@ -44,7 +27,7 @@ fn run_with_failing(command: Str) {
 
 test "a step that was done by hand is built on, undone and corrected like any other"
     with scenarios {
-  at_desk(() => {
+  at_desk(held: ["plates"], () => {
     run_with_failing("do pages")
     do_by_hand("pages")
     Pressroom.quirks.clear()
@@ -58,7 +41,7 @@ test "a step that was done by hand is built on, undone and corrected like any ot
 }
 
 test "a step that was undone by hand is passed by an unwind, and run by continue" with scenarios {
-  at_desk(() => {
+  at_desk(held: ["plates"], () => {
     expect code_of("run night") == 1
     undo_by_hand("layout")
     (command, outcome) = each(
@@ -70,7 +53,7 @@ test "a step that was undone by hand is passed by an unwind, and run by continue
 }
 
 test "work by hand doesn't turn an unwind around" with scenarios {
-  at_desk(() => {
+  at_desk(held: ["plates"], () => {
     run_with_failing("undo web")
     expect code_of("unwind night") == 1
     undo_by_hand("web")
@@ -82,8 +65,8 @@ test "work by hand doesn't turn an unwind around" with scenarios {
 
 test "an undo by hand ends the approval above it, even if the step is then done by hand"
     with scenarios {
-  at_desk(() => {
-    expect code_of("run night") == 1 and code_of("approve night plates --by Ann") == 0
+  at_desk(held: ["plates"], () => {
+    expect code_of("run night") == 1 and approve("plates") == 0
     (step, then) = each(("web", (0, "do plates, do trucks")), ("layout", (1, "")))
     undo_by_hand(step)
     do_by_hand(step)
@@ -92,21 +75,21 @@ test "an undo by hand ends the approval above it, even if the step is then done 
 }
 
 test "plates that were released by hand need no approval, and are never passed" with scenarios {
-  at_desk(() => {
+  at_desk(held: ["plates"], () => {
     expect code_of("run night") == 1
     do_by_hand("plates")
     expect outcome_of("unwind night") == (1, "undo web")
-    expect refusal_of("plates", "not-done")
+    expect by_hand_refusal("plates", "not-done")
       == "plates is irreversible, so it can't be recorded as undone"
   })
 }
 
 test "a correction whose undo keeps failing can be carried on by hand" with scenarios {
-  at_desk(() => {
+  at_desk(held: ["plates"], () => {
     run_with_failing("undo pages")
     expect code_of("correct night pages --by Ann --why typo") == 1
-    expect refusal_of("pages", "done") == "pages is already done"
-    expect refusal_of("layout", "done")
+    expect by_hand_refusal("pages", "done") == "pages is already done"
+    expect by_hand_refusal("layout", "done")
       == "layout can't be recorded as done, since it rests on pages, which is waiting to be corrected"
     undo_by_hand("pages")
     expect outcome_of("continue night") == (1, "do pages, do layout")
@@ -114,7 +97,7 @@ test "a correction whose undo keeps failing can be carried on by hand" with scen
 }
 
 test "status says who last did or undid a step by hand, and history says why" with scenarios {
-  at_desk(() => {
+  at_desk(held: ["plates"], () => {
     run_with_failing("do pages")
     do_by_hand("pages")
     undo_by_hand("web")
@@ -140,7 +123,7 @@ test "status says who last did or undid a step by hand, and history says why" wi
 
 test "once the runner has redone a step, only history says that it was done by hand"
     with scenarios {
-  at_desk(() => {
+  at_desk(held: ["plates"], () => {
     expect code_of("run night") == 1
     undo_by_hand("web")
     expect not run_command("continue night").stdout.contains("by hand")
@@ -148,46 +131,34 @@ test "once the runner has redone a step, only history says that it was done by h
   })
 }
 
-fn refusal_of(step: Str, state: Str) -> Text {
-  before = journal()
-  started = Pressroom.started.size
-  result = run_command(by_hand(step, state))
-  expect result.exit_code == 2 and result.stdout == ""
-  expect journal() == before and Pressroom.started.size == started
-  result.stderr.trim().trim_prefix("edition: ")
-}
-
 test "it refuses a step that's unknown, already in that state or out of order" with scenarios {
-  at_desk(() => {
+  at_desk(held: ["plates"], () => {
     run_with_failing("do pages")
-    expect refusal_of("sports", "done") == "the plan has no step named sports"
-    expect refusal_of("ads", "done") == "ads is already done"
-    expect refusal_of("pages", "not-done") == "pages is already known not to be done"
-    expect refusal_of("layout", "done")
+    expect by_hand_refusal("sports", "done") == "the plan has no step named sports"
+    expect by_hand_refusal("ads", "done") == "ads is already done"
+    expect by_hand_refusal("pages", "not-done") == "pages is already known not to be done"
+    expect by_hand_refusal("layout", "done")
       == "layout can't be recorded as done, since it rests on pages, which isn't known to be done"
-    expect refusal_of("ads", "not-done")
+    expect by_hand_refusal("ads", "not-done")
       == "ads can't be recorded as undone, since web rests on it and may be in effect"
   })
 }
 
 test "it refuses a step that's in doubt or needs a ruling, and neither stops nor probes it"
     with scenarios {
-  at_desk(() => {
-    process = start_command("run night")
-    wait(15s)
-    process.signal(:kill)
-    expect process.wait_for_exit(1s) == 137
+  at_desk(held: ["plates"], () => {
+    crash_after(15s, "run night")
     state = each("done", "not-done")
-    expect refusal_of("web", state).starts_with("web is in doubt") and Pressroom.is_live("web")
+    expect by_hand_refusal("web", state).starts_with("web is in doubt") and Pressroom.is_live("web")
     Pressroom.quirks["probe web"] = :fails_early
     expect code_of("continue night") == 1
-    expect refusal_of("web", state).starts_with("web needs a ruling")
+    expect by_hand_refusal("web", state).starts_with("web needs a ruling")
   })
 }
 
 test "it needs a begun edition, a state, a name, a reason, the lock and an unchanged plan"
     with scenarios {
-  at_desk(() => {
+  at_desk(held: ["plates"], () => {
     expect code_of(by_hand("pages", "done")) == 2
     process = start_command("run night")
     wait(15s)
@@ -197,13 +168,13 @@ test "it needs a begun edition, a state, a name, a reason, the lock and an uncha
     }
 
     write_file("night/plan", helpers.courier_plan())
-    expect refusal_of("web", "not-done").starts_with("the plan has changed")
+    expect by_hand_refusal("web", "not-done").starts_with("the plan has changed")
     expect not journal().contains("by_hand")
   })
 }
 
 test "a journal that has lost a record of work by hand is damaged" with scenarios {
-  at_desk(() => {
+  at_desk(held: ["plates"], () => {
     run_with_failing("do pages")
     before = journal()
     if each(true, false) { do_by_hand("pages") } else { undo_by_hand("web") }

@@ -1,41 +1,16 @@
-// Makes late corrections, with the real main on a simulated machine.
-import server/scenarios { CommandResult, read_file, run_command, start_command, wait, write_file }
-import ./helpers
-import ./main
+// Makes late corrections, with the real main on a simulated machine. Where the plates need
+// approval, a run stops with ads, layout, pages and web done.
+import server/scenarios { CommandResult, run_command, start_command, wait, write_file }
+import ./helpers { approve, at_desk, code_of, crash_after, journal, outcome_of }
 import ./pressroom { FakeShell, Pressroom, Room }
 import ./shell { Shell }
 
 with Pressroom = Room {}, Shell = FakeShell {}
 
-// The plates need approval, so a run stops with ads, layout, pages and web done.
-fn at_desk(scene: fn()) {
-  plan = helpers.with_approvals(helpers.courier_plan(), ["plates"])
-  scenarios.run(main.main, autostart: false, files: [("night/plan", plan)], scene)
-}
-
-fn code_of(arguments: Str) -> Int { run_command(arguments).exit_code }
 fn correction(steps: Str) -> Text { "correct night {steps} --by Ann --why typo" }
 
-fn journal() -> Text {
-  read_file("night/.edition/journal") else panic("it has begun")
-}
-
-// The exit code, and the commands that were started.
-fn outcome_of(arguments: Str) -> (Int, Text) {
-  before = Pressroom.started.size
-  code = code_of(arguments)
-  (code, Pressroom.started[before..].join(", "))
-}
-
-fn crash_after(time: Duration, arguments: Str) {
-  process = start_command(arguments)
-  wait(time)
-  process.signal(:kill)
-  expect process.wait_for_exit(1s) == 137
-}
-
 test "a correction redoes what was done on the named steps, and nothing else" with scenarios {
-  at_desk(() => {
+  at_desk(held: ["plates"], () => {
     expect code_of("run night") == 1
     expect outcome_of(correction("pages")) == (0, "undo layout, undo pages, do pages, do layout")
     expect outcome_of(correction("web layout web"))
@@ -47,7 +22,7 @@ test "a correction redoes what was done on the named steps, and nothing else" wi
 }
 
 test "it begins no step that wasn't done, covered or not" with scenarios {
-  at_desk(() => {
+  at_desk(held: ["plates"], () => {
     for step in ["layout", "web"] { Pressroom.quirks["do {step}"] = :fails_early }
     expect code_of("run night") == 1
     Pressroom.quirks.clear()
@@ -56,15 +31,15 @@ test "it begins no step that wasn't done, covered or not" with scenarios {
 }
 
 test "a correction ends the approval that rested on the old work, and no other" with scenarios {
-  at_desk(() => {
-    expect code_of("run night") == 1 and code_of("approve night plates --by Ann") == 0
+  at_desk(held: ["plates"], () => {
+    expect code_of("run night") == 1 and approve("plates") == 0
     (step, then) = each(("web", (0, "do plates, do trucks")), ("pages", (1, "")))
     expect code_of(correction(step)) == 0 and outcome_of("continue night") == then
   })
 }
 
 test "a failure holds only its own branch, and continue takes the correction up" with scenarios {
-  at_desk(() => {
+  at_desk(held: ["plates"], () => {
     expect code_of("run night") == 1
     Pressroom.quirks["undo web"] = :fails_early
     expect outcome_of(correction("pages ads"))
@@ -76,7 +51,7 @@ test "a failure holds only its own branch, and continue takes the correction up"
 }
 
 test "it exits with 1 if a step isn't done again, or was never undone" with scenarios {
-  at_desk(() => {
+  at_desk(held: ["plates"], () => {
     expect code_of("run night") == 1
     (command, started) =
       each(("do web", "undo web, do web, probe web"), ("undo web", "undo web, probe web"))
@@ -87,7 +62,7 @@ test "it exits with 1 if a step isn't done again, or was never undone" with scen
 
 test "a later correction adds marks, and leaves an earlier one that it doesn't cover"
     with scenarios {
-  at_desk(() => {
+  at_desk(held: ["plates"], () => {
     expect code_of("run night") == 1
     for step in ["layout", "web"] { Pressroom.quirks["undo {step}"] = :fails_early }
     expect code_of(correction("ads")) == 1
@@ -98,7 +73,7 @@ test "a later correction adds marks, and leaves an earlier one that it doesn't c
 }
 
 test "a step that an unwind fails to undo keeps its mark" with scenarios {
-  at_desk(() => {
+  at_desk(held: ["plates"], () => {
     expect code_of("run night") == 1
     Pressroom.quirks["undo pages"] = :fails_early
     expect code_of(correction("pages")) == 1 and code_of("unwind night") == 1
@@ -110,7 +85,7 @@ test "a step that an unwind fails to undo keeps its mark" with scenarios {
 
 test "it first settles and probes the covered steps that are in doubt, and no others"
     with scenarios {
-  at_desk(() => {
+  at_desk(held: ["plates"], () => {
     crash_after(15s, "run night")
     (stop, started) = each(
       ("", "probe layout, undo layout, undo pages, do pages, do layout"),
@@ -120,8 +95,9 @@ test "it first settles and probes the covered steps that are in doubt, and no ot
   })
 }
 
-// A preview afterward has the same findings, so it refuses in the same words.
-fn refusal_of(steps: Str) -> Text {
+// A correction may probe before it refuses. A preview afterward has the same findings, so it
+// refuses in the same words.
+fn correction_refusal(steps: Str) -> Text {
   result = run_command(correction(steps))
   expect result.exit_code == 2 and not journal().contains("corrected")
   expect run_command("preview night {steps}") == CommandResult { ..result, stdout: "" }
@@ -129,41 +105,42 @@ fn refusal_of(steps: Str) -> Text {
 }
 
 test "it refuses, and names the step that's in the way" with scenarios {
-  at_desk(() => {
+  at_desk(held: ["plates"], () => {
     Pressroom.quirks["do web"] = :wont_stop
     Pressroom.quirks["probe layout"] = :fails_early
     crash_after(15s, "run night")
-    expect refusal_of("pages sports") == "the plan has no step named sports"
-    expect refusal_of("plates") == "plates isn't done, so there's nothing to correct"
+    expect correction_refusal("pages sports") == "the plan has no step named sports"
+    expect correction_refusal("plates") == "plates isn't done, so there's nothing to correct"
     expect Pressroom.started.size == 4
-    expect refusal_of("pages") == "layout needs a ruling first"
+    expect correction_refusal("pages") == "layout needs a ruling first"
     expect code_of("rule night layout done --by Ann --why looked") == 0
-    expect refusal_of("pages ads").starts_with("web is in doubt")
+    expect correction_refusal("pages ads").starts_with("web is in doubt")
     expect Pressroom.started[4..] == ["probe layout"]
   })
 }
 
 test "it's too late once the plates are out, even if the journal didn't see them go"
     with scenarios {
-  at_desk(() => {
-    expect code_of("run night") == 1 and code_of("approve night plates --by Ann") == 0
+  at_desk(held: ["plates"], () => {
+    expect code_of("run night") == 1 and approve("plates") == 0
     crash_after(5s, "continue night")
-    expect refusal_of(each("web pages", "plates")).starts_with("plates is done and irreversible")
+    expect correction_refusal(each("web pages", "plates"))
+      .starts_with("plates is done and irreversible")
     expect code_of("continue night") == 0
     expect outcome_of(correction("trucks")) == (0, "undo trucks, do trucks")
   })
 }
 
 test "it refuses while the edition is being unwound" with scenarios {
-  at_desk(() => {
+  at_desk(held: ["plates"], () => {
     Pressroom.quirks["undo web"] = :fails_early
     expect code_of("run night") == 1 and code_of("unwind night") == 1
-    expect refusal_of("web") == "this edition is being unwound, and takes no correction"
+    expect correction_refusal("web") == "this edition is being unwound, and takes no correction"
   })
 }
 
 test "it needs a step, a name, a reason, the lock and an unchanged plan" with scenarios {
-  at_desk(() => {
+  at_desk(held: ["plates"], () => {
     process = start_command("run night")
     wait(15s)
     expect code_of(correction("pages")) == 3 and process.wait_for_exit(1m) == 1
@@ -172,12 +149,12 @@ test "it needs a step, a name, a reason, the lock and an unchanged plan" with sc
     }
 
     write_file("night/plan", helpers.courier_plan())
-    expect refusal_of("pages").starts_with("the plan has changed")
+    expect correction_refusal("pages").starts_with("the plan has changed")
   })
 }
 
 test "a correction's preview probes just what's covered, and records nothing" with scenarios {
-  at_desk(() => {
+  at_desk(held: ["plates"], () => {
     crash_after(15s, "run night")
     before = journal()
     expect run_command("preview night pages").stderr.contains("layout is in doubt")
@@ -201,9 +178,8 @@ test "a correction's preview probes just what's covered, and records nothing" wi
 }
 
 test "a step that needs approval is undone and left waiting, as its preview says" with scenarios {
-  at_desk(() => {
-    write_file("night/plan", helpers.with_approvals(helpers.courier_plan(), ["web", "plates"]))
-    expect code_of("run night") == 1 and code_of("approve night web --by Ann") == 0
+  at_desk(held: ["web", "plates"], () => {
+    expect code_of("run night") == 1 and approve("web") == 0
     expect code_of("continue night") == 1
     shown = run_command("preview night ads").stdout
     expect shown.contains("web                    done      undo it")
@@ -215,8 +191,8 @@ test "a step that needs approval is undone and left waiting, as its preview says
 }
 
 test "status and preview show a correction that has stopped halfway" with scenarios {
-  at_desk(() => {
-    expect code_of("run night") == 1 and code_of("approve night plates --by Ann") == 0
+  at_desk(held: ["plates"], () => {
+    expect code_of("run night") == 1 and approve("plates") == 0
     for step in ["layout", "web"] { Pressroom.quirks["undo {step}"] = :fails_early }
     Pressroom.quirks["probe web"] = :fails_early
     expect code_of(correction("pages ads")) == 1
@@ -241,7 +217,6 @@ test "status and preview show a correction that has stopped halfway" with scenar
 
 test "an edition with a mark isn't finished, though every step is done" with scenarios {
   at_desk(() => {
-    write_file("night/plan", helpers.courier_plan())
     Pressroom.quirks["undo web"] = :fails_early
     expect code_of("run night") == 0 and code_of(correction("web")) == 1
     result = run_command("continue night")

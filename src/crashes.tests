@@ -1,26 +1,11 @@
 // Kills the runner, cuts the power and fails the disk at each file operation, in a run and in each
 // kind of recovery. The pressroom fails the test if a command ever does harm.
-import server/scenarios { power_loss, run_command, start_command, wait }
-import ./helpers
-import ./main
+import server/scenarios { power_loss, run_command }
+import ./helpers { at_desk, code_of, crash_after, everything, in_effect }
 import ./pressroom { FakeShell, Pressroom, Room }
 import ./shell { Shell }
 
 with Pressroom = Room {}, Shell = FakeShell {}
-
-fn at_desk(scene: fn()) {
-  scenarios.run(main.main, autostart: false, files: [("night/plan", helpers.courier_plan())], scene)
-}
-
-fn code_of(arguments: Str) -> Int { run_command(arguments).exit_code }
-fn in_effect() -> Text { Pressroom.in_effect.keys().sorted().join(" ") }
-
-fn crash_after(time: Duration) {
-  process = start_command("run night")
-  wait(time)
-  process.signal(:kill)
-  expect process.wait_for_exit(1s) == 137
-}
 
 // Returns the exit code, or none if the crash came before the journal's first entry was safe.
 fn recover(arguments: Str) -> Int? {
@@ -32,7 +17,7 @@ fn recover(arguments: Str) -> Int? {
 
 fn expect_to_finish() {
   expect (recover("continue night --redo") else code_of("run night")) == 0
-  expect in_effect() == "ads layout pages plates trucks web" and Pressroom.live.is_empty()
+  expect in_effect() == everything and Pressroom.live.is_empty()
 }
 
 fn expect_to_unwind() {
@@ -56,7 +41,7 @@ test "whatever fails in a run, the edition can be finished or unwound" with scen
 test "whatever fails in a recovery, the same holds" with scenarios {
   set_time_limit(120s)
   at_desk(() => {
-    crash_after(15s)
+    crash_after(15s, "run night")
     command = each("continue night", "unwind night")
     _ = simulate(() => code_of(command))
     expect_to_recover()
@@ -67,7 +52,7 @@ test "whatever fails in a ruling, it's recorded or can be given again" with scen
   set_time_limit(120s)
   at_desk(() => {
     Pressroom.quirks["probe plates"] = :fails_early
-    crash_after(25s)
+    crash_after(25s, "run night")
     expect Pressroom.finish("plates") is :succeeded  // So the ruling is true.
     ruling = "rule night plates done --by Ann --why looked"
     was_accepted = simulate(() => code_of(ruling)) == 0
@@ -80,7 +65,7 @@ test "a ruling that's reported as known outlasts a failed flush and a power cut"
   set_time_limit(120s)
   at_desk(() => {
     Pressroom.quirks["probe plates"] = :fails_early
-    crash_after(25s)
+    crash_after(25s, "run night")
     expect Pressroom.finish("plates") is :succeeded and code_of("continue night") == 1
     ruling = "rule night plates done --by Ann --why looked"
     _ = simulate(only: [:crash, :error, :power_loss], () => code_of(ruling))

@@ -3,27 +3,11 @@
 import tasks
 import server/scenarios { power_loss, run_command, start_command, wait }
 import ./board { Work }
-import ./helpers { Sketch, needs_in, plan_text, with_approvals }
-import ./main
+import ./helpers { Sketch, approve, at_sketched_desk, code_of, in_effect, starts_of }
 import ./pressroom { FakeShell, Pressroom, Quirk, Room }
 import ./shell { Shell }
 
 with Pressroom = Room {}, Shell = FakeShell {}
-
-fn at_desk(sketches: [Sketch], scene: fn()) {
-  Pressroom.rests_on.clear()
-  Pressroom.irreversible.clear()
-  for at, sketch in sketches {
-    needs = needs_in(sketches, at)
-    Pressroom.rests_on["s{at}"] = needs + needs.flat_map(need => Pressroom.rests_on[need])
-    if sketch.is_irreversible { Pressroom.irreversible.add("s{at}") }
-  }
-
-  plan = with_approvals(plan_text(sketches), Pressroom.needs_approval.keys())
-  scenarios.run(main.main, autostart: false, files: [("night/plan", plan)], scene)
-}
-
-fn code_of(arguments: Str) -> Int { run_command(arguments).exit_code }
 
 table Crash | exit_code: Int {
   kill      | 137
@@ -152,7 +136,7 @@ test "any plan can be finished or unwound, after any crashes and failures" (
   recoveries: Recoveries,
 ) with scenarios {
   set_time_limit(120s)
-  at_desk(sketches, () => {
+  at_sketched_desk(sketches, () => {
     take_turn("run night", first)
     for (recovery, turn) in recoveries { take_turn(recovery.arguments, turn) }
     expect_to_recover(each(true, false))
@@ -166,7 +150,7 @@ test "whatever fails as any plan is run and recovered, the same holds" (
   is_finishing: Bool,
 ) with scenarios {
   set_time_limit(120s)
-  at_desk(sketches, () => {
+  at_sketched_desk(sketches, () => {
     simulate(() => {
       process = start_command("run night")
       wait(tick * ticks)
@@ -192,16 +176,16 @@ fn two_releases() -> List<Sketch> {
 test "with two irreversible steps, unwinding stops at the latest that's in effect" with scenarios {
   (ticks, stop, left) =
     each((3, "--stop", ""), (3, "", "s0 s1"), (7, "--stop", "s0 s1"), (7, "", "s0 s1 s2 s3"))
-  at_desk(two_releases(), () => {
+  at_sketched_desk(two_releases(), () => {
     crash_during("run night", ticks, :kill)
     expect code_of("unwind night {stop}") == if left == "" { 0 } else { 1 }
-    expect Pressroom.in_effect.keys().sorted().join(" ") == left
+    expect in_effect() == left
   })
 }
 
 test "whatever fails while the second of two is in doubt, neither is passed" with scenarios {
   set_time_limit(120s)
-  at_desk(two_releases(), () => {
+  at_sketched_desk(two_releases(), () => {
     crash_during("run night", 7, :kill)
     command = each("unwind night", "unwind night --stop")
     _ = simulate(() => code_of(command))
@@ -218,8 +202,7 @@ fn chosen(steps: [Text], bits: u8) -> List<Text> {
 fn at_proof_desk(sketches: [Sketch], held: u8, scene: fn()) {
   var tamed = copy sketches
   for edit sketch in tamed[..tamed.size - 1] { sketch.is_irreversible = false }
-  Pressroom.needs_approval = Set.of(chosen(List.filled_by(sketches.size, at => "s{at}"), held))
-  at_desk(tamed, scene)
+  at_sketched_desk(tamed, chosen(List.filled_by(sketches.size, at => "s{at}"), held), scene)
 }
 
 // The editor gives each approval that status asks for. Returns whether it asked for any.
@@ -227,8 +210,7 @@ fn give_approvals() -> Bool {
   asked = run_command("status night").stdout.lines().filter(row => row.contains("edition approve"))
   for row in asked {
     [_, _, _, step, ..] = row.words().list() else panic("it names a step")
-    expect code_of("approve night {step} --by Ann") == 0
-    Pressroom.approved.add(step)
+    expect approve(step) == 0
   }
 
   not asked.is_empty()
@@ -323,10 +305,6 @@ test "a preview after an interrupted correction may probe what that didn't cover
   })
 }
 
-fn starts_since(before: Size, command: Str) -> Int {
-  Pressroom.started[before..].count(started => started == command)
-}
-
 test "with no trouble, a correction and its preview do just what a plain model says" (
   sketches: [Sketch; 6],
   held: u8,
@@ -361,8 +339,8 @@ test "with no trouble, a correction and its preview do just what a plain model s
       }
 
       expect shown.stdout.lines()[3 + at].ends_with(cell)
-      expect starts_since(before, "undo {step}") == undos
-        and starts_since(before, "do {step}") == dos
+      expect starts_of("undo {step}", since: before) == undos
+        and starts_of("do {step}", since: before) == dos
     }
   })
 }

@@ -3,28 +3,11 @@ import server/scenarios {
   CommandResult, main_host, run_command, read_file, remove_file, set_disk_fault, start_command,
   wait, write_file,
 }
-import ./helpers
+import ./helpers { at_desk, code_of, crash_after, everything, in_effect, journal, starts_of }
 import ./pressroom { FakeShell, Pressroom, Room }
 import ./shell { Shell }
 
 with Pressroom = Room {}, Shell = FakeShell {}
-
-fn at_desk(scene: fn()) {
-  scenarios.run(main, autostart: false, files: [("night/plan", helpers.courier_plan())], scene)
-}
-
-fn code_of(arguments: Str) -> Int { run_command(arguments).exit_code }
-fn in_effect() -> Text { Pressroom.in_effect.keys().sorted().join(" ") }
-fn starts_of(command: Str) -> Int { Pressroom.started.count(started => started == command) }
-
-fn crash_after(time: Duration, arguments: Str) {
-  process = start_command(arguments)
-  wait(time)
-  process.signal(:kill)
-  expect process.wait_for_exit(1s) == 137
-}
-
-const everything = "ads layout pages plates trucks web"
 
 test "check lists the steps, or says what's wrong" with scenarios {
   at_desk(() => {
@@ -323,7 +306,7 @@ test "a ruling is refused where there's better evidence, or none was asked for" 
     )
     expect run_command("rule night {step} done --by Ann --why looked").stderr
       == "edition: {step} {problem}\n"
-    expect not (read_file("night/.edition/journal") else "ruled").contains("ruled")
+    expect not journal().contains("ruled")
   })
 }
 
@@ -340,7 +323,7 @@ test "a preview shows both ways on, and changes nothing" with scenarios {
   at_desk(() => {
     crash_after(15s, "run night")
     _ = Pressroom.finish("layout")
-    journal = read_file("night/.edition/journal")
+    before = journal()
     expect run_command("preview night").stdout == """
       layout: probe found_done
       web: its do may still be running: sh (pid 9)
@@ -356,7 +339,7 @@ test "a preview shows both ways on, and changes nothing" with scenarios {
       This is a preview. Nothing was stopped or recorded.
 
       """
-    expect read_file("night/.edition/journal") == journal and Pressroom.is_live("web")
+    expect journal() == before and Pressroom.is_live("web")
     expect Pressroom.started[4..] == ["probe layout"]
   })
 }
@@ -457,8 +440,7 @@ test "damage to the last few entries is refused, and can't hide a choice to unwi
   at_desk(() => {
     crash_after(15s, "run night")
     crash_after(1s, "unwind night")
-    var lines = (read_file("night/.edition/journal") else panic("it has begun")).lines()
-      .map(line => "{line}\n")
+    var lines = journal().lines().map(line => "{line}\n")
     expect lines[lines.size - 3].contains("unwind")
     for at in lines.size - each(2, 3)..lines.size { lines[at] = "x" + lines[at][1..] }
     damaged = lines.join("")
@@ -469,7 +451,7 @@ test "damage to the last few entries is refused, and can't hide a choice to unwi
     }
 
     expect rule("layout done") == 4
-    expect read_file("night/.edition/journal") == damaged and Pressroom.started.size == 4
+    expect journal() == damaged and Pressroom.started.size == 4
   })
 }
 
@@ -478,8 +460,7 @@ test "damage to the last entry alone can't hide a choice to unwind" with scenari
     for step in ["pages", "ads"] { Pressroom.quirks["do {step}"] = :fails_early }
     expect code_of("run night") == 1 and code_of("unwind night") == 0
     Pressroom.quirks.clear()
-    written = read_file("night/.edition/journal") else panic("it has begun")
-    write_file("night/.edition/journal", written.replace("unwind", "unwinD"))
+    write_file("night/.edition/journal", journal().replace("unwind", "unwinD"))
     expect code_of("continue night") == 4 and starts_of("do plates") == 0
   })
 }
