@@ -1,5 +1,6 @@
 // Holds steps for the editor's approval, with the real main on a simulated machine.
 import server/scenarios { power_loss, run_command, start_command, wait, write_file }
+import ./editor { expect_to_recover, give_approvals }
 import ./helpers { approve, at_desk, code_of, everything, in_effect, journal, refusal_of }
 import ./pressroom { FakeShell, Pressroom, Room }
 import ./shell { Shell }
@@ -142,5 +143,17 @@ test "a journal that has lost an approval is damaged" with scenarios {
     expect approve("plates") == 0
     write_file("night/.edition/journal", before)
     expect code_of("status night") == 4 and code_of("continue night") == 4
+  })
+}
+
+test "whatever fails in an approval, it's recorded or is asked for again" with scenarios {
+  set_time_limit(120s)
+  at_desk(held: ["plates"], () => {
+    expect code_of("run night") == 1
+    Pressroom.approved.add("plates")
+    was_accepted = simulate(() => code_of("approve night plates --by Ann")) == 0
+    power_loss()
+    if give_approvals() { expect not was_accepted }
+    expect_to_recover(true)
   })
 }

@@ -1,13 +1,16 @@
 // Records work by hand, with the real main on a simulated machine. The plates need approval, so a
 // run with no trouble stops with ads, layout, pages and web done.
-import server/scenarios { run_command, start_command, wait, write_file }
-import ./helpers { approve, at_desk, code_of, crash_after, journal, outcome_of, refusal_of }
+import tasks
+import server/scenarios { power_loss, run_command, start_command, wait, write_file }
+import ./editor { expect_to_recover, expect_to_recover_with_approvals, hand_work_recorded }
+import ./helpers {
+  approve, at_desk, by_hand, code_of, crash_after, journal, outcome_of, refusal_of,
+}
 import ./pressroom { FakeShell, Pressroom, Room }
 import ./shell { Shell }
 
 with Pressroom = Room {}, Shell = FakeShell {}
 
-fn by_hand(step: Str, state: Str) -> Text { "by-hand night {step} {state} --by Ann --why deadline" }
 fn by_hand_refusal(step: Str, state: Str) -> Text { refusal_of(by_hand(step, state)) }
 
 fn do_by_hand(step: Str) {
@@ -182,5 +185,35 @@ test "a journal that has lost a record of work by hand is damaged" with scenario
     for command in ["status", "continue", "unwind"] {
       expect outcome_of("{command} night") == (4, "")
     }
+  })
+}
+
+test "whatever fails as work by hand is recorded, it's kept or can be given again" with scenarios {
+  set_time_limit(120s)
+  at_desk(held: ["plates"], () => {
+    expect code_of("run night") == 1
+    (step, state) = each(("web", "not-done"), ("plates", "done"))
+    command = by_hand(step, state)
+    Pressroom.work_by_hand(step)
+    was_accepted = simulate(() => code_of(command)) == 0
+    power_loss()
+    was_kept = hand_work_recorded() == 1
+    expect was_kept or not was_accepted
+    expect code_of(command) == if was_kept { 2 } else { 0 }
+    expect_to_recover_with_approvals(each(true, false))
+  })
+}
+
+test "of editors who record the same work together, just one is taken" with scenarios {
+  at_desk(held: ["plates"], () => {
+    expect code_of("run night") == 1
+    command = by_hand("plates", "done")
+    Pressroom.work_by_hand("plates")
+    commands = [command, "continue night", command]
+    codes = simulate(only: [], () => tasks.map(commands, given => code_of(given)))
+    expect (codes[0], codes[2]) is (0, 2 | 3) | (2 | 3, 0) | (3, 3) and codes[1] is 0 | 1 | 3
+    if (codes[0], codes[2]) is (3, 3) { expect code_of(command) == 0 }  // Neither got the lock.
+    expect hand_work_recorded() == 1
+    expect_to_recover(true)
   })
 }

@@ -1,13 +1,15 @@
 // Makes late corrections, with the real main on a simulated machine. Where the plates need
 // approval, a run stops with ads, layout, pages and web done.
-import server/scenarios { CommandResult, run_command, start_command, wait, write_file }
-import ./helpers { approve, at_desk, code_of, crash_after, journal, outcome_of }
+import tasks
+import server/scenarios { CommandResult, power_loss, run_command, start_command, wait, write_file }
+import ./editor {
+  corrections_recorded, expect_to_recover_with_approvals, give_approvals, give_correction,
+}
+import ./helpers { approve, at_desk, code_of, correction, crash_after, journal, outcome_of }
 import ./pressroom { FakeShell, Pressroom, Room }
 import ./shell { Shell }
 
 with Pressroom = Room {}, Shell = FakeShell {}
-
-fn correction(steps: Str) -> Text { "correct night {steps} --by Ann --why typo" }
 
 test "a correction redoes what was done on the named steps, and nothing else" with scenarios {
   at_desk(held: ["plates"], () => {
@@ -221,5 +223,31 @@ test "an edition with a mark isn't finished, though every step is done" with sce
     expect code_of("run night") == 0 and code_of(correction("web")) == 1
     result = run_command("continue night")
     expect result.exit_code == 1 and result.stdout.contains("6 of 6 done. No runner is at work.")
+  })
+}
+
+test "whatever fails in a correction, nothing is built on the old work" with scenarios {
+  set_time_limit(120s)
+  at_desk(held: ["plates"], () => {
+    expect code_of("run night") == 1 and give_approvals()
+    give_correction(["pages", "ads"], command => {
+      if simulate(() => code_of(command)) is 0 | 1 { expect corrections_recorded() == 1 }
+      power_loss()
+    })
+
+    expect_to_recover_with_approvals(each(true, false))
+  })
+}
+
+test "a correction, an approval and a continue that come together take turns" with scenarios {
+  at_desk(held: ["plates"], () => {
+    expect code_of("run night") == 1
+    commands = ["approve night plates --by Ann", "continue night", correction("pages")]
+    Pressroom.approved.add("plates")
+    codes = simulate(only: [], () => tasks.map(commands, command => code_of(command)))
+    expect codes[0] is 0 | 3 and codes[1] is 0 | 1 | 3 and codes[2] is 0 | 3
+    expect corrections_recorded() == if codes[2] == 0 { 1 } else { 0 }
+    expect Pressroom.in_effect.has("plates") == (codes[1] == 0)
+    expect_to_recover_with_approvals(true)
   })
 }

@@ -26,7 +26,7 @@ fn expect_to_unwind() {
   expect Pressroom.live.is_empty()
 }
 
-fn expect_to_recover() {
+fn expect_to_finish_or_unwind() {
   if each(true, false) { expect_to_finish() } else { expect_to_unwind() }
 }
 
@@ -34,7 +34,7 @@ test "whatever fails in a run, the edition can be finished or unwound" with scen
   set_time_limit(120s)
   at_desk(() => {
     _ = simulate(() => code_of("run night"))
-    expect_to_recover()
+    expect_to_finish_or_unwind()
   })
 }
 
@@ -44,7 +44,7 @@ test "whatever fails in a recovery, the same holds" with scenarios {
     crash_after(15s, "run night")
     command = each("continue night", "unwind night")
     _ = simulate(() => code_of(command))
-    expect_to_recover()
+    expect_to_finish_or_unwind()
   })
 }
 

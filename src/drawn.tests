@@ -1,9 +1,12 @@
 // Runs drawn plans through drawn nights of trouble. The pressroom fails the test if a command ever
 // does harm, and whatever has happened, the edition has to end up just where the spec says.
-import tasks
 import server/scenarios { power_loss, run_command, start_command, wait }
 import ./board { Work }
-import ./helpers { Sketch, approve, at_sketched_desk, code_of, in_effect, starts_of }
+import ./editor {
+  expect_to_recover, expect_to_recover_with_approvals, give_approvals, give_correction,
+  give_rulings, hand_work_recorded, is_covered,
+}
+import ./helpers { Sketch, at_sketched_desk, by_hand, code_of, starts_of }
 import ./pressroom { FakeShell, Pressroom, Quirk, Room }
 import ./shell { Shell }
 
@@ -42,49 +45,6 @@ table Recovery   | arguments: Str {
   unwind         | "unwind night"
   unwind_at_once | "unwind night --stop"
   unwind_singly  | "unwind night --jobs 1"
-}
-
-// The editor looks at each step that needs a ruling, and tells the truth. Returns whether any did.
-fn give_rulings() -> Bool {
-  rows = run_command("status night").stdout.lines().filter(row => row.contains("NEEDS RULING"))
-  for row in rows {
-    step = row.cut(' ').0
-    ruling = if Pressroom.in_effect.has(step) { "done" } else { "not-done" }
-    expect code_of("rule night {step} {ruling} --by Ann --why looked") == 0
-  }
-
-  not rows.is_empty()
-}
-
-// The irreversible steps that are in effect, and all that they rest on.
-fn past_recall() -> Set<Text> {
-  steps = Pressroom.in_effect.intersection(Pressroom.irreversible).keys()
-  Set.of(steps + steps.flat_map(step => Pressroom.rests_on[step]))
-}
-
-fn begun_count() -> Int {
-  Pressroom.started.count(command => command.starts_with("do "))
-}
-
-// Once the trouble is over, the rulings that are owed and one recovery are always enough.
-fn expect_to_recover(is_finishing: Bool) {
-  Pressroom.quirks.clear()
-  if run_command("status night").stderr.contains("hasn't begun") {
-    expect Pressroom.started.is_empty() and code_of("run night") == 0
-  }
-
-  _ = give_rulings()
-  begun = begun_count()
-  if is_finishing {
-    expect code_of("continue night --redo") == 0
-    expect Pressroom.in_effect == Set.of(Pressroom.rests_on.keys())
-  } else {
-    code = code_of("unwind night")
-    expect Pressroom.in_effect == past_recall() and begun_count() == begun
-    expect code == if past_recall().is_empty() { 0 } else { 1 }
-  }
-
-  expect Pressroom.live.is_empty()
 }
 
 data Fault { step: u8, work: Work, quirk: Quirk }
@@ -163,36 +123,6 @@ test "whatever fails as any plan is run and recovered, the same holds" (
   })
 }
 
-// s1 and s3 are irreversible, s2 lies between them, and s4 is on a branch of its own.
-//
-//   s0 ─┬─ s1 ── s2 ── s3 ── s5
-//       └─ s4
-fn two_releases() -> List<Sketch> {
-  [(0, false), (1, true), (2, false), (4, true), (1, false), (8, false)].map(
-    ((needs, is_irreversible)) => Sketch { needs: u8(needs), is_irreversible }
-  )
-}
-
-test "with two irreversible steps, unwinding stops at the latest that's in effect" with scenarios {
-  (ticks, stop, left) =
-    each((3, "--stop", ""), (3, "", "s0 s1"), (7, "--stop", "s0 s1"), (7, "", "s0 s1 s2 s3"))
-  at_sketched_desk(two_releases(), () => {
-    crash_during("run night", ticks, :kill)
-    expect code_of("unwind night {stop}") == if left == "" { 0 } else { 1 }
-    expect in_effect() == left
-  })
-}
-
-test "whatever fails while the second of two is in doubt, neither is passed" with scenarios {
-  set_time_limit(120s)
-  at_sketched_desk(two_releases(), () => {
-    crash_during("run night", 7, :kill)
-    command = each("unwind night", "unwind night --stop")
-    _ = simulate(() => code_of(command))
-    expect_to_recover(each(true, false))
-  })
-}
-
 // The steps that a number's bits choose.
 fn chosen(steps: [Text], bits: u8) -> List<Text> {
   List.filled_by(steps.size, at => at).filter(at => ((bits >> at) & 1) == 1).map(at => steps[at])
@@ -205,51 +135,10 @@ fn at_proof_desk(sketches: [Sketch], held: u8, scene: fn()) {
   at_sketched_desk(tamed, chosen(List.filled_by(sketches.size, at => "s{at}"), held), scene)
 }
 
-// The editor gives each approval that status asks for. Returns whether it asked for any.
-fn give_approvals() -> Bool {
-  asked = run_command("status night").stdout.lines().filter(row => row.contains("edition approve"))
-  for row in asked {
-    [_, _, _, step, ..] = row.words().list() else panic("it names a step")
-    expect approve(step) == 0
-  }
-
-  not asked.is_empty()
-}
-
 // Some of the steps that are in effect, or the first of the plan if the bits choose none.
 fn to_correct(bits: u8) -> List<Text> {
   steps = chosen(Pressroom.in_effect.keys(), bits)
   if steps.is_empty() { ["s0"] } else { steps }
-}
-
-fn is_covered(step: Str, named: [Text]) -> Bool {
-  named.any(name => name == step or Pressroom.rests_on[step].has(name))
-}
-
-fn corrections_recorded() -> Int { run_command("history night").stdout.count("Ann corrected") }
-
-// `attempt` gives the command, which may be refused, fail or crash.
-fn correct(named: [Text], attempt: fn(Str)) {
-  already_wrong = copy Pressroom.wrong
-  recorded = corrections_recorded()
-  before = Pressroom.started.size
-  Pressroom.wrong.extend(named)
-  attempt("correct night {named.join(" ")} --by Ann --why typo")
-
-  started = Pressroom.started[before..]
-  expect started.all(command => is_covered(command.cut(' ').1 else "", named))
-  if corrections_recorded() == recorded {
-    expect started.all(command => command.starts_with("probe"))
-    Pressroom.wrong = Pressroom.wrong.intersection(already_wrong)
-  }
-}
-
-fn expect_to_recover_with_approvals(is_finishing: Bool) {
-  Pressroom.quirks.clear()
-  _ = give_rulings()
-  while is_finishing and code_of("continue night --redo") != 0 { expect give_approvals() }
-  expect_to_recover(is_finishing)
-  expect Pressroom.wrong.is_empty()
 }
 
 type Act = recover(Recovery) | correct(named: u8, stops: Bool)
@@ -259,7 +148,7 @@ fn act_out(act: Act, turn: Turn) {
   match act {
     :recover(recovery) => take_turn(recovery.arguments, turn)
     :correct(named, stops) => {
-      correct(to_correct(named), command => {
+      give_correction(to_correct(named), command => {
         run_into_trouble(if stops { "{command} --stop" } else { command }, turn)
       })
 
@@ -286,6 +175,7 @@ test "approvals and corrections hold on any plan, through any crashes and failur
   })
 }
 
+// The test above once drew this night and failed on it, so it's kept beside that test.
 test "a preview after an interrupted correction may probe what that didn't cover" with scenarios {
   at_proof_desk(List.filled(5, Sketch { needs: 0, is_irreversible: false }), 0, () => {
     turn = Turn {
@@ -326,7 +216,7 @@ test "with no trouble, a correction and its preview do just what a plain model s
 
     before = Pressroom.started.size
     shown = run_command("preview night {named.join(" ")}")
-    correct(named, command => { expect code_of(command) == expected_code })
+    give_correction(named, command => { expect code_of(command) == expected_code })
     expect shown.exit_code == if is_refused { 2 } else { 0 }
     if is_refused { return }
     for at, step in Pressroom.rests_on.keys() {
@@ -345,65 +235,6 @@ test "with no trouble, a correction and its preview do just what a plain model s
   })
 }
 
-// s4 is irreversible, and needs approval.
-//
-//   s0 ─┬─ s2 ── s4
-//   s1 ─┴─ s3 (after s1 alone)
-fn at_held_plates(scene: fn()) {
-  sketches = [0, 0, 3, 2, 4].map(needs => Sketch { needs: u8(needs), is_irreversible: true })
-  at_proof_desk(sketches, 1 << 4, scene)
-}
-
-test "whatever fails in a correction, nothing is built on the old work" with scenarios {
-  set_time_limit(120s)
-  at_held_plates(() => {
-    expect code_of("run night") == 1 and give_approvals()
-    correct(["s0", "s1"], command => {
-      if simulate(() => code_of(command)) is 0 | 1 { expect corrections_recorded() == 1 }
-      power_loss()
-    })
-
-    expect_to_recover_with_approvals(each(true, false))
-  })
-}
-
-test "whatever fails in an approval, it's recorded or is asked for again" with scenarios {
-  set_time_limit(120s)
-  at_held_plates(() => {
-    expect code_of("run night") == 1
-    Pressroom.approved.add("s4")
-    was_accepted = simulate(() => code_of("approve night s4 --by Ann")) == 0
-    power_loss()
-    if give_approvals() { expect not was_accepted }
-    expect_to_recover(true)
-  })
-}
-
-test "a correction, an approval and a continue that come together take turns" with scenarios {
-  at_held_plates(() => {
-    expect code_of("run night") == 1
-    commands = [
-      "approve night s4 --by Ann",
-      "continue night",
-      "correct night s0 --by Ann --why typo",
-    ]
-    Pressroom.approved.add("s4")
-    codes = simulate(only: [], () => tasks.map(commands, command => code_of(command)))
-    expect codes[0] is 0 | 3 and codes[1] is 0 | 1 | 3 and codes[2] is 0 | 3
-    expect corrections_recorded() == if codes[2] == 0 { 1 } else { 0 }
-    expect Pressroom.in_effect.has("s4") == (codes[1] == 0)
-    expect_to_recover_with_approvals(true)
-  })
-}
-
-// The record of undoing a step that's in effect, or of doing one that isn't.
-fn by_hand(step: Str) -> Text {
-  state = if Pressroom.in_effect.has(step) { "not-done" } else { "done" }
-  "by-hand night {step} {state} --by Ann --why deadline"
-}
-
-fn hand_work_recorded() -> Int { run_command("history night").stdout.count("by hand by Ann") }
-
 // Work that does harm must be refused, and any other must be taken unless a step is in doubt.
 fn try_by_hand(step: Str) {
   status = run_command("status night").stdout
@@ -411,7 +242,7 @@ fn try_by_hand(step: Str) {
   is_harmless = Pressroom.may_work_by_hand(step)
   recorded = hand_work_recorded()
   started = Pressroom.started.size
-  code = code_of(by_hand(step))
+  code = code_of(by_hand(step, if Pressroom.in_effect.has(step) { "not-done" } else { "done" }))
   expect Pressroom.started.size == started
   if code == 0 {
     expect is_harmless and hand_work_recorded() == recorded + 1
@@ -439,35 +270,5 @@ test "work by hand is never repeated on any plan, through any crashes and failur
     }
 
     expect_to_recover_with_approvals(each(true, false))
-  })
-}
-
-test "whatever fails as work by hand is recorded, it's kept or can be given again" with scenarios {
-  set_time_limit(120s)
-  at_held_plates(() => {
-    expect code_of("run night") == 1
-    step = each("s3", "s4")
-    command = by_hand(step)
-    Pressroom.work_by_hand(step)
-    was_accepted = simulate(() => code_of(command)) == 0
-    power_loss()
-    was_kept = hand_work_recorded() == 1
-    expect was_kept or not was_accepted
-    expect code_of(command) == if was_kept { 2 } else { 0 }
-    expect_to_recover_with_approvals(each(true, false))
-  })
-}
-
-test "of editors who record the same work together, just one is taken" with scenarios {
-  at_held_plates(() => {
-    expect code_of("run night") == 1
-    command = by_hand("s4")
-    Pressroom.work_by_hand("s4")
-    commands = [command, "continue night", command]
-    codes = simulate(only: [], () => tasks.map(commands, given => code_of(given)))
-    expect (codes[0], codes[2]) is (0, 2 | 3) | (2 | 3, 0) | (3, 3) and codes[1] is 0 | 1 | 3
-    if (codes[0], codes[2]) is (3, 3) { expect code_of(command) == 0 }  // Neither got the lock.
-    expect hand_work_recorded() == 1
-    expect_to_recover(true)
   })
 }

@@ -130,3 +130,10 @@ pub fn starts_of(command: Str, since: Size = 0) -> Int {
 pub fn journal() -> Text {
   read_file("night/.edition/journal") else panic("it has begun")
 }
+
+// These two give a command's arguments.
+pub fn correction(steps: Str) -> Text { "correct night {steps} --by Ann --why typo" }
+
+pub fn by_hand(step: Str, state: Str) -> Text {
+  "by-hand night {step} {state} --by Ann --why deadline"
+}
