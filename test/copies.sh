@@ -50,17 +50,8 @@ make_older() {
 begin() {
   limit=60s
   case $how in at_limit | ruling) limit=6s ;; esac
-  new_edition night $limit
   command='cd ..; echo $PPID > tracker; sh ../listen; echo not-done'
-  case $work in
-    do) set -- "$command" true 'echo not-done' ;;
-    undo) set -- true "$command" 'echo not-done' ;;
-    probe) set -- false true "$command" ;;
-  esac
-
-  printf 'step: work\ndo: %s\nundo: %s\nprobe: %s\n' "$@" >> $plan
-  way=run
-  if [ $work = undo ]; then expect_exit 0 run night; way=unwind; fi
+  edition_whose $work $limit "$command" 'echo not-done'
   "$PROGRAM" $way night > /dev/null &
   runner=$!
   trap 'touch go; [ $work != probe ] || kill -KILL $runner; eventually has_ended pid' EXIT

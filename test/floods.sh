@@ -43,29 +43,21 @@ END
 flooded() {
   work=$1 stream=$2 size=$3 fate=$4
   command="sh ../flood $size >&$stream && touch went-on"
-  way=run code=0 note="$work succeeded"
+  ending=0 note="$work succeeded"
   case $work-$stream in
-    probe-1) note='probe found it done'; [ $size = $most ] || code=1 note="probe can't tell" ;;
+    probe-1) note='probe found it done'; [ $size = $most ] || ending=1 note="probe can't tell" ;;
     # Its answer is past the end of the file, and takes the two streams over the limit.
     probe-2) note='probe found it done' size=$((size + 5))
       command="$command; until [ \$(cat .edition/output/*.probe.log | wc -c) -ge $most ]; do :; done"
       command="$command; echo done" ;;
   esac
 
-  new_edition night 60s
   if [ $fate = orphaned ]; then
     command="echo \$\$ > pid; until [ -e go ]; do sleep 0.05; done; $command"
     note='probe found it done'
   fi
 
-  case $work in
-    do) set -- "$command" true 'echo done' ;;
-    undo) set -- true "$command" 'echo done' ;;
-    probe) set -- false true "$command" ;;
-  esac
-
-  printf 'step: work\ndo: %s\nundo: %s\nprobe: %s\n' "$@" >> $plan
-  if [ $work = undo ]; then expect_exit 0 run night; way=unwind; fi
+  edition_whose $work 60s "$command" 'echo done'
   if [ $fate = orphaned ]; then
     crash_during night
     touch night/go
@@ -73,7 +65,7 @@ flooded() {
     way=continue
   fi
 
-  expect_exit $code $way night
+  expect_exit $ending $way night
   [ -e night/went-on ] || fail "it didn't go on"
   sh flood $most | cmp - night/.edition/output/*.$work.log
   for view in status history; do
@@ -82,7 +74,7 @@ flooded() {
     [ "$(grep -c 'output was cut short' out)" = $((size > most)) ] || fail "$view: $(cat out)"
   done
 
-  [ $code = 0 ] || expect_exit 0 rule night work done --by Ann --why looked
+  [ $ending = 0 ] || expect_exit 0 rule night work done --by Ann --why looked
   rm -r night
 }
 
@@ -94,8 +86,7 @@ done
 flooded do 1 $((most + 1000000)) orphaned
 
 # A probe that never stops printing is still held to its time limit.
-new_edition night 1s
-printf 'step: work\ndo: false\nundo: true\nprobe: yes done\n' >> $plan
+edition_whose probe 1s 'yes done'
 expect_exit 1 run night
 expect_text out 'work: probe ran past its limit of 1s'
 [ "$(wc -c < night/.edition/output/0004.work.probe.log)" -le $most ]

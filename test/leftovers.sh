@@ -62,16 +62,7 @@ expect_asides_passed
 
 # run_as WORK LIMIT COMMAND: runs it as that work of a step, and puts the history in the file out.
 run_as() {
-  work=$1 way=run
-  new_edition night $2
-  case $work in
-    do) set -- "$3" true 'echo not-done' ;;
-    undo) set -- true "$3" 'echo done' ;;
-    probe) set -- false true "$3" ;;
-  esac
-
-  printf 'step: work\ndo: %s\nundo: %s\nprobe: %s\n' "$@" >> $plan
-  if [ $work = undo ]; then expect_exit 0 run night; way=unwind; fi
+  edition_whose "$@"
   "$PROGRAM" $way night > shown || [ $? = 1 ]
   expect_exit 0 history night
 }

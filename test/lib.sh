@@ -51,6 +51,22 @@ add_step() {
   [ -z "${3:-}" ] || printf 'after: %s\n' "$3" >> "$plan"
 }
 
+# edition_whose WORK LIMIT COMMAND [PROBE]: makes the edition night, with a step named work whose
+# do, undo or probe is COMMAND. Sets $way to the `run` or `unwind` that gets as far as that. Unless
+# you give a PROBE, a do or an undo is found to have had no effect.
+edition_whose() {
+  new_edition night "$2"
+  way=run
+  case $1 in
+    do) set -- "$3" true "${4:-echo not-done}" ;;
+    undo) set -- true "$3" "${4:-echo done}"; way=unwind ;;
+    probe) set -- false true "$3" ;;
+  esac
+
+  printf 'step: work\ndo: %s\nundo: %s\nprobe: %s\n' "$@" >> "$plan"
+  [ $way = run ] || expect_exit 0 run night
+}
+
 # crash_during FOLDER [COMMAND]: kills the runner once its command has written the file pid.
 crash_during() {
   "$PROGRAM" "${2:-run}" "$1" > /dev/null &

@@ -48,17 +48,7 @@ END
 start() {
   limit=60s
   [ $fate != timed_out ] || limit=5s
-  new_edition night $limit
-  command="exec sh ../../command $fate $merge"
-  way=run
-  case $work in
-    do) set -- "$command" true 'echo not-done' ;;
-    undo) set -- true "$command" 'echo done' ;;
-    probe) set -- false true "$command" ;;
-  esac
-
-  printf 'step: work\ndo: %s\nundo: %s\nprobe: %s\n' "$@" >> $plan
-  if [ $work = undo ]; then expect_exit 0 run night; way=unwind; fi
+  edition_whose $work $limit "exec sh ../../command $fate $merge"
   setsid "$PROGRAM" $way night > shown 2>&1 &
   runner=$!
 }

@@ -43,20 +43,11 @@ END
 
 # outlive WORK PLACE: kills the runner during that work, and sets $way to the recovery's command.
 outlive() {
-  new_edition night 90s
-  command="echo \$PPID > tracker; sh ../../command $2 $1; ${3:-true}"
-  if [ $1 = do ]; then set -- do "$command" true; else set -- undo 'touch do' "$command"; fi
-  printf 'step: work\ndo: %s\nundo: %s\n' "$2" "$3" >> $plan
-  echo 'probe: test -e do && ! test -e undo && echo done || echo not-done' >> $plan
-  way=continue
-  if [ $1 = do ]; then
-    crash_during night
-  else
-    expect_exit 0 run night
-    way=unwind
-    crash_during night unwind
-  fi
-
+  edition_whose $1 90s "echo \$PPID > tracker; sh ../../command $2 $1; ${3:-true}" \
+    'test -e do && ! test -e undo && echo done || echo not-done'
+  [ $1 = do ] || touch night/do
+  crash_during night $way
+  [ $1 = undo ] || way=continue
   log=$(echo night/.edition/output/*.work.$1.log)
   trap 'touch night/go night/finish' EXIT
 }
