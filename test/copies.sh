@@ -99,28 +99,23 @@ linked() { ln -s night trial; expect_stopped; }
 swapped() { mv night moved; cp -a moved night; ln -s night trial; expect_spared; }
 reborn() { cp -a night spare; rm -r night; cp -a spare trial; expect_spared; }
 
-cases=
+# try JOURNAL FOLDER WORK HOW
 try() {
   journal=$1 folder=$2 work=$3 how=$4
-  name=$1-$2-$3-$4
-  mkdir $name
-  (cd $name; begin; $folder) &
-  cases="$cases $!:$name"
+  begin
+  $folder
 }
 
 for journal in new older; do
   for folder in copied hard_linked swapped reborn renamed linked; do
-    try $journal $folder do stop
+    aside try $journal $folder do stop
   done
 
   for work in do undo; do
-    for how in unwind at_limit ruling; do try $journal copied $work $how; done
-    for how in unwind at_limit; do try $journal renamed $work $how; done
+    for how in unwind at_limit ruling; do aside try $journal copied $work $how; done
+    for how in unwind at_limit; do aside try $journal renamed $work $how; done
   done
 
-  try $journal copied probe unwind
+  aside try $journal copied probe unwind
 done
-
-failed=
-for case in $cases; do wait "${case%:*}" || failed="$failed ${case#*:}"; done
-[ -z "$failed" ] || fail "failed:$failed"
+expect_asides_passed

@@ -59,7 +59,13 @@ signal_runner() {
   wait $runner 2> /dev/null || true
 }
 
+# expect_all_kept WORK FATE STREAMS
 expect_all_kept() {
+  work=$1 fate=$2 streams=$3
+  case $streams in both) merge= ;; output) merge='2>&1' ;; error) merge='>&2' ;; esac
+
+  # A recovery in the other direction doesn't run the command again.
+  if [ $work = do ]; then recovery=unwind; else recovery='continue --redo'; fi
   start
   case $fate in
     interrupted) signal_runner TERM ;;
@@ -79,27 +85,14 @@ expect_all_kept() {
 
 count_bytes() { od -An -v -w1 -tx1 "$1" | LC_ALL=C sort | uniq -c; }
 
-# A probe dies with its runner. A recovery in the other direction doesn't run the command again.
-cases=
+# A probe dies with its runner.
 for work in do undo probe; do
   for fate in plain left_behind self_killed timed_out interrupted orphaned stopped stubborn; do
     case $work-$fate in probe-orphaned | probe-stopped | probe-stubborn) continue ;; esac
-    if [ $work = do ]; then recovery=unwind; else recovery='continue --redo'; fi
-    for streams in both output error; do
-      case $work-$streams in
-        *-both) merge= ;;
-        probe-output) merge='2>&1' ;;
-        probe-error) merge='>&2' ;;
-        *) continue ;;
-      esac
-
-      mkdir $work-$fate-$streams
-      (cd $work-$fate-$streams; expect_all_kept) &
-      cases="$cases $!:$work-$fate-$streams"
-    done
+    aside expect_all_kept $work $fate both
+    if [ $work = probe ]; then
+      for streams in output error; do aside expect_all_kept $work $fate $streams; done
+    fi
   done
 done
-
-failed=
-for case in $cases; do wait "${case%:*}" || failed="$failed ${case#*:}"; done
-[ -z "$failed" ] || fail "failed:$failed"
+expect_asides_passed

@@ -32,16 +32,9 @@ found() {
   expect_text out 'work: do outlived its runner, and was stopped'
 }
 
-failed=
 for limit in '-f 100000' "-d $vast" '-t 1000' '-s 8000' '-c 0' '-l 64' '-n 512'; do
   for whose in operator step; do
-    for mishap in untracked tidied; do
-      case=$whose${limit% *}-$mishap
-      mkdir $case
-      (cd $case; found $whose "$limit" $mishap) &
-      wait $! || failed="$failed $case"
-    done
+    for mishap in untracked tidied; do aside found $whose "$limit" $mishap; done
   done
+  expect_asides_passed
 done
-
-[ -z "$failed" ] || fail "failed:$failed"

@@ -74,21 +74,15 @@ limited() {
   eventually has_ended forgotten/pid
 }
 
-# Each spends its time waiting, so they run side by side.
-cases=
-for whose in operator step; do
-  for case in held redirected tidied limited; do
-    mkdir $whose-$case
-    (
-      cd $whose-$case
-      own_limit="ulimit -f 100000; ulimit -d $vast;"
-      if [ $whose = operator ]; then eval "$own_limit"; own_limit=; fi
-      $case
-    ) &
-    cases="$cases $!:$whose-$case"
-  done
-done
+# under_limits_of WHOSE CASE
+under_limits_of() {
+  own_limit="ulimit -f 100000; ulimit -d $vast;"
+  if [ $1 = operator ]; then eval "$own_limit"; own_limit=; fi
+  $2
+}
 
-failed=
-for case in $cases; do wait "${case%:*}" || failed="$failed ${case#*:}"; done
-[ -z "$failed" ] || fail "failed:$failed"
+# Each spends its time waiting, so they run side by side.
+for whose in operator step; do
+  for case in held redirected tidied limited; do aside under_limits_of $whose $case; done
+done
+expect_asides_passed
