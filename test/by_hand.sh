@@ -5,8 +5,7 @@ set -e
 export PACE=0
 
 # Billing's commands always fail, so the editor enters the charge, and later the refund.
-mkdir night
-cat > night/plan <<'END'
+plan_for night <<'END'
 edition: Courier
 step: bill
   do: echo do >> tries; exit 1
@@ -23,32 +22,18 @@ expect_exit 1 run night
 echo charge >> night/billing
 expect_exit 0 by-hand night bill done --by 'night editor' --why 'I entered the charge'
 expect_text out 'done by hand by night editor'
-expect_exit 0 preview night
-diff - out <<'END'
-No step needed a probe.
-
-STEP  FOUND     IF YOU CONTINUE  IF YOU UNWIND
+expect_preview night 'STEP  FOUND     IF YOU CONTINUE  IF YOU UNWIND
 bill  done      -                undo it
-ads   not done  run it           -
-
-This is a preview. Nothing was stopped or recorded.
-END
+ads   not done  run it           -'
 expect_exit 2 by-hand night bill done --by 'night editor' --why 'I entered the charge'
-[ "$(cat out)" = 'edition: bill is already done' ] || fail "it said: $(cat out)"
+expect_exactly out 'edition: bill is already done'
 expect_exit 0 continue night
 expect_exit 1 unwind night
 echo refund >> night/billing
 expect_exit 0 by-hand night bill not-done --by 'night editor' --why 'I entered the refund'
-expect_exit 0 preview night
-diff - out <<'END'
-No step needed a probe.
-
-STEP  FOUND     IF YOU CONTINUE  IF YOU UNWIND
+expect_preview night 'STEP  FOUND     IF YOU CONTINUE  IF YOU UNWIND
 bill  not done  run it           -
-ads   not done  run it           -
-
-This is a preview. Nothing was stopped or recorded.
-END
+ads   not done  run it           -'
 expect_exit 0 unwind night
 [ "$(echo $(cat night/tries))" = 'do undo' ] || fail "work was repeated: $(cat night/tries)"
 

@@ -5,8 +5,7 @@ set -e
 export PACE=0
 
 # A correction whose undo fails on one branch, and which `continue` takes up.
-mkdir night
-cat > night/plan <<'END'
+plan_for night <<'END'
 edition: Late news
 step: pages
   do: touch pages && echo do pages >> diary
@@ -37,33 +36,19 @@ step: plates
 END
 expect_exit 1 run night
 expect_exit 0 approve night plates --by 'night editor'
-expect_exit 0 preview night pages
-diff - out <<'END'
-No step needed a probe.
-
-STEP                   FOUND     IF YOU CORRECT
+expect_preview 'night pages' 'STEP                   FOUND     IF YOU CORRECT
 pages                  done      redo it
 bill                   done      -
 ads                    done      redo it
 web                    done      redo it
-plates (irreversible)  not done  -
-
-This is a preview. Nothing was stopped or recorded.
-END
+plates (irreversible)  not done  -'
 expect_exit 1 correct night pages --by 'night editor' --why 'wrong score on page 4'
-expect_exit 0 preview night
-diff - out <<'END'
-No step needed a probe.
-
-STEP                   FOUND     IF YOU CONTINUE     IF YOU UNWIND
+expect_preview night 'STEP                   FOUND     IF YOU CONTINUE     IF YOU UNWIND
 pages                  done      redo it             undo it
 bill                   done      -                   undo it
 ads                    not done  run it              -
 web                    done      redo it             undo it
-plates (irreversible)  not done  waits for approval  -
-
-This is a preview. Nothing was stopped or recorded.
-END
+plates (irreversible)  not done  waits for approval  -'
 expect_exit 1 continue night
 expect_exit 0 approve night plates --by 'night editor'
 expect_exit 0 continue night

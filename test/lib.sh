@@ -86,9 +86,9 @@ expect_exactly() {
   printf '%s\n' "$2" | cmp -s - "$1" || fail "expected '$2' in $1, but got: $(cat "$1")"
 }
 
-# expect_preview FOLDER TABLE
+# expect_preview 'FOLDER [STEP...]' TABLE
 expect_preview() {
-  expect_exit 0 preview "$1"
+  expect_exit 0 preview $1
   expect_exactly out "No step needed a probe.
 
 $2
