@@ -206,7 +206,10 @@ test "whatever fails as work by hand is recorded, it's kept or can be given agai
 
 test "of editors who record the same work together, just one is taken" with scenarios {
   at_desk(held: ["plates"], () => {
+    // With a step left to run, `continue` keeps the lock for longer than an editor waits for it.
+    if each(true, false) { Pressroom.quirks["do web"] = :fails_early }
     expect code_of("run night") == 1
+    Pressroom.quirks.clear()
     command = by_hand("plates", "done")
     Pressroom.work_by_hand("plates")
     commands = [command, "continue night", command]
